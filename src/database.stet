@@ -1,0 +1,24 @@
+// The tables.
+import server/db
+import server/idempotency_sql
+
+pub type Migrations {}
+
+// At startup the server runs any of these that it hasn't run before. To change a table, add a step
+// at the end, and never edit one that has run.
+pub Migrations is db.Schema {
+  steps = [
+    db.app_id("33e913a6db3547a6"),
+    idempotency_sql.create_table,
+    db.step(
+      "create_district",
+      """
+        create table district (
+          code text primary key,
+          name text not null,
+          allows_displacement boolean not null,
+          tie_breakers text[] not null)
+        """,
+    ),
+  ]
+}

@@ -1,0 +1,19 @@
+// The terms that differ from one district's contract to another's.
+import json { Json }
+import sql { Row }
+
+pub type TieBreaker = earlier_hire | more_credentials | lower_lottery_number
+pub TieBreaker is Json
+pub TieBreaker is Row
+
+pub type TieBreakers = List<TieBreaker> where has_no_repeats(it), "can't have a tie breaker twice"
+
+fn has_no_repeats(tie_breakers: [TieBreaker]) -> Bool {
+  Set.of(tie_breakers).size == tie_breakers.size
+}
+
+pub data Contract is Json, Row {
+  // If it's false, a teacher whose position is cut can only take a vacancy.
+  allows_displacement: Bool,
+  tie_breakers: TieBreakers,  // In the order that they're applied.
+}
