@@ -1,0 +1,106 @@
+// The seniority list: teachers ranked by their days of service, and then by the tie breakers.
+import json { Json }
+import time { Date }
+import ./contract { TieBreaker }
+import ./names { Code, Name }
+import ./service
+import ./teacher { Teacher }
+
+// A teacher's entry in the list, on one date.
+pub data Ranked is Json {
+  rank: Int,  // One more than the number of teachers who are more senior. Tied teachers share it.
+  code: Code,
+  name: Name,
+  service_days: Int,
+  credentials: List<Code>,
+}
+
+// The most senior teacher comes first. Tied teachers stay in the order that they're given.
+pub fn rank(teachers: [Teacher], tie_breakers: [TieBreaker], as_of: Date) -> List<Ranked> {
+  claim result.size == teachers.size
+  claim is_most_senior_first(result)
+
+  // No tie breaker outweighs a single day of service.
+  claim every a in result {
+    every b in result {
+      if a.service_days > b.service_days { a.rank < b.rank }
+    }
+  }
+
+  days = teachers.map(one => service.days_served(one.appointments, as_of))
+  ranks = break_ties(ranks_by(days.map(served => (-served, 0))), teachers, tie_breakers, as_of)
+  entries = List.filled_by(teachers.size, at => Ranked {
+    rank: ranks[at],
+    code: teachers[at].code,
+    name: teachers[at].name,
+    service_days: days[at],
+    credentials: teachers[at].credentials_on(as_of),
+  })
+
+  entries.sorted_by(entry => entry.rank)
+}
+
+pub spec fn is_most_senior_first(list: [Ranked]) -> Bool {
+  every i in 0..list.size {
+    every j in 0..i { list[j].rank <= list[i].rank }
+  }
+}
+
+fn break_ties(
+  by_service: [Int],
+  teachers: [Teacher],
+  tie_breakers: [TieBreaker],
+  as_of: Date,
+) -> List<Int> {
+  require by_service.size == teachers.size
+  claim keeps_order(by_service, result)
+
+  var ranks = copy by_service
+
+  // If a tie breaker needs something that one of the tied teachers has no record of, their tie
+  // stands. Otherwise someone could lose their job because a number was never entered.
+  var undecidable = Set<Int>()
+  for tie_breaker in tie_breakers {
+    invariant keeps_order(by_service, ranks)
+
+    scores = teachers.map(one => score(tie_breaker, one, as_of))
+    for at, found in scores {
+      if found is none { undecidable.add(ranks[at]) }
+    }
+
+    ranks = ranks_by(List.filled_by(ranks.size, at => match scores[at] {
+      some(points) if not undecidable.has(ranks[at]) => (ranks[at], points)
+      else => (ranks[at], 0)
+    }))
+  }
+
+  ranks
+}
+
+spec fn keeps_order(before: [Int], after: [Int]) -> Bool {
+  after.size == before.size and every i in 0..before.size {
+    every j in 0..before.size {
+      if before[i] < before[j] { after[i] < after[j] }
+    }
+  }
+}
+
+// The lower score wins.
+fn score(tie_breaker: TieBreaker, one: Teacher, as_of: Date) -> Int? {
+  match tie_breaker {
+    :earlier_hire => (try one.first_hired()).day_number()
+    :more_credentials => -one.credentials_on(as_of).size
+    :lower_lottery_number => one.lottery_number
+  }
+}
+
+// Each key's rank is one more than the number of keys that are less than it.
+fn ranks_by(keys: [(Int, Int)]) -> List<Int> {
+  claim result.size == keys.size
+  claim every i in 0..keys.size {
+    every j in 0..keys.size { (result[i] < result[j]) == (keys[i] < keys[j]) }
+  }
+
+  in_order = keys.sorted()
+  keys.map(key => in_order.partition_point(other => other < key) + 1)
+}
