@@ -1,0 +1,89 @@
+// A district on one date: its seniority list, its positions, and who holds each of them.
+import json { Json }
+import sql { Row }
+import time { Date }
+import ./contract { Contract }
+import ./names { Code, Name }
+import ./seniority { Ranked }
+import ./staffing { Staffing }
+import ./teacher as records
+
+pub data Position is Json, Row {
+  code: Code,
+  school: Name,
+  title: Name,
+  requires: List<Code>,  // Credentials, all of which a teacher needs in order to claim it.
+  holder: Code?,         // A vacancy has none.
+}
+
+pub type Roster {
+  pub readonly teachers: List<Ranked>,
+  pub readonly positions: List<Position>,
+  pub readonly staffing: Staffing,
+  pub readonly allows_displacement: Bool,
+}
+  claim seniority.is_most_senior_first(@teachers)
+  claim @staffing.position_of.size == @teachers.size and @staffing.holder_of.size == @positions.size
+
+pub fn Roster.new(
+  terms: Contract,
+  teachers: [records.Teacher],
+  take positions: List<Position>,
+  as_of: Date,
+) -> Roster {
+  ranked = seniority.rank(teachers, terms.tie_breakers, as_of)
+  index_of = indexes(ranked.map(teacher => teacher.code))
+  var held = Staffing.empty(ranked.size, positions.size)
+  for at, position in positions {
+    code = position.holder else continue
+    held.assign(index_of.get(code) else panic("a holder is one of the district's teachers"), at)
+  }
+
+  Roster {
+    teachers: ranked,
+    positions,
+    staffing: held,
+    allows_displacement: terms.allows_displacement,
+  }
+}
+
+pub fn indexes(codes: [Code]) -> Map<Code, Size> {
+  var found = Map<Code, Size>()
+  for at, code in codes { found[code] = at }
+  found
+}
+
+pub fn Roster.is_qualified(self, teacher: Size, position: Size) -> Bool {
+  claim result == @has_every_credential(teacher, position)
+
+  held = @teachers[teacher].credentials
+  @positions[position].requires.all(credential => held.has(credential))
+}
+
+pub spec fn Roster.has_every_credential(self, teacher: Int, position: Int) -> Bool {
+  0 <= teacher < @teachers.size
+    and 0 <= position < @positions.size
+    and every credential in @positions[position].requires {
+      @teachers[teacher].credentials.has(credential)
+    }
+}
+
+// It's false of two teachers who are tied.
+pub fn Roster.outranks(self, teacher: Size, other: Size) -> Bool {
+  @teachers[teacher].rank < @teachers[other].rank
+}
+
+pub fn Roster.may_displace(self, teacher: Size, other: Size) -> Bool {
+  @allows_displacement and @outranks(teacher, other)
+}
+
+// The first position that's vacant in `now`, isn't cut, and suits the teacher.
+pub fn Roster.suitable_vacancy(self, now: Staffing, is_cut: [Bool], teacher: Size) -> Size? {
+  for position, holder in now.holder_of {
+    if holder is none and not is_cut[position] and @is_qualified(teacher, position) {
+      return position
+    }
+  }
+
+  none
+}

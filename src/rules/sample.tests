@@ -1,0 +1,51 @@
+// Small districts for the tests of the rules.
+import time { Date }
+import ./contract { Contract }
+import ./names { Code }
+import ./roster { Position, Roster }
+import ./service { Appointment }
+import ./teacher { HeldCredential, Teacher }
+
+pub data Sample { roster: Roster, is_cut: List<Bool> }
+
+// Each line is a position, with what it requires. After a colon comes its holder, with their days
+// of service and their credentials. So "cut p1 math: ann 90 math art" is a position that's cut, and
+// "p2 art" is a vacancy.
+pub fn district(lines: [Str], allows_displacement: Bool = true) -> Sample {
+  var teachers = List<Teacher>(), positions = List<Position>()
+  for line in lines {
+    (about_position, about_holder) = line.trim_prefix("cut ").cut(':')
+    holder = about_holder.map(text => parse_teacher(text))
+    words = codes(about_position)
+    positions.push(Position {
+      code: words[0],
+      school: "Elm",
+      title: "Teacher",
+      requires: copy words[1..],
+      holder: holder?.code,
+    })
+
+    if holder is some(one) { teachers.push(one) }
+  }
+
+  terms = Contract { allows_displacement, tie_breakers: [] }
+  Sample {
+    roster: Roster(terms, teachers, positions, Date.from_day_number(0)),
+    is_cut: lines.map(line => line.starts_with("cut ")),
+  }
+}
+
+pub fn codes(text: Str) -> List<Code> {
+  text.words().map(word => Code.of(word) else panic("not a code"))
+}
+
+fn parse_teacher(text: Str) -> Teacher {
+  words = codes(text)
+  days = words[1].to_int() else panic("not a number of days")
+  Teacher {
+    code: words[0],
+    name: words[0].upper_ascii(),
+    appointments: [Appointment { first_day: Date.from_day_number(1 - days), last_day: none }],
+    credentials: words[2..].map(code => HeldCredential { code }),
+  }
+}
