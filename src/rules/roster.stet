@@ -79,11 +79,40 @@ pub fn Roster.may_displace(self, teacher: Size, other: Size) -> Bool {
 
 // The first position that's vacant in `now`, isn't cut, and suits the teacher.
 pub fn Roster.suitable_vacancy(self, now: Staffing, is_cut: [Bool], teacher: Size) -> Size? {
+  claim match result {
+    some(position) => @is_suitable_vacancy(now, is_cut, teacher, position)
+    none => every position in 0..is_cut.size {
+      not @is_suitable_vacancy(now, is_cut, teacher, position)
+    }
+  }
+
   for position, holder in now.holder_of {
+    invariant every earlier in 0..position {
+      not @is_suitable_vacancy(now, is_cut, teacher, earlier)
+    }
+
     if holder is none and not is_cut[position] and @is_qualified(teacher, position) {
       return position
     }
   }
 
   none
+}
+
+pub spec fn Roster.is_suitable_vacancy(
+  self,
+  now: Staffing,
+  is_cut: [Bool],
+  teacher: Int,
+  position: Int,
+) -> Bool {
+  0 <= position < is_cut.size
+    and not is_cut[position]
+    and position < now.holder_of.size
+    and now.holder_of[position] is none
+    and @has_every_credential(teacher, position)
+}
+
+pub fn Roster.has_lost_position(self, now: Staffing, teacher: Size) -> Bool {
+  @staffing.position_of[teacher] is not none and now.position_of[teacher] is none
 }

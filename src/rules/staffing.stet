@@ -32,3 +32,18 @@ pub fn Staffing.vacate(edit self, position: Size) {
   if @holder_of[position] is some(teacher) { @position_of[teacher] = none }
   @holder_of[position] = none
 }
+
+pub fn Staffing.without(self, is_cut: [Bool]) -> Staffing {
+  require is_cut.size == @holder_of.size
+  claim result.holder_of.size == @holder_of.size and result.position_of.size == @position_of.size
+  claim every position, holder in result.holder_of {
+    holder == if is_cut[position] { none } else { @holder_of[position] }
+  }
+
+  var left = copy self
+  for position in 0..is_cut.size {
+    if is_cut[position] { left.vacate(position) }
+  }
+
+  left
+}

@@ -1,0 +1,75 @@
+// What the contract guarantees, in the terms that the claims use. In each, `now` is who holds what
+// after the cuts, and the roster has who held what before them.
+import ./roster { Roster }
+import ./staffing { Staffing }
+
+pub spec fn fits(roster: Roster, is_cut: [Bool], now: Staffing) -> Bool {
+  is_cut.size == roster.positions.size
+    and now.holder_of.size == roster.positions.size
+    and now.position_of.size == roster.teachers.size
+}
+
+// A position that's cut is empty, and no other is emptied.
+pub spec fn only_cuts_are_emptied(roster: Roster, is_cut: [Bool], now: Staffing) -> Bool {
+  fits(roster, is_cut, now) and every position, holder in now.holder_of {
+    if is_cut[position] {
+      holder is none
+    } else {
+      holder is not none or roster.staffing.holder_of[position] is none
+    }
+  }
+}
+
+pub spec fn newcomers_are_qualified(roster: Roster, is_cut: [Bool], now: Staffing) -> Bool {
+  fits(roster, is_cut, now) and every position, holder in now.holder_of {
+    if holder is some(teacher) and holder != roster.staffing.holder_of[position] {
+      roster.has_every_credential(teacher, position)
+    }
+  }
+}
+
+pub spec fn only_seniors_displace(roster: Roster, is_cut: [Bool], now: Staffing) -> Bool {
+  fits(roster, is_cut, now) and every position, holder in now.holder_of {
+    if holder is some(teacher)
+        and roster.staffing.holder_of[position] is some(was)
+        and was != teacher {
+      roster.allows_displacement and roster.teachers[teacher].rank < roster.teachers[was].rank
+    }
+  }
+}
+
+// No vacancy is left over that suits a teacher who displaced someone.
+pub spec fn vacancies_come_first(roster: Roster, is_cut: [Bool], now: Staffing) -> Bool {
+  fits(roster, is_cut, now) and every position, holder in now.holder_of {
+    if holder is some(teacher)
+        and roster.staffing.holder_of[position] is some(was)
+        and was != teacher {
+      every other in 0..is_cut.size {
+        if not is_cut[other] and now.holder_of[other] is none {
+          not roster.has_every_credential(teacher, other)
+        }
+      }
+    }
+  }
+}
+
+// If one of the first `count` teachers is laid off, every position that suits them is filled. A
+// junior has one only if it wasn't a vacancy, and the contract allows no displacement.
+pub spec fn layoffs_are_a_last_resort(
+  roster: Roster,
+  is_cut: [Bool],
+  now: Staffing,
+  count: Int,
+) -> Bool {
+  fits(roster, is_cut, now) and every teacher, held in now.position_of {
+    if teacher < count and held is none and roster.staffing.position_of[teacher] is not none {
+      every position, holder in now.holder_of {
+        if not is_cut[position] and roster.has_every_credential(teacher, position) {
+          holder is some(kept)
+            and (roster.teachers[kept].rank <= roster.teachers[teacher].rank
+              or (not roster.allows_displacement and roster.staffing.holder_of[position] == holder))
+        }
+      }
+    }
+  }
+}
