@@ -5,6 +5,7 @@ import ./guarantees {
 }
 import ./roster { Roster }
 import ./staffing { Staffing }
+import ./vacancies { Shift }
 
 // A teacher who had a position, and has none in the result, is laid off.
 pub fn follow_cuts(roster: Roster, is_cut: [Bool]) -> Staffing {
@@ -17,11 +18,19 @@ pub fn follow_cuts(roster: Roster, is_cut: [Bool]) -> Staffing {
 
   var now = roster.staffing.without(is_cut)
 
+  // The vacancies that may still change hands, to make room for another teacher.
+  var is_open = List.filled_by(is_cut.size, position => {
+    not is_cut[position] and roster.staffing.holder_of[position] is none
+  })
+
   // Whoever is displaced is further down the list, so one pass follows every chain to its end.
   for teacher in 0..roster.teachers.size {
     invariant is_lawful_so_far(roster, is_cut, now, teacher)
+    invariant none_is_owed(roster, is_cut, is_open, now, teacher)
 
-    if roster.has_lost_position(now, teacher) { place(roster, is_cut, edit now, teacher) }
+    if roster.has_lost_position(now, teacher) {
+      place(roster, is_cut, edit is_open, edit now, teacher)
+    }
   }
 
   now
@@ -41,14 +50,72 @@ spec fn is_lawful_so_far(roster: Roster, is_cut: [Bool], now: Staffing, count: I
     }
 }
 
-fn place(roster: Roster, is_cut: [Bool], edit now: Staffing, teacher: Size) {
+// Each open position was a vacancy, and suits none of the first `count` teachers who needed a
+// vacancy and got none. So giving it to someone else wrongs nobody.
+spec fn none_is_owed(
+  roster: Roster,
+  is_cut: [Bool],
+  is_open: [Bool],
+  now: Staffing,
+  count: Int,
+) -> Bool {
+  fits(roster, is_cut, now) and is_open.size == is_cut.size and every position in 0..is_open.size {
+    if is_open[position] {
+      not is_cut[position]
+        and roster.staffing.holder_of[position] is none
+        and every teacher, held in now.position_of {
+          if teacher < count
+              and held != roster.staffing.position_of[teacher]
+              and roster.has_every_credential(teacher, position) {
+            held is some(taken) and roster.staffing.holder_of[taken] is none
+          }
+        }
+    }
+  }
+}
+
+fn place(
+  roster: Roster,
+  is_cut: [Bool],
+  edit is_open: List<Bool>,
+  edit now: Staffing,
+  teacher: Size,
+) {
   proved require is_lawful_so_far(roster, is_cut, now, teacher)
+  proved require none_is_owed(roster, is_cut, is_open, now, teacher)
   proved require teacher < roster.teachers.size and now.position_of[teacher] is none
   claim is_lawful_so_far(roster, is_cut, now, teacher + 1)
+  claim none_is_owed(roster, is_cut, is_open, now, teacher + 1)
 
-  found =
-    roster.suitable_vacancy(now, is_cut, teacher) else least_senior_claim(roster, now, teacher)
-  if found is some(position) { now.assign(teacher, position) }
+  for shift in vacancies.shifts_to_make_room(roster, is_open, now, teacher) {
+    invariant is_lawful_so_far(roster, is_cut, now, teacher)
+    invariant none_is_owed(roster, is_cut, is_open, now, teacher)
+    invariant now.position_of[teacher] is none
+
+    // allow(slow-guard): the check only loops over one position's credentials.
+    make_shift(roster, is_open, edit now, shift)
+  }
+
+  if roster.suitable_vacancy(now, is_cut, teacher) is some(vacancy) {
+    now.assign(teacher, vacancy)
+    return
+  }
+
+  // None of these could be freed for this teacher, so none is ever freed for a junior.
+  for position in 0..is_open.size {
+    if is_open[position] and roster.is_qualified(teacher, position) { is_open[position] = false }
+  }
+
+  if least_senior_claim(roster, now, teacher) is some(position) { now.assign(teacher, position) }
+}
+
+// The search for shifts isn't proved, so each one is checked here.
+fn make_shift(roster: Roster, is_open: [Bool], edit now: Staffing, shift: Shift) {
+  require now.position_of[shift.teacher] is some(from) and is_open[from]
+  require is_open[shift.to] and now.holder_of[shift.to] is none
+  require roster.is_qualified(shift.teacher, shift.to)
+
+  now.assign(shift.teacher, shift.to)
 }
 
 // The position of the least senior colleague whom the teacher may displace, and could replace.

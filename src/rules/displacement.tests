@@ -1,4 +1,5 @@
-import ./sample
+import random
+import ./sample { Drawn }
 
 // Where each teacher who doesn't stay in place ends up, most senior first.
 fn moves(lines: [Str], allows_displacement: Bool = true) -> Text {
@@ -56,4 +57,55 @@ test "nobody displaces an equal or a senior" {
 test "a contract may offer vacancies alone" {
   lines = ["cut p0: bo 50", "cut p1: ann 90", "p2: cy 10", "p3"]
   expect moves(lines, allows_displacement: false) == "ann p3, bo out"
+}
+
+test "teachers change vacancies if that saves a colleague from being displaced" {
+  expect moves([
+    "cut p0: ann 90 math art",
+    "cut p1: bo 80 art esl",
+    "cut p2: cy 70 math",
+    "p3 math: di 10",
+    "p4 math",
+    "p5 art",
+    "p6 esl",
+  ]) == "ann p5, bo p6, cy p4"
+}
+
+test "nobody gives up their only vacancy for a junior" {
+  expect moves(["cut p0: ann 90 math art", "cut p1: bo 80 math", "p2 art: cy 10", "p3 math"])
+    == "ann p3, bo out"
+}
+
+// Tries every way of giving each of the teachers one of the free positions.
+fn can_all_fit(roster: Roster, teachers: [Size], free: [Size]) -> Bool {
+  first = teachers.first() else return true
+  free.any(position => {
+    roster.positions[position].requires.all(code => roster.teachers[first].credentials.has(code))
+      and can_all_fit(roster, teachers[1..], free.filter(other => other != position))
+  })
+}
+
+// The seed draws a busy district, since shifts need several cuts and vacancies at once.
+test "a teacher gets a vacancy whenever any sharing of them with their seniors would allow it" (
+  seed: u64,
+) {
+  var rng = random.new(seed), drawn = List<Drawn>()
+  for _ in 0..5 {
+    drawn.push(Drawn { requires: [1, 2, 4, 3][rng.below(4)], holder: none, is_cut: false })
+    for is_cut in [true, false] {
+      drawn.push(Drawn { requires: rng.below(8), holder: (1 + rng.below(6), rng.below(8)), is_cut })
+    }
+  }
+
+  given = sample.generated(drawn, allows_displacement: true)
+  (before, after) = (given.roster.staffing, follow_cuts(given.roster, given.is_cut))
+  free: List<Size> = [0, 3, 6, 9, 12]
+  var seated = List<Size>()
+  for teacher, held in after.position_of {
+    if held == before.position_of[teacher] { continue }
+    got_vacancy = held is some(position) and free.has(position)
+    seated.push(teacher)
+    expect got_vacancy == can_all_fit(given.roster, seated, free)
+    if not got_vacancy { _ = seated.pop() }
+  }
 }

@@ -49,3 +49,23 @@ fn parse_teacher(text: Str) -> Teacher {
     credentials: words[2..].map(code => HeldCredential { code }),
   }
 }
+
+// A generated position. There are few values, so that teachers often tie and compete.
+pub data Drawn { requires: Subjects, holder: (Days, Subjects)?, is_cut: Bool }
+pub type Days = Int where 1 <= it <= 6
+pub type Subjects = Int where 0 <= it <= 7  // A bit for each of three credentials.
+
+pub fn generated(drawn: [Drawn], allows_displacement: Bool) -> Sample {
+  var lines = List<Text>()
+  for at, one in drawn {
+    var line = "{if one.is_cut { "cut " } else { "" }}p{at} {subject_names(one.requires)}"
+    if one.holder is some((days, holds)) { line.add(": t{at} {days} {subject_names(holds)}") }
+    lines.push(line)
+  }
+
+  district(lines.map(line => line[..]), allows_displacement)
+}
+
+fn subject_names(subjects: Subjects) -> Str {
+  ["", "art", "esl", "art esl", "math", "art math", "esl math", "art esl math"][subjects]
+}
