@@ -2,6 +2,7 @@
 import time { Date }
 import ./contract { Contract }
 import ./names { Code }
+import ./proposal { Proposal, Reassignment }
 import ./roster { Position, Roster }
 import ./service { Appointment }
 import ./teacher { HeldCredential, Teacher }
@@ -68,4 +69,24 @@ pub fn generated(drawn: [Drawn], allows_displacement: Bool) -> Sample {
 
 fn subject_names(subjects: Subjects) -> Str {
   ["", "art", "esl", "art esl", "math", "art math", "esl math", "art esl math"][subjects]
+}
+
+// A proposal to make the sample's cuts. Its moves are written as in "ann p1, bo p2".
+pub fn Sample.propose(self, layoffs: Str, moves: Str?) -> Proposal {
+  var cuts = List<Code>()
+  for at, position in @roster.positions {
+    if @is_cut[at] { cuts.push(position.code) }
+  }
+
+  Proposal {
+    effective_on: Date.from_day_number(0),
+    cuts,
+    layoffs: codes(layoffs),
+    reassignments: moves.map(text => parse_moves(text)),
+  }
+}
+
+fn parse_moves(text: Str) -> List<Reassignment> {
+  words = codes(text.replace(",", " "))
+  words.chunks(2).map(pair => Reassignment { teacher: pair[0], position: pair[1] })
 }
