@@ -68,6 +68,11 @@ pub spec fn Roster.has_every_credential(self, teacher: Int, position: Int) -> Bo
     }
 }
 
+pub fn Roster.missing_credentials(self, teacher: Size, position: Size) -> List<Code> {
+  held = @teachers[teacher].credentials
+  @positions[position].requires.filter(credential => not held.has(credential))
+}
+
 // It's false of two teachers who are tied.
 pub fn Roster.outranks(self, teacher: Size, other: Size) -> Bool {
   @teachers[teacher].rank < @teachers[other].rank

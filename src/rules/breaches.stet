@@ -1,0 +1,104 @@
+// The ways in which a district's plan may wrong one teacher. `lawful` is who would hold what if the
+// contract were followed.
+import ./proposal { Plan }
+import ./roster { Roster }
+import ./staffing { Staffing }
+
+pub type Breach =
+  | contract_keeps_teacher(position: Size)
+  | vacancy_not_offered(position: Size)
+  | junior_kept(junior: Size, position: Size?)
+  | displaced_without_right(newcomer: Size, position: Size)
+  | displaced_despite_vacancy(newcomer: Size, vacancy: Size)
+  | missing_credential(position: Size)
+  | left_without_position
+
+pub fn against(roster: Roster, lawful: Staffing, plan: Plan, teacher: Size) -> List<Breach> {
+  var found = in_displacement(roster, lawful, plan, teacher)
+  if plan.is_laid_off[teacher] {
+    found.append(in_layoff(roster, lawful, plan, teacher))
+  } else if in_placement(roster, plan, teacher) is some(breach) {
+    found.push(breach)
+  }
+
+  found
+}
+
+fn in_displacement(roster: Roster, lawful: Staffing, plan: Plan, teacher: Size) -> List<Breach> {
+  proposed = plan.staffing else return []
+  position = roster.staffing.position_of[teacher] else return []
+  newcomer = proposed.holder_of[position] else return []
+  if newcomer == teacher { return [] }
+
+  var found = List<Breach>()
+  if not roster.may_displace(newcomer, teacher) {
+    found.push(:displaced_without_right(newcomer, position))
+  }
+
+  if vacancy_for(roster, lawful, plan, newcomer) is some(vacancy) {
+    found.push(:displaced_despite_vacancy(newcomer, vacancy))
+  }
+
+  found
+}
+
+fn in_placement(roster: Roster, plan: Plan, teacher: Size) -> Breach? {
+  proposed = try plan.staffing
+  former = try roster.staffing.position_of[teacher]
+  position = proposed.position_of[teacher] else return :left_without_position
+  if position == former or roster.is_qualified(teacher, position) { return none }
+  :missing_credential(position)
+}
+
+fn in_layoff(roster: Roster, lawful: Staffing, plan: Plan, teacher: Size) -> List<Breach> {
+  var found = List<Breach>()
+  if lawful.position_of[teacher] is some(position) { found.push(:contract_keeps_teacher(position)) }
+  if unused_vacancy(roster, plan, teacher) is some(position) {
+    found.push(:vacancy_not_offered(position))
+  }
+
+  if junior_kept(roster, lawful, plan, teacher) is some(breach) { found.push(breach) }
+  found
+}
+
+fn unused_vacancy(roster: Roster, plan: Plan, teacher: Size) -> Size? {
+  roster.suitable_vacancy(try plan.staffing, plan.is_cut, teacher)
+}
+
+// A vacancy that the plan leaves unused, or else one that the contract gives to this teacher.
+fn vacancy_for(roster: Roster, lawful: Staffing, plan: Plan, teacher: Size) -> Size? {
+  if unused_vacancy(roster, plan, teacher) is some(unused) { return unused }
+  position = try lawful.position_of[teacher]
+  if roster.staffing.holder_of[position] is none { position } else { none }
+}
+
+// Finds the least senior colleague whom the district keeps in work that the teacher could claim.
+fn junior_kept(roster: Roster, lawful: Staffing, plan: Plan, teacher: Size) -> Breach? {
+  for junior in reverse teacher + 1..roster.teachers.size {
+    if plan.is_laid_off[junior] or not roster.outranks(teacher, junior) { continue }
+    if planned_position(roster, lawful, plan, junior) is some(position) {
+      is_newcomer = roster.staffing.holder_of[position] != junior
+      if (is_newcomer or roster.allows_displacement) and roster.is_qualified(teacher, position) {
+        return :junior_kept(junior, position)
+      }
+    } else if roster.has_lost_position(lawful, junior) and could_stand_in(roster, teacher, junior) {
+      return :junior_kept(junior, none)
+    }
+  }
+
+  none
+}
+
+// Where a teacher whom the district keeps would work. A bare layoff list doesn't say, so they're
+// taken to stay where they are, unless that's cut or the contract gives them another position.
+fn planned_position(roster: Roster, lawful: Staffing, plan: Plan, teacher: Size) -> Size? {
+  if plan.staffing is some(proposed) { return proposed.position_of[teacher] }
+  position = try roster.staffing.position_of[teacher]
+  is_moved = lawful.position_of[teacher] is some(given) and given != position
+  if plan.is_cut[position] or is_moved { none } else { position }
+}
+
+// Whether the teacher is qualified for any position that the other is.
+fn could_stand_in(roster: Roster, teacher: Size, other: Size) -> Bool {
+  roster.teachers[other].credentials.all(code => roster.teachers[teacher].credentials.has(code))
+}

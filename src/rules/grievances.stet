@@ -1,0 +1,133 @@
+// Possible grievances, worded for a representative.
+import json { Json }
+import sql { Row }
+import ./breaches { Breach }
+import ./names { Code }
+import ./proposal { Plan }
+import ./roster { Roster }
+import ./staffing { Staffing }
+
+pub type Ground =
+  | contract_keeps_teacher
+  | vacancy_not_offered
+  | junior_kept
+  | displaced_without_right
+  | displaced_despite_vacancy
+  | missing_credential
+  | left_without_position
+
+pub Ground is Json
+pub Ground is Row
+
+pub data Grievance is Json, Row {
+  ground: Ground,
+  teacher: Code,
+  position: Code? = none,
+  colleague: Code? = none,
+  explanation: Text,
+}
+
+// The most senior teacher's come first.
+pub fn find(roster: Roster, lawful: Staffing, plan: Plan) -> List<Grievance> {
+  claim reports_wrongful_layoffs(roster, lawful, plan, result, roster.teachers.size)
+
+  var found = List<Grievance>()
+  for teacher in 0..roster.teachers.size {
+    invariant reports_wrongful_layoffs(roster, lawful, plan, found, teacher)
+
+    wrongs = breaches.against(roster, lawful, plan, teacher)
+    found.append(wrongs.map(breach => describe(roster, teacher, breach)))
+  }
+
+  found
+}
+
+// Each of the first `count` teachers has a grievance, if the plan lays them off and the contract
+// doesn't.
+spec fn reports_wrongful_layoffs(
+  roster: Roster,
+  lawful: Staffing,
+  plan: Plan,
+  found: [Grievance],
+  count: Int,
+) -> Bool {
+  every at, teacher in roster.teachers {
+    if at < count
+        and plan.is_laid_off.get(at) is some(true)
+        and lawful.position_of.get(at) is some(some(_)) {
+      any one in found {
+        one.teacher == teacher.code and one.ground is :contract_keeps_teacher
+      }
+    }
+  }
+}
+
+fn describe(roster: Roster, at: Size, breach: Breach) -> Grievance {
+  (teacher, who) = (roster.teachers[at].code, person(roster, at))
+  match breach {
+    :contract_keeps_teacher(position) => Grievance {
+      ground: :contract_keeps_teacher,
+      teacher,
+      position: roster.positions[position].code,
+      explanation: "{who} is laid off, but under the contract would hold {post(roster, position)}.",
+    }
+    :vacancy_not_offered(position) => Grievance {
+      ground: :vacancy_not_offered,
+      teacher,
+      position: roster.positions[position].code,
+      explanation: "{who} is laid off, but could fill {post(roster, position)}, which is left vacant.",
+    }
+    :junior_kept(junior, position) => Grievance {
+      ground: :junior_kept,
+      teacher,
+      position: position.map(known => roster.positions[known].code),
+      colleague: roster.teachers[junior].code,
+      explanation: "{who} is laid off, but could take the place of {person(roster, junior)}.",
+    }
+    :displaced_without_right(newcomer, position) => Grievance {
+      ground: :displaced_without_right,
+      teacher,
+      position: roster.positions[position].code,
+      colleague: roster.teachers[newcomer].code,
+      explanation: "{who} is displaced by {person(roster, newcomer)}, {why_not_allowed(roster)}.",
+    }
+    :displaced_despite_vacancy(newcomer, vacancy) => Grievance {
+      ground: :displaced_despite_vacancy,
+      teacher,
+      position: roster.positions[vacancy].code,
+      colleague: roster.teachers[newcomer].code,
+      explanation: "{who} is displaced by {person(roster, newcomer)}, "
+        + "who could fill the vacancy in {post(roster, vacancy)}.",
+    }
+    :missing_credential(position) => Grievance {
+      ground: :missing_credential,
+      teacher,
+      position: roster.positions[position].code,
+      explanation: "{who} is moved to {post(roster, position)}, "
+        + "but lacks {roster.missing_credentials(at, position).join(" and ")}.",
+    }
+    :left_without_position => Grievance {
+      ground: :left_without_position,
+      teacher,
+      explanation: "{who} loses their position, but is neither reassigned nor on the layoff list.",
+    }
+  }
+}
+
+fn person(roster: Roster, at: Size) -> Text {
+  teacher = roster.teachers[at]
+  "{teacher.name} (rank {teacher.rank}, {teacher.service_days.with_noun("day", "days")})"
+}
+
+fn post(roster: Roster, at: Size) -> Text {
+  position = roster.positions[at]
+  "position {position.code} ({position.title} at {position.school})"
+}
+
+fn why_not_allowed(roster: Roster) -> Str {
+  if roster.allows_displacement {
+    "who isn't more senior"
+  } else {
+    "but the contract allows no displacement"
+  }
+}

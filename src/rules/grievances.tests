@@ -1,0 +1,77 @@
+import ./displacement
+import ./sample { Drawn, Sample }
+
+fn raised(given: Sample, layoffs: Str, moves: Str?) -> List<Grievance> {
+  lawful = displacement.follow_cuts(given.roster, given.is_cut)
+  find(given.roster, lawful, given.propose(layoffs, moves).plan(given.roster))
+}
+
+// Each as its teacher, its ground, and any colleague and position.
+fn grounds(given: Sample, layoffs: Str, moves: Str?) -> List<Text> {
+  raised(given, layoffs, moves).map(one => {
+    "{one.teacher} {one.ground.name} {one.colleague else "-"} {one.position else "-"}"
+  })
+}
+
+test "a senior is laid off in place of the junior whom they could displace" {
+  given = sample.district(["cut p0: ann 90 math", "p1 math: bo 50", "p2 art: cy 30"])
+  expect grounds(given, "bo", none).is_empty()
+  expect grounds(given, "ann", none) == ["ann contract_keeps_teacher - p1", "ann junior_kept bo p1"]
+  expect raised(given, "ann", none)[0].explanation
+    == "ANN (rank 1, 90 days) is laid off, but under the contract would hold position p1 (Teacher at Elm)."
+}
+
+test "the contract lays off two, and the district spares only the junior" {
+  given = sample.district(["cut p0: ann 90 math art", "cut p1: bo 50 math", "cut p2: cy 30 esl"])
+  expect grounds(given, "ann cy", none) == ["ann junior_kept bo -"]
+  expect grounds(given, "ann bo", none).is_empty()
+}
+
+test "a vacancy is left unused" {
+  given = sample.district(["cut p0: ann 90 math", "p1: bo 50", "p2 math"])
+  expect grounds(given, "bo", "ann p1")
+    == ["bo displaced_despite_vacancy ann p2", "bo contract_keeps_teacher - p1"]
+  expect grounds(given, "ann", "").has("ann vacancy_not_offered - p2")
+}
+
+test "a teacher is displaced by someone who could have had a vacancy" {
+  given = sample.district(["cut p0: ann 90 math", "p1: bo 50 art math", "p2 math", "p3 art"])
+  for moves in ["ann p1, bo p3", "ann p1, bo p2"] {
+    expect grounds(given, "", moves) == ["bo displaced_despite_vacancy ann p2"]
+  }
+}
+
+test "a teacher is displaced by a junior, by an equal, or against the contract" {
+  (days, allows_displacement) = each((49, true), (50, true), (51, false))
+  given = sample.district(["cut p0: ann {days}", "p1: bo 50 art", "p2 art"], allows_displacement)
+  expect grounds(given, "", "ann p1, bo p2") == ["bo displaced_without_right ann p1"]
+}
+
+test "a teacher is moved without a credential, or is forgotten" {
+  given = sample.district(["cut p0: ann 90 math", "p1 math esl"])
+  expect grounds(given, "", "ann p1") == ["ann missing_credential - p1"]
+  expect raised(given, "", "ann p1")[0].explanation.ends_with("but lacks esl.")
+  expect grounds(given, "", "") == ["ann left_without_position - -"]
+}
+
+test "a lawful choice that differs from the service's is no grievance" {
+  expect grounds(sample.district(["cut p0: ann 90", "p1", "p2"]), "", "ann p2").is_empty()
+}
+
+test "a district that follows the contract gets no grievances" (
+  drawn: List<Drawn>,
+  allows_displacement: Bool,
+) {
+  given = sample.generated(drawn, allows_displacement)
+  var layoffs = "", moves = ""
+  for at, held in displacement.follow_cuts(given.roster, given.is_cut).position_of {
+    teacher = given.roster.teachers[at].code
+    match held {
+      some(position) => moves.add("{teacher} {given.roster.positions[position].code}, ")
+      none => layoffs.add("{teacher} ")
+    }
+  }
+
+  expect grounds(given, layoffs, none).is_empty()
+  expect grounds(given, layoffs, moves).is_empty()
+}
