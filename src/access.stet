@@ -1,36 +1,98 @@
 // Who is calling, and which rows they may reach. A statement takes each table from one of these
 // functions, so a handler can't forget the rule.
 
+import error
 import json { Json }
 import keys
-import sql { Row }
+import sql { Everyone, Row, Rows, Writable }
 import server/auth
-import server/http { Staff }
+import server/db { Tx }
+import server/http { SignedIn, Staff }
 import server/tables
+import server/verbs
+import ./rules/names { Code }
 
-// ## Callers
+// ## Signing in
 
 // In order of rank, since the library knows a role by its number.
 pub type Role = member | representative | staff
 pub Role is Json
 pub Role is Row
 
-// The admin's token is a setting.
+data TokenOwner is Row { id: Int, role: Role }
+
+// The admin's token is a setting, and has no account. Every other is stored, as its hash.
 pub fn sign_in(request: http.SignInRequest, admin_token: keys.Key) -> auth.SignIn<Text> {
   proof = auth.verify_key("ADMIN_TOKEN", request.bearer(), admin_token) catch e {
     return auth.key_unavailable(e)
   }
 
-  auth.by_proof_lookup(proof, _ => :found("admin", Int(Role.staff)))
+  if proof is not none {
+    return auth.by_proof_lookup(proof, _ => :found("admin", Int(Role.staff)))
+  }
+
+  auth.by_hash(request.bearer(), hash => {
+    owner = Accounts.whole().find_by_token<TokenOwner>("token_hash", hash) else return :unknown
+    :found("{owner.id}", Int(owner.role))
+  })
 }
 
-// ## Tables
+// ## Callers
+
+// Permission to read one district's records.
+pub check District { pub code: Code }
+
+// Union staff, who may change the records of the district in the path.
+pub check Editor { pub district: District }
+
+// Union staff, or a representative of the district in the path.
+pub check Officer { pub district: District }
+
+data InDistrict { district: Code }
+
+pub Editor is verbs.Caller<Text> {
+  checks = ["staff"]
+
+  fn admit(take _by: Staff<Text>, given: InDistrict, edit tx: Tx) -> Editor {
+    Editor { district: find_district(edit tx, Districts.rows().read_only(), given.district) }
+  }
+}
+
+pub Officer is verbs.Caller<Text> {
+  checks = ["representative"]
+  role = Int(Role.representative)
+  may_write = false
+
+  fn admit(take by: SignedIn<Text>, given: InDistrict, edit tx: Tx) -> Officer {
+    Officer { district: find_district(edit tx, visible_districts(by), given.district) }
+  }
+}
+
+fn find_district(edit tx: Tx, among: Rows<Districts>, code: Code) -> District {
+  District { code: error.found(tx.one<Code>("select code from {among} where code = {code}")) }
+}
+
+// ## The union's tables
+
+pub type Accounts {}
+
+Accounts is tables.OfMember {
+  name = "account"
+  member_column = "id"
+}
+
+pub fn accounts(staff: Staff<Text>) -> Writable<Accounts, Everyone> {
+  Accounts.whole().for_staff(staff)
+}
 
 pub type Districts {}
+Districts is tables.Shared { name = "district" }
 
-Districts is tables.Shared {
-  name = "district"
-  fixed = ["code"]
+pub fn districts(_: Staff<Text>) -> Writable<Districts, Everyone> { Districts.rows() }
+
+// Staff see every district, and others only their own.
+pub fn visible_districts(user: SignedIn<Text>) -> Rows<Districts> {
+  if user.role == Int(Role.staff) { return Districts.rows().read_only() }
+  own = Accounts.readable(user.owner())
+  Districts.rows().where("code in (select account.district_code from {own})").read_only()
 }
-
-pub fn districts(_: Staff<Text>) -> sql.Writable<Districts, sql.Everyone> { Districts.rows() }

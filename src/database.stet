@@ -20,5 +20,17 @@ pub Migrations is db.Schema {
           tie_breakers text[] not null)
         """,
     ),
+    db.step(
+      "create_account",
+      """
+        create table account (
+          id bigserial primary key,
+          name text not null,
+          role text not null,
+          district_code text references district,
+          token_hash bytea unique,
+          constraint only_staff_lack_district check ((role = 'staff') = (district_code is null)))
+        """,
+    ),
   ]
 }

@@ -1,14 +1,23 @@
 // Staff enter each district, with the terms of its contract.
 import json { Json }
-import server/db { Tx }
-import server/http { Staff }
+import sql { Row }
+import server/db { Page, Tx }
+import server/http { SignedIn, Staff }
 import server/verbs { Verbs }
 import ./access
+import ./api { Paging }
 import ./rules/contract { Contract }
 import ./rules/names { Code, Name }
 
 pub fn add_routes(edit router: http.Router<Text>) {
+  router.read("GET /districts", list_districts)
   router.change("PUT /districts/:district", save_district)
+}
+
+data Listed is Json, Row { code: Code, name: Name, contract: Contract }
+
+fn list_districts(user: SignedIn<Text>, paging: Paging) -> Page<Listed> {
+  db.page<Listed>(access.visible_districts(user), "code", paging.page())
 }
 
 data DistrictForm is Json { name: Name, contract: Contract }

@@ -1,6 +1,6 @@
 import keys
 import server/scenarios { anonymous }
-import ./scene { admin, with_server }
+import ./scene { add_district, admin, sign_up, with_server }
 
 with scenarios
 with Keys, keys.KeyChecks = scene.secrets()
@@ -20,5 +20,18 @@ test "a contract can't have an unknown or repeated tie breaker" {
     for wrong in [`"coin_toss"`, `"earlier_hire","earlier_hire"`] {
       expect admin().put("/districts/north", north.replace(`"earlier_hire"`, wrong)).status() == 400
     }
+  })
+}
+
+test "staff see every district, and a representative sees theirs as it was last entered" {
+  with_server(() => {
+    for code in ["north", "south"] { add_district(code) }
+    expect admin().put("/districts/north", north).status() == 204
+    expect admin().get("/districts").int_at("items.size") == 2
+
+    seen = sign_up("rae", :representative, "north").get("/districts")
+    expect seen.int_at("items.size") == 1
+    expect seen.json_at("items.0.contract")
+      == `{"allows_displacement":true,"tie_breakers":["earlier_hire"]}`
   })
 }

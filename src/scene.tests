@@ -1,9 +1,11 @@
 // Helpers for the tests that run the real server beside an empty database, on a simulated network
 // and clock. The clock starts on 2027-03-01.
+import json
 import keys { FakeKeys }
 import server/db { Schema }
 import server/scenarios { TestClient, as_user }
 import server/test_db
+import ./access { Role }
 import ./database
 import ./main
 
@@ -21,3 +23,18 @@ pub fn with_token(name: Str, token: Str) -> TestClient {
 }
 
 pub fn admin() -> TestClient { with_token("admin", admin_token) }
+
+pub fn sign_up(name: Str, role: Role, district: Str? = none) -> TestClient {
+  var body = json.object().put("name", name).put("role", role)
+  if district is some(code) { body = body.put("district", code) }
+  id = admin().post("/accounts", body.finish()).int_at("id")
+  with_token(name, admin().post("/accounts/{id}/token", "").text_at("token"))
+}
+
+pub fn add_district(code: Str, allows_displacement: Bool = true) {
+  contract = json.object()
+    .put("allows_displacement", allows_displacement)
+    .put("tie_breakers", ["lower_lottery_number"])
+  body = json.object().put("name", code).object("contract", contract).finish()
+  expect admin().put("/districts/{code}", body).status() == 204
+}

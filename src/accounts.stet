@@ -1,0 +1,54 @@
+// Staff add and remove accounts, and hand out their tokens.
+import error
+import json { Json }
+import sql { Row }
+import server/auth
+import server/db { Page, Tx }
+import server/http { Created, Staff }
+import server/row
+import server/verbs { Verbs }
+import ./access { Role }
+import ./api { Paging }
+import ./rules/names { Code, Name }
+
+pub fn add_routes(edit router: http.Router<Text>) {
+  router.read("GET /accounts", list_accounts)
+  router.change("POST /accounts", add_account)
+  router.change("DELETE /accounts/:id", remove_account)
+
+  // A token is never stored, so a retry can't be sent the same one. It gets a new one.
+  router.change("POST /accounts/:id/token", replace_token, key: :ignored)
+}
+
+data Account is Json { id: Int, name: Name, role: Role, district: Code? }
+Account is Row { district as "district_code" }
+
+fn list_accounts(staff: Staff<Text>, paging: Paging) -> Page<Account> {
+  db.page<Account>(access.accounts(staff), "id", paging.page())
+}
+
+data NewAccount is Json { name: Name, role: Role, district: Code? = none }
+data Added is Json, Row { id: Int }
+
+fn add_account(staff: Staff<Text>, edit tx: Tx, new: NewAccount) -> Created<Added> {
+  error.check(
+    (new.district is none) == (new.role is :staff),
+    "Staff have no district, and everyone else needs one.",
+  )
+
+  Created(row.required(tx.execute_one<Added>("""
+    insert into {access.accounts(staff)} (name, role, district_code)
+    values ({new.name}, {new.role}, {new.district}) returning id
+    """)))
+}
+
+fn remove_account(staff: Staff<Text>, edit tx: Tx, id: Int) {
+  tx.must_change("delete from {access.accounts(staff)} where id = {id}")
+}
+
+// The account's last token stops working.
+fn replace_token(staff: Staff<Text>, edit tx: Tx, id: Int) -> http.Response {
+  token = auth.new_token()
+  tx.must_change("update {access.accounts(staff)} set token_hash = {token.hash} where id = {id}")
+  http.json_with_token(201, "token", token)
+}

@@ -1,0 +1,29 @@
+import keys
+import server/scenarios
+import ./scene { add_district, admin, sign_up, with_server }
+
+with scenarios
+with Keys, KeyChecks = scene.secrets()
+
+test "only staff hand out tokens, and a token ends when it's replaced or its account is removed" {
+  with_server(() => {
+    add_district("north")
+    (rae, sam) = (sign_up("rae", :representative, "north"), sign_up("sam", :staff))
+    expect rae.post("/accounts/1/token", "").status() == 403
+    expect sam.post("/accounts/1/token", "").status() == 201
+    expect rae.get("/districts").status() == 401
+
+    expect admin().delete("/accounts/2").status() == 204
+    expect sam.get("/districts").status() == 401
+    expect admin().get("/accounts").json_at("items")
+      == `[{"id":1,"name":"rae","role":"representative","district":"north"}]`
+  })
+}
+
+test "a representative needs a district that exists" {
+  with_server(() => {
+    expect admin().post("/accounts", `{"name":"rae","role":"representative"}`).status() == 400
+    nowhere = `{"name":"rae","role":"representative","district":"nowhere"}`
+    expect admin().post("/accounts", nowhere).status() == 409
+  })
+}
