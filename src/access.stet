@@ -96,3 +96,12 @@ pub fn visible_districts(user: SignedIn<Text>) -> Rows<Districts> {
   own = Accounts.readable(user.owner())
   Districts.rows().where("code in (select account.district_code from {own})").read_only()
 }
+
+pub type Credentials {}
+Credentials is tables.Shared { name = "credential" }
+
+pub fn credentials() -> Rows<Credentials> { Credentials.rows().read_only() }
+
+pub fn editable_credentials(_: Staff<Text>) -> Writable<Credentials, Everyone> {
+  Credentials.rows()
+}

@@ -32,5 +32,11 @@ pub Migrations is db.Schema {
           constraint only_staff_lack_district check ((role = 'staff') = (district_code is null)))
         """,
     ),
+    db.step(
+      "create_credential",
+      """
+        create table credential (code text primary key, name text not null)
+        """,
+    ),
   ]
 }

@@ -11,12 +11,14 @@ import server/db { Db, Tx }
 import server/http
 import ./access { Role }
 import ./accounts
+import ./credentials
 import ./database
 import ./districts
 
 fn add_routes(edit router: http.Router<Text>) {
   districts.add_routes(edit router)
   accounts.add_routes(edit router)
+  credentials.add_routes(edit router)
   router.health("/healthz", () => true)
 }
 
