@@ -105,3 +105,29 @@ pub fn credentials() -> Rows<Credentials> { Credentials.rows().read_only() }
 pub fn editable_credentials(_: Staff<Text>) -> Writable<Credentials, Everyone> {
   Credentials.rows()
 }
+
+// ## A district's tables
+// A District can read its own rows of each, and an Editor can change them.
+
+fn District.rows<T: tables.Shared>(self) -> Writable<T, Everyone> {
+  T.rows().restrict_to("district_code = {@code}")
+}
+
+pub type Teachers {}
+Teachers is tables.Shared { name = "teacher" }
+pub fn District.teachers(self) -> Rows<Teachers> { @rows<Teachers>().read_only() }
+pub fn Editor.teachers(self) -> Writable<Teachers, Everyone> { @district.rows() }
+
+pub type Appointments {}
+Appointments is tables.Shared { name = "appointment" }
+pub fn District.appointments(self) -> Rows<Appointments> { @rows<Appointments>().read_only() }
+pub fn Editor.appointments(self) -> Writable<Appointments, Everyone> { @district.rows() }
+
+pub type HeldCredentials {}
+HeldCredentials is tables.Shared { name = "held_credential" }
+
+pub fn District.held_credentials(self) -> Rows<HeldCredentials> {
+  @rows<HeldCredentials>().read_only()
+}
+
+pub fn Editor.held_credentials(self) -> Writable<HeldCredentials, Everyone> { @district.rows() }

@@ -38,5 +38,31 @@ pub Migrations is db.Schema {
         create table credential (code text primary key, name text not null)
         """,
     ),
+    db.step(
+      "create_teacher",
+      """
+        create table teacher (
+          district_code text not null references district,
+          code text not null,
+          name text not null,
+          lottery_number bigint,
+          primary key (district_code, code));
+        create table appointment (
+          district_code text not null,
+          teacher_code text not null,
+          first_day date not null,
+          last_day date check (first_day <= last_day),
+          foreign key (district_code, teacher_code) references teacher on delete cascade);
+        create index appointment_by_teacher on appointment (district_code, teacher_code);
+        create table held_credential (
+          district_code text not null,
+          teacher_code text not null,
+          code text not null references credential,
+          valid_from date,
+          valid_until date check (valid_from <= valid_until),
+          foreign key (district_code, teacher_code) references teacher on delete cascade);
+        create index held_credential_by_teacher on held_credential (district_code, teacher_code)
+        """,
+    ),
   ]
 }

@@ -14,11 +14,13 @@ import ./accounts
 import ./credentials
 import ./database
 import ./districts
+import ./teachers
 
 fn add_routes(edit router: http.Router<Text>) {
   districts.add_routes(edit router)
   accounts.add_routes(edit router)
   credentials.add_routes(edit router)
+  teachers.add_routes(edit router)
   router.health("/healthz", () => true)
 }
 

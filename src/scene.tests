@@ -38,3 +38,9 @@ pub fn add_district(code: Str, allows_displacement: Bool = true) {
   body = json.object().put("name", code).object("contract", contract).finish()
   expect admin().put("/districts/{code}", body).status() == 204
 }
+
+pub fn add_credentials() {
+  for code in ["art", "esl", "math"] {
+    expect admin().put("/credentials/{code}", `{"name":"A subject"}`).status() == 204
+  }
+}

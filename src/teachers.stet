@@ -1,0 +1,89 @@
+// Staff enter each teacher's service history and credentials.
+import error
+import json { Json }
+import sql { Row }
+import server/db { Page, Tx }
+import server/http
+import server/verbs { Verbs }
+import ./access { District, Editor, Officer }
+import ./api { Paging }
+import ./credentials as catalog
+import ./rules/names { Code, Name }
+import ./rules/service { Appointment }
+import ./rules/teacher { HeldCredential, Teacher }
+
+pub fn add_routes(edit router: http.Router<Text>) {
+  router.query("GET /districts/:district/teachers", list_teachers)
+  router.query("GET /districts/:district/teachers/:teacher", show_teacher)
+  router.change("PUT /districts/:district/teachers/:teacher", save_teacher)
+  router.change("DELETE /districts/:district/teachers/:teacher", remove_teacher)
+}
+
+data TeacherRow is Json, Row { code: Code, name: Name, lottery_number: Int? }
+data AppointmentRow is Row { district_code: Code, teacher_code: Code, appointment: Appointment }
+data CredentialRow is Row { district_code: Code, teacher_code: Code, held: HeldCredential }
+
+fn TeacherRow.with_history(
+  self,
+  take appointments: List<Appointment>,
+  take credentials: List<HeldCredential>,
+) -> Teacher {
+  Teacher { code: @code, name: @name, lottery_number: @lottery_number, appointments, credentials }
+}
+
+fn list_teachers(officer: Officer, edit tx: Tx, paging: Paging) -> Page<TeacherRow> {
+  tx.page<TeacherRow>(officer.district.teachers(), "code", paging.page())
+}
+
+fn show_teacher(officer: Officer, edit tx: Tx, teacher: Code) -> Teacher {
+  load(edit tx, officer.district, teacher)
+}
+
+fn load(edit tx: Tx, district: District, code: Code) -> Teacher {
+  found = error.found(tx.one<TeacherRow>("select * from {district.teachers()} where code = {code}"))
+  appointments = tx.all<Appointment>(
+    "select * from {district.appointments()} where teacher_code = {code} order by first_day, last_day"
+  )
+  credentials = tx.all<HeldCredential>(
+    "select * from {district.held_credentials()} where teacher_code = {code} order by code, valid_from"
+  )
+
+  found.with_history(appointments, credentials)
+}
+
+data TeacherForm is Json {
+  name: Name,
+  lottery_number: Int? = none,
+  appointments: List<Appointment>,
+  credentials: List<HeldCredential>,
+}
+
+// Replaces the whole of the teacher's record.
+fn save_teacher(editor: Editor, edit tx: Tx, teacher: Code, form: TeacherForm) {
+  catalog.refuse_unknown(edit tx, form.credentials.map(held => held.code))
+  district_code = editor.district.code
+  tx.execute("""
+    insert into {editor.teachers()} (district_code, code, name, lottery_number)
+    values ({district_code}, {teacher}, {form.name}, {form.lottery_number})
+    on conflict (district_code, code)
+      do update set name = excluded.name, lottery_number = excluded.lottery_number
+    """)
+
+  tx.execute("delete from {editor.appointments()} where teacher_code = {teacher}")
+  _ = tx.insert_all(
+    editor.appointments(),
+    form.appointments.map(appointment => {
+      AppointmentRow { district_code, teacher_code: teacher, appointment }
+    }),
+  )
+
+  tx.execute("delete from {editor.held_credentials()} where teacher_code = {teacher}")
+  _ = tx.insert_all(
+    editor.held_credentials(),
+    form.credentials.map(held => { CredentialRow { district_code, teacher_code: teacher, held } }),
+  )
+}
+
+fn remove_teacher(editor: Editor, edit tx: Tx, teacher: Code) {
+  tx.must_change("delete from {editor.teachers()} where code = {teacher}")
+}

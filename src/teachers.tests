@@ -1,0 +1,82 @@
+import keys
+import tasks
+import server/scenarios
+import ./scene { add_credentials, add_district, admin, with_server }
+
+with scenarios
+with Keys, KeyChecks = scene.secrets()
+
+const path: Str = "/districts/north/teachers/ann"
+
+fn record(appointments: Str = "", credentials: Str = "") -> Text {
+  `{"name":"Ann","appointments":[` + appointments + `],"credentials":[` + credentials + `]}`
+}
+
+fn with_district(steps: fn()) {
+  with_server(() => {
+    add_district("north")
+    add_credentials()
+    steps()
+  })
+}
+
+test "a teacher's record is entered, replaced whole and removed" {
+  with_district(() => {
+    history = `{"first_day":"2010-09-01","last_day":"2015-06-30"},{"first_day":"2014-09-01"}`
+    math = `{"code":"math","valid_until":"2030-06-30"}`
+    expect admin().put(path, record(`{"first_day":"2001-09-01"}`, `{"code":"art"}`)).status() == 204
+    expect admin().put(path, record(history, math)).status() == 204
+
+    saved = admin().get(path)
+    expect saved.json_at("appointments") == "[{history}]"
+      and saved.json_at("credentials") == "[{math}]"
+    expect admin().get("/districts/north/teachers").json_at("items")
+      == `[{"code":"ann","name":"Ann"}]`
+    expect admin().delete(path).status() == 204 and admin().get(path).status() == 404
+  })
+}
+
+test "two districts can use the same employee number" {
+  with_district(() => {
+    add_district("south")
+    expect admin().put(path, record(`{"first_day":"2001-09-01"}`)).status() == 204
+    expect admin().put("/districts/south/teachers/ann", record()).status() == 204
+    expect admin().delete("/districts/south/teachers/ann").status() == 204
+    expect admin().get(path).int_at("appointments.size") == 1
+  })
+}
+
+test "a record with impossible dates or an unknown credential is refused" {
+  with_district(() => {
+    for wrong in [
+      record(`{"first_day":"2020-01-02","last_day":"2020-01-01"}`),
+      record(`{"first_day":"2021-02-29"}`),
+      record(`{"first_day":"0000-01-01"}`),
+      record(credentials: `{"code":"math","valid_until":"0000-01-01"}`),
+      record(credentials: `{"code":"math","valid_from":"2020-01-02","valid_until":"2020-01-01"}`),
+    ] {
+      expect admin().put(path, wrong).status() == 400
+    }
+
+    misspelled = admin().put(path, record(credentials: `{"code":"Math"}`))
+    expect misspelled.status() == 422
+      and misspelled.text_at("error") == "Math: isn't a known credential"
+    expect admin().put("/districts/nowhere/teachers/ann", record()).status() == 404
+    expect admin().get(path).status() == 404
+  })
+}
+
+test "records that are saved at the same time aren't mixed" {
+  with_district(() => {
+    histories = [`{"first_day":"2001-09-01"}`, `{"first_day":"2002-09-01"}`]
+    held = [`{"code":"art"}`, `{"code":"math"}`]
+    expect tasks.map_index(2, i => admin().put(path, record(histories[i], held[i])).status())
+      == [204, 204]
+
+    saved = admin().get(path)
+    expect [0, 1].any(i => {
+      saved.json_at("appointments") == "[{histories[i]}]"
+        and saved.json_at("credentials") == "[{held[i]}]"
+    })
+  })
+}
