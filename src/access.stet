@@ -131,3 +131,8 @@ pub fn District.held_credentials(self) -> Rows<HeldCredentials> {
 }
 
 pub fn Editor.held_credentials(self) -> Writable<HeldCredentials, Everyone> { @district.rows() }
+
+pub type Positions {}
+Positions is tables.Shared { name = "school_position" }
+pub fn District.positions(self) -> Rows<Positions> { @rows<Positions>().read_only() }
+pub fn Editor.positions(self) -> Writable<Positions, Everyone> { @district.rows() }

@@ -1,6 +1,5 @@
 // The credentials that a teacher can hold or a position can require. Each has to be entered here
 // first, since a misspelled one would quietly make a teacher look unqualified.
-import error
 import json { Json }
 import sql { Row }
 import server/db { Page, Tx }
@@ -33,8 +32,5 @@ fn save_credential(staff: Staff<Text>, edit tx: Tx, credential: Code, form: Cred
 pub fn refuse_unknown(edit tx: Tx, codes: [Code]) {
   known = tx.all<Code>("select code from {access.credentials()} where code = any({codes})")
   unknown = codes.first_where(code => not known.has(code)) else return
-  fail error.with_field(
-    error.new(422, "isn't a known credential", code: "unknown_credential"),
-    unknown,
-  )
+  fail api.unprocessable(unknown, "isn't a known credential", code: "unknown_credential")
 }

@@ -64,5 +64,20 @@ pub Migrations is db.Schema {
         create index held_credential_by_teacher on held_credential (district_code, teacher_code)
         """,
     ),
+    db.step(
+      "create_position",
+      """
+        create table school_position (
+          district_code text not null references district,
+          code text not null,
+          school text not null,
+          title text not null,
+          requires text[] not null,
+          holder text,
+          primary key (district_code, code),
+          foreign key (district_code, holder) references teacher,
+          constraint one_position_each unique (district_code, holder))
+        """,
+    ),
   ]
 }

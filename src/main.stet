@@ -14,6 +14,7 @@ import ./accounts
 import ./credentials
 import ./database
 import ./districts
+import ./positions
 import ./teachers
 
 fn add_routes(edit router: http.Router<Text>) {
@@ -21,6 +22,7 @@ fn add_routes(edit router: http.Router<Text>) {
   accounts.add_routes(edit router)
   credentials.add_routes(edit router)
   teachers.add_routes(edit router)
+  positions.add_routes(edit router)
   router.health("/healthz", () => true)
 }
 

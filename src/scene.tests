@@ -3,7 +3,7 @@
 import json
 import keys { FakeKeys }
 import server/db { Schema }
-import server/scenarios { TestClient, as_user }
+import server/scenarios { Reply, TestClient, as_user }
 import server/test_db
 import ./access { Role }
 import ./database
@@ -43,4 +43,24 @@ pub fn add_credentials() {
   for code in ["art", "esl", "math"] {
     expect admin().put("/credentials/{code}", `{"name":"A subject"}`).status() == 204
   }
+}
+
+pub fn add_teacher(district: Str, code: Str, since: Str, holds: [Str]) {
+  body = json.object()
+    .put("name", "{code} of {district}")
+    .put("appointments", [Since { first_day: since }])
+    .put("credentials", holds.map(held => Held { code: held }))
+  expect admin().put("/districts/{district}/teachers/{code}", body.finish()).status() == 204
+}
+
+data Since is json.Json { first_day: Text }
+data Held is json.Json { code: Text }
+
+pub fn put_position(district: Str, code: Str, requires: [Str], holder: Str?) -> Reply {
+  body = json.object()
+    .put("school", "{district} High")
+    .put("title", "Teacher")
+    .put("requires", requires)
+    .put("holder", holder)
+  admin().put("/districts/{district}/positions/{code}", body.finish())
 }

@@ -8,6 +8,7 @@ import server/verbs { Verbs }
 import ./access { District, Editor, Officer }
 import ./api { Paging }
 import ./credentials as catalog
+import ./positions
 import ./rules/names { Code, Name }
 import ./rules/service { Appointment }
 import ./rules/teacher { HeldCredential, Teacher }
@@ -85,5 +86,9 @@ fn save_teacher(editor: Editor, edit tx: Tx, teacher: Code, form: TeacherForm) {
 }
 
 fn remove_teacher(editor: Editor, edit tx: Tx, teacher: Code) {
+  if positions.held_by(edit tx, editor.district, teacher) is not none {
+    fail error.conflict("That teacher still holds a position.", code: "holds_position")
+  }
+
   tx.must_change("delete from {editor.teachers()} where code = {teacher}")
 }
