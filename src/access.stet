@@ -48,6 +48,10 @@ pub check Editor { pub district: District }
 // Union staff, or a representative of the district in the path.
 pub check Officer { pub district: District }
 
+// A teacher. Their rank depends on all of their district's records, but they mustn't be shown
+// those.
+pub check Member { pub district: District, pub teacher: Code }
+
 data InDistrict { district: Code }
 
 pub Editor is verbs.Caller<Text> {
@@ -65,6 +69,22 @@ pub Officer is verbs.Caller<Text> {
 
   fn admit(take by: SignedIn<Text>, given: InDistrict, edit tx: Tx) -> Officer {
     Officer { district: find_district(edit tx, visible_districts(by), given.district) }
+  }
+}
+
+data Membership is Row { district_code: Code?, teacher_code: Code? }
+
+pub Member is verbs.Caller<Text> {
+  checks = ["member"]
+  may_write = false
+
+  fn admit(take by: SignedIn<Text>, _given: (), edit tx: Tx) -> Member {
+    if by.role != Int(Role.member) { fail error.forbidden("Only a member has a standing.") }
+    own = error.found(tx.one<Membership>("select * from {Accounts.readable(by.owner())}"))
+    Member {
+      district: District { code: own.district_code else panic("a member has a district") },
+      teacher: own.teacher_code else panic("a member is a teacher"),
+    }
   }
 }
 
@@ -111,6 +131,10 @@ pub fn editable_credentials(_: Staff<Text>) -> Writable<Credentials, Everyone> {
 
 fn District.rows<T: tables.Shared>(self) -> Writable<T, Everyone> {
   T.rows().restrict_to("district_code = {@code}")
+}
+
+pub fn District.contract(self) -> Rows<Districts> {
+  Districts.rows().where("code = {@code}").read_only()
 }
 
 pub type Teachers {}

@@ -20,14 +20,18 @@ pub fn add_routes(edit router: http.Router<Text>) {
   router.change("POST /accounts/:id/token", replace_token, key: :ignored)
 }
 
-data Account is Json { id: Int, name: Name, role: Role, district: Code? }
-Account is Row { district as "district_code" }
+data Account is Json { id: Int, name: Name, role: Role, district: Code?, teacher: Code? }
+
+Account is Row {
+  district as "district_code"
+  teacher as "teacher_code"
+}
 
 fn list_accounts(staff: Staff<Text>, paging: Paging) -> Page<Account> {
   db.page<Account>(access.accounts(staff), "id", paging.page())
 }
 
-data NewAccount is Json { name: Name, role: Role, district: Code? = none }
+data NewAccount is Json { name: Name, role: Role, district: Code? = none, teacher: Code? = none }
 data Added is Json, Row { id: Int }
 
 fn add_account(staff: Staff<Text>, edit tx: Tx, new: NewAccount) -> Created<Added> {
@@ -35,10 +39,14 @@ fn add_account(staff: Staff<Text>, edit tx: Tx, new: NewAccount) -> Created<Adde
     (new.district is none) == (new.role is :staff),
     "Staff have no district, and everyone else needs one.",
   )
+  error.check(
+    (new.teacher is not none) == (new.role is :member),
+    "A member needs a teacher, and nobody else has one.",
+  )
 
   Created(row.required(tx.execute_one<Added>("""
-    insert into {access.accounts(staff)} (name, role, district_code)
-    values ({new.name}, {new.role}, {new.district}) returning id
+    insert into {access.accounts(staff)} (name, role, district_code, teacher_code)
+    values ({new.name}, {new.role}, {new.district}, {new.teacher}) returning id
     """)))
 }
 

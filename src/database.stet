@@ -79,5 +79,15 @@ pub Migrations is db.Schema {
           constraint one_position_each unique (district_code, holder))
         """,
     ),
+    db.step(
+      "link_members_to_teachers",
+      """
+        alter table account
+          add column teacher_code text,
+          add foreign key (district_code, teacher_code) references teacher on delete cascade,
+          add constraint one_account_each unique (district_code, teacher_code),
+          add constraint only_members_teach check ((role = 'member') = (teacher_code is not null))
+        """,
+    ),
   ]
 }

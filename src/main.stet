@@ -15,6 +15,7 @@ import ./credentials
 import ./database
 import ./districts
 import ./positions
+import ./standings
 import ./teachers
 
 fn add_routes(edit router: http.Router<Text>) {
@@ -23,6 +24,7 @@ fn add_routes(edit router: http.Router<Text>) {
   credentials.add_routes(edit router)
   teachers.add_routes(edit router)
   positions.add_routes(edit router)
+  standings.add_routes(edit router)
   router.health("/healthz", () => true)
 }
 

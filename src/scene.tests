@@ -24,9 +24,11 @@ pub fn with_token(name: Str, token: Str) -> TestClient {
 
 pub fn admin() -> TestClient { with_token("admin", admin_token) }
 
+// A member's name is also their employee number.
 pub fn sign_up(name: Str, role: Role, district: Str? = none) -> TestClient {
   var body = json.object().put("name", name).put("role", role)
   if district is some(code) { body = body.put("district", code) }
+  if role is :member { body = body.put("teacher", name) }
   id = admin().post("/accounts", body.finish()).int_at("id")
   with_token(name, admin().post("/accounts/{id}/token", "").text_at("token"))
 }
@@ -63,4 +65,17 @@ pub fn put_position(district: Str, code: Str, requires: [Str], holder: Str?) -> 
     .put("requires", requires)
     .put("holder", holder)
   admin().put("/districts/{district}/positions/{code}", body.finish())
+}
+
+// If math-1 is cut, Ann displaces Bo, who displaces Cy. The vacancy suits none of them.
+pub fn add_staffed_district(district: Str) {
+  add_credentials()
+  add_district(district)
+  add_teacher(district, "cy", since: "2027-01-01", holds: ["art"])
+  add_teacher(district, "ann", since: "2005-09-01", holds: ["math"])
+  add_teacher(district, "bo", since: "2015-09-01", holds: ["math", "art"])
+  expect put_position(district, "math-1", ["math"], "ann").status() == 204
+  expect put_position(district, "math-2", ["math"], "bo").status() == 204
+  expect put_position(district, "art-1", ["art"], "cy").status() == 204
+  expect put_position(district, "esl-1", ["esl", "math"], none).status() == 204
 }

@@ -52,6 +52,26 @@ fn load(edit tx: Tx, district: District, code: Code) -> Teacher {
   found.with_history(appointments, credentials)
 }
 
+// In the order of their codes' bytes, whatever the database's locale.
+pub fn load_all(edit tx: Tx, district: District) -> List<Teacher> {
+  var by_code = Map<Code, Teacher>()
+  for found in tx.all<TeacherRow>("select * from {district.teachers()}") {
+    by_code[found.code] = found.with_history([], [])
+  }
+
+  for found in tx.all<AppointmentRow>("select * from {district.appointments()}") {
+    edit owner = by_code.get(found.teacher_code) else panic("an appointment has a teacher")
+    owner.appointments.push(found.appointment)
+  }
+
+  for found in tx.all<CredentialRow>("select * from {district.held_credentials()}") {
+    edit owner = by_code.get(found.teacher_code) else panic("a held credential has a teacher")
+    owner.credentials.push(found.held)
+  }
+
+  by_code.values().sorted_by(one => one.code[..])
+}
+
 data TeacherForm is Json {
   name: Name,
   lottery_number: Int? = none,

@@ -1,0 +1,49 @@
+// The seniority list, and each teacher's standing.
+import error
+import format
+import json { Json }
+import time { Date }
+import server/db { Tx }
+import server/http
+import server/verbs { Verbs }
+import ./access { District, Member, Officer }
+import ./api
+import ./rosters
+import ./rules/names { Code }
+import ./rules/seniority { Ranked }
+import ./rules/standing { Standing }
+
+pub fn add_routes(edit router: http.Router<Text>) {
+  router.with(api.whole_district, group => {
+    group.query("GET /districts/:district/seniority", show_list)
+    group.query("GET /districts/:district/teachers/:teacher/standing", show_standing)
+    group.query("GET /me/standing", show_own_standing)
+  })
+}
+
+data When is http.Query { as_of: Date? = none }
+
+fn When.date(self) -> Date { @as_of else time.date(Clock.now()) }
+
+data SeniorityList is Json { as_of: Date, teachers: List<Ranked> }
+
+fn show_list(officer: Officer, edit tx: Tx, when: When) -> SeniorityList {
+  as_of = when.date()
+  SeniorityList { as_of, teachers: rosters.load(edit tx, officer.district, as_of).teachers }
+}
+
+data DatedStanding is Json { as_of: Date, standing: format.Flat<Standing> }
+
+fn show_standing(officer: Officer, edit tx: Tx, teacher: Code, when: When) -> DatedStanding {
+  find_standing(edit tx, officer.district, teacher, when.date())
+}
+
+fn show_own_standing(member: Member, edit tx: Tx, when: When) -> DatedStanding {
+  find_standing(edit tx, member.district, member.teacher, when.date())
+}
+
+fn find_standing(edit tx: Tx, district: District, code: Code, as_of: Date) -> DatedStanding {
+  roster = rosters.load(edit tx, district, as_of)
+  teacher = error.found(roster.teachers.find_where(one => one.code == code))
+  DatedStanding { as_of, standing: format.Flat(standing.of(roster, teacher)) }
+}

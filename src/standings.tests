@@ -1,0 +1,55 @@
+import keys
+import server/scenarios
+import ./scene { add_district, add_staffed_district, admin, put_position, sign_up, with_server }
+
+with scenarios
+with Keys, KeyChecks = scene.secrets()
+
+test "a representative sees the seniority list, today or on any date" {
+  with_server(() => {
+    add_staffed_district("north")
+    rae = sign_up("rae", :representative, "north")
+    today = rae.get("/districts/north/seniority")
+    expect today.text_at("as_of") == "2027-03-01" and today.text_at("teachers.0.code") == "ann"
+    expect today.json_at("teachers.2")
+      == `{"rank":3,"code":"cy","name":"cy of north","service_days":60,"credentials":["art"]}`
+    expect rae.get("/districts/north/seniority?as_of=2027-01-10").int_at("teachers.2.service_days")
+      == 10
+    expect rae.get("/districts/north/teachers/zed/standing").status() == 404
+  })
+}
+
+test "the contract's tie breakers order the list" {
+  with_server(() => {
+    add_district("north")
+    body =
+      `{"name":"A","lottery_number":N,"appointments":[{"first_day":"2020-09-01"}],"credentials":[]}`
+    expect admin().put("/districts/north/teachers/ann", body.replace("N", "7")).status() == 204
+    expect admin().put("/districts/north/teachers/bo", body.replace("N", "3")).status() == 204
+    expect admin().get("/districts/north/seniority").text_at("teachers.0.code") == "bo"
+  })
+}
+
+test "a member sees their own standing, and nobody else's" {
+  with_server(() => {
+    add_staffed_district("north")
+    ann = sign_up("ann", :member, "north")
+    own = ann.get("/me/standing")
+    expect own.int_at("teacher.rank") == 1 and own.text_at("held_by_juniors.0.code") == "math-2"
+    expect own.text_at("one_credential_short.0.missing") == "art"
+    expect own.body == admin().get("/districts/north/teachers/ann/standing").body
+    expect not own.contains(`"bo`) and not own.contains(`"cy`)
+    expect ann.get("/districts/north/teachers/bo/standing").status() == 403
+    expect admin().get("/me/standing").status() == 403
+  })
+}
+
+test "a member's account goes with their record, so it can't pass to a new owner of their number" {
+  with_server(() => {
+    add_staffed_district("north")
+    ann = sign_up("ann", :member, "north")
+    expect put_position("north", "math-1", [], none).status() == 204
+    expect admin().delete("/districts/north/teachers/ann").status() == 204
+    expect ann.get("/me/standing").status() == 401
+  })
+}
