@@ -160,3 +160,8 @@ pub type Positions {}
 Positions is tables.Shared { name = "school_position" }
 pub fn District.positions(self) -> Rows<Positions> { @rows<Positions>().read_only() }
 pub fn Editor.positions(self) -> Writable<Positions, Everyone> { @district.rows() }
+
+pub type Reviews {}
+Reviews is tables.Shared { name = "review" }
+pub fn District.reviews(self) -> Rows<Reviews> { @rows<Reviews>().read_only() }
+pub fn Editor.reviews(self) -> Writable<Reviews, Everyone> { @district.rows() }

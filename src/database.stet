@@ -89,5 +89,18 @@ pub Migrations is db.Schema {
           add constraint only_members_teach check ((role = 'member') = (teacher_code is not null))
         """,
     ),
+    db.step(
+      "create_review",
+      """
+        create table review (
+          id bigserial primary key,
+          district_code text not null references district,
+          made_at timestamptz not null default now(),
+          effective_on date not null,
+          proposal jsonb not null,
+          comparison jsonb not null,
+          unique (district_code, id))
+        """,
+    ),
   ]
 }

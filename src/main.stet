@@ -15,6 +15,7 @@ import ./credentials
 import ./database
 import ./districts
 import ./positions
+import ./reviews
 import ./standings
 import ./teachers
 
@@ -25,6 +26,7 @@ fn add_routes(edit router: http.Router<Text>) {
   teachers.add_routes(edit router)
   positions.add_routes(edit router)
   standings.add_routes(edit router)
+  reviews.add_routes(edit router)
   router.health("/healthz", () => true)
 }
 

@@ -79,3 +79,6 @@ pub fn add_staffed_district(district: Str) {
   expect put_position(district, "art-1", ["art"], "cy").status() == 204
   expect put_position(district, "esl-1", ["esl", "math"], none).status() == 204
 }
+
+// For that district, this lays off Ann when the contract would lay off Cy.
+pub const wrongful_layoff: Str = `{"effective_on":"2027-06-30","cuts":["math-1"],"layoffs":["ann"]}`

@@ -26,7 +26,7 @@ pub data Plan {
 // Why a proposal can't be carried out at all, and the teacher or the position at fault.
 pub data Unworkable { mistake: Mistake, code: Code }
 
-pub table Mistake       | complaint: Str {
+pub table Mistake       | complaint: Literal {
   unknown_position      | "isn't one of the district's positions"
   unknown_teacher       | "isn't one of the district's teachers"
   holds_no_position     | "holds no position"

@@ -1,0 +1,64 @@
+// Staff submit a district's proposal, and the service reviews it against the contract. A review is
+// saved as it was made, so that it's still evidence after the records have changed.
+import error
+import json { Json }
+import sql { Row }
+import time { Date }
+import server/db { Page, Tx }
+import server/http { Created }
+import server/row
+import server/verbs { Verbs }
+import ./access { Editor, Officer }
+import ./api { Paging }
+import ./rosters
+import ./rules/comparison { Comparison }
+import ./rules/displacement
+import ./rules/proposal { Proposal }
+
+pub fn add_routes(edit router: http.Router<Text>) {
+  router.query("GET /districts/:district/reviews", list_reviews)
+  router.change("DELETE /districts/:district/reviews/:id", remove_review)
+  router.with(api.whole_district, group => {
+    group.change("POST /districts/:district/reviews", add_review)
+    group.query("GET /districts/:district/reviews/:id", show_review)
+  })
+}
+
+data Summary is Json, Row { id: Int, made_at: Moment, effective_on: Date }
+
+fn list_reviews(officer: Officer, edit tx: Tx, paging: Paging) -> Page<Summary> {
+  tx.page<Summary>(officer.district.reviews(), "id desc", paging.page())
+}
+
+fn add_review(editor: Editor, edit tx: Tx, proposed: Proposal) -> Created<Summary> {
+  roster = rosters.load(edit tx, editor.district, proposed.effective_on)
+  plan = proposed.plan(roster) catch e {
+    fail api.unprocessable(e.code, "{e.mistake.complaint}", code: "{e.mistake}")
+  }
+
+  lawful = displacement.follow_cuts(roster, plan.is_cut)
+  compared = comparison.compare(roster, lawful, plan)
+  review = row.required(tx.execute_one<Summary>("""
+    insert into {editor.reviews()} (district_code, effective_on, proposal, comparison)
+    values ({editor.district.code}, {proposed.effective_on}, {json.AsText(proposed)},
+      {json.AsText(compared)})
+    returning id, made_at, effective_on
+    """))
+
+  Created(review)
+}
+
+data Review is Json, Row {
+  id: Int,
+  made_at: Moment,
+  proposal: json.AsText<Proposal>,
+  comparison: json.AsText<Comparison>,
+}
+
+fn show_review(officer: Officer, edit tx: Tx, id: Int) -> Review {
+  error.found(tx.find<Review>(officer.district.reviews(), id))
+}
+
+fn remove_review(editor: Editor, edit tx: Tx, id: Int) {
+  tx.must_change("delete from {editor.reviews()} where id = {id}")
+}
