@@ -165,3 +165,8 @@ pub type Reviews {}
 Reviews is tables.Shared { name = "review" }
 pub fn District.reviews(self) -> Rows<Reviews> { @rows<Reviews>().read_only() }
 pub fn Editor.reviews(self) -> Writable<Reviews, Everyone> { @district.rows() }
+
+pub type Grievances {}
+Grievances is tables.Shared { name = "grievance" }
+pub fn District.grievances(self) -> Rows<Grievances> { @rows<Grievances>().read_only() }
+pub fn Editor.grievances(self) -> Writable<Grievances, Everyone> { @district.rows() }

@@ -102,5 +102,24 @@ pub Migrations is db.Schema {
           unique (district_code, id))
         """,
     ),
+    db.step(
+      "create_grievance",
+      """
+        create table grievance (
+          id bigserial primary key,
+          district_code text not null,
+          review_id bigint not null,
+          ground text not null,
+          teacher text not null,
+          position text,
+          colleague text,
+          explanation text not null,
+          foreign key (district_code, review_id) references review (district_code, id)
+            on delete cascade);
+        create index grievance_by_district on grievance (district_code, id);
+        create index grievance_by_review on grievance (district_code, review_id, id);
+        alter table review add column possible_grievances bigint not null default 0
+        """,
+    ),
   ]
 }

@@ -14,6 +14,7 @@ import ./accounts
 import ./credentials
 import ./database
 import ./districts
+import ./inbox
 import ./positions
 import ./reviews
 import ./standings
@@ -27,6 +28,7 @@ fn add_routes(edit router: http.Router<Text>) {
   positions.add_routes(edit router)
   standings.add_routes(edit router)
   reviews.add_routes(edit router)
+  inbox.add_routes(edit router)
   router.health("/healthz", () => true)
 }
 

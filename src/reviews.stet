@@ -10,9 +10,11 @@ import server/row
 import server/verbs { Verbs }
 import ./access { Editor, Officer }
 import ./api { Paging }
+import ./inbox
 import ./rosters
 import ./rules/comparison { Comparison }
 import ./rules/displacement
+import ./rules/grievances
 import ./rules/proposal { Proposal }
 
 pub fn add_routes(edit router: http.Router<Text>) {
@@ -24,7 +26,7 @@ pub fn add_routes(edit router: http.Router<Text>) {
   })
 }
 
-data Summary is Json, Row { id: Int, made_at: Moment, effective_on: Date }
+data Summary is Json, Row { id: Int, made_at: Moment, effective_on: Date, possible_grievances: Int }
 
 fn list_reviews(officer: Officer, edit tx: Tx, paging: Paging) -> Page<Summary> {
   tx.page<Summary>(officer.district.reviews(), "id desc", paging.page())
@@ -38,13 +40,16 @@ fn add_review(editor: Editor, edit tx: Tx, proposed: Proposal) -> Created<Summar
 
   lawful = displacement.follow_cuts(roster, plan.is_cut)
   compared = comparison.compare(roster, lawful, plan)
+  found = grievances.find(roster, lawful, plan)
   review = row.required(tx.execute_one<Summary>("""
-    insert into {editor.reviews()} (district_code, effective_on, proposal, comparison)
+    insert into {editor.reviews()}
+      (district_code, effective_on, proposal, comparison, possible_grievances)
     values ({editor.district.code}, {proposed.effective_on}, {json.AsText(proposed)},
-      {json.AsText(compared)})
-    returning id, made_at, effective_on
+      {json.AsText(compared)}, {found.size})
+    returning id, made_at, effective_on, possible_grievances
     """))
 
+  inbox.deliver(edit tx, editor, review.id, found)
   Created(review)
 }
 

@@ -90,11 +90,15 @@ fn junior_kept(roster: Roster, lawful: Staffing, plan: Plan, teacher: Size) -> B
 }
 
 // Where a teacher whom the district keeps would work. A bare layoff list doesn't say, so they're
-// taken to stay where they are, unless that's cut or the contract gives them another position.
+// taken to stay where they are, unless that's cut, or the contract moves them elsewhere to make way
+// for someone whom the district also keeps.
 fn planned_position(roster: Roster, lawful: Staffing, plan: Plan, teacher: Size) -> Size? {
   if plan.staffing is some(proposed) { return proposed.position_of[teacher] }
   position = try roster.staffing.position_of[teacher]
-  is_moved = lawful.position_of[teacher] is some(given) and given != position
+  is_moved = lawful.position_of[teacher] is some(given)
+    and given != position
+    and lawful.holder_of[position] is some(newcomer)
+    and not plan.is_laid_off[newcomer]
   if plan.is_cut[position] or is_moved { none } else { position }
 }
 

@@ -1,0 +1,43 @@
+import keys
+import server/scenarios
+import ./scene { add_staffed_district, admin, sign_up, with_server, wrongful_layoff }
+
+with scenarios
+with Keys, KeyChecks = scene.secrets()
+
+const reviews: Str = "/districts/north/reviews"
+const received: Str = "/districts/north/grievances"
+
+test "a representative receives a review's grievances, until it's withdrawn" {
+  with_server(() => {
+    add_staffed_district("north")
+    rae = sign_up("rae", :representative, "north")
+    wrongful = admin().post(reviews, wrongful_layoff)
+    lawful = admin().post(reviews, wrongful_layoff.replace("ann", "cy"))
+    expect wrongful.int_at("possible_grievances") == 2 and lawful.int_at("possible_grievances") == 0
+
+    page = rae.get(received)
+    expect page.int_at("items.size") == 2
+      and page.text_at("items.0.ground") == "contract_keeps_teacher"
+    expect page.text_at("items.1.explanation")
+      == "ann of north (rank 1, 7,973 days) is laid off, "
+        + "but could take the place of bo of north (rank 2, 4,321 days)."
+    expect rae.get("{received}?review_id={lawful.int_at("id")}").int_at("items.size") == 0
+
+    expect admin().delete("{reviews}/{wrongful.int_at("id")}").status() == 204
+    expect rae.get(received).int_at("items.size") == 0
+    expect rae.get("{received}?review_id={wrongful.int_at("id")}").status() == 404
+  })
+}
+
+test "a retry delivers each grievance once, even if a reply is lost" {
+  set_time_limit(5m)
+  with_server(() => {
+    add_staffed_district("north")
+    staff = admin().with_header("idempotency-key", "k")
+    _ = simulate(only: [:lost_reply], () => staff.post(reviews, wrongful_layoff))
+    expect staff.post(reviews, wrongful_layoff).status() == 201
+    expect admin().get(reviews).int_at("items.size") == 1
+    expect admin().get(received).int_at("items.size") == 2
+  })
+}
