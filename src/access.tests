@@ -1,0 +1,47 @@
+import server/access_test { Customer }
+import server/scenarios
+import server/test_db
+import ./scene {
+  add_staffed_district, add_teacher, admin, put_position, sign_up, with_server, wrongful_layoff,
+}
+
+with scenarios
+with Keys, KeyChecks = scene.secrets()
+
+const full_proposal: Text = `{"effective_on":"2027-06-30","cuts":["math-1","art-1"],`
+  + `"layoffs":["bo","cy"],"reassignments":[{"teacher":"ann","position":"math-2"}]}`
+
+fn set_up_district(name: Str) -> Customer {
+  add_staffed_district(name)
+  add_teacher(name, "{name}-member", since: "2020-09-01", holds: ["math"])
+
+  // These come first in their lists. Without them both districts' pages would have the same cursor,
+  // which would look like a leak.
+  add_teacher(name, "0-{name}", since: "2020-09-01", holds: [])
+  expect put_position(name, "0-{name}", [], "0-{name}").status() == 204
+
+  for body in [wrongful_layoff, full_proposal] {
+    expect admin().post("/districts/{name}/reviews", body).status() == 201
+  }
+
+  representative = sign_up("{name}-representative", :representative, name)
+  member = sign_up("{name}-member", :member, name)
+  Customer {
+    people: [representative, member],
+    staff: [admin(), sign_up("clerk", :staff)],
+    staff_only: ["/accounts/*", "POST PUT DELETE /*"],
+    refused: [(member, "/* except /me/standing /credentials /districts /healthz")],
+    never_sees: [([member], "select name from teacher where code <> {name} || '-member'")],
+  }
+}
+
+// This finds each route by itself, including any that are added later.
+test "each route keeps districts and roles apart" {
+  set_time_limit(10m)
+  access_test.run(
+    with_server,
+    set_up_district,
+    [:shared("GET /credentials")],
+    read_rows: test_db.rows,
+  )
+}
