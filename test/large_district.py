@@ -1,0 +1,143 @@
+#!/usr/bin/env python3
+"""Enters a large random district into the built server, and checks its answers against SPEC.md."""
+import http.client
+import json
+import os
+import random
+import subprocess
+import time
+from datetime import date, timedelta
+
+TEACHERS = int(os.environ.get("TEACHERS", 2000))
+TOKEN = "the admin's token for this script"
+AS_OF = date(2027, 6, 30)
+SUBJECTS = [f"subject-{n}" for n in range(30)]
+DISTRICT = "/districts/city"
+
+rng = random.Random(1)
+connection = http.client.HTTPConnection("127.0.0.1", int(os.environ["PORT"]), timeout=60)
+
+
+def call(method, path, body=None):
+    headers = {"authorization": f"Bearer {TOKEN}", "content-type": "application/json"}
+    began = time.monotonic()
+    connection.request(method, path, body and json.dumps(body, default=str), headers)
+    reply = connection.getresponse()
+    text = reply.read()
+    assert reply.status < 300, (method, path, reply.status, text)
+    if method != "PUT":
+        print(f"{method} {path}: {len(text)} bytes in {time.monotonic() - began:.2f} s")
+    return json.loads(text) if text.startswith(b"{") else None
+
+
+def wait_until_ready():
+    for _ in range(600):
+        try:
+            return call("GET", "/healthz")
+        except OSError:
+            connection.close()
+            time.sleep(0.1)
+    raise TimeoutError("the server didn't start")
+
+
+def enter_teacher(code):
+    """Returns their days of service, counted one by one, and their credentials."""
+    appointments, days = [], set()
+    for _ in range(rng.randint(1, 5)):
+        first = date(rng.randint(1995, 2027), 9, 1)
+        last = first + timedelta(rng.choice([300, 665, 1400]))
+        appointments.append({"first_day": first, "last_day": last})
+        days.update(range(first.toordinal(), min(last, AS_OF).toordinal() + 1))
+    held = rng.sample(SUBJECTS, rng.randint(1, 4))
+    call("PUT", f"{DISTRICT}/teachers/{code}", {
+        "name": f"Teacher {code}",
+        "lottery_number": rng.randrange(1000),
+        "appointments": appointments,
+        "credentials": [{"code": subject} for subject in held],
+    })
+    return len(days), held
+
+
+def enter_district():
+    for subject in SUBJECTS:
+        call("PUT", f"/credentials/{subject}", {"name": subject})
+    tie_breakers = ["earlier_hire", "more_credentials", "lower_lottery_number"]
+    contract = {"allows_displacement": True, "tie_breakers": tie_breakers}
+    call("PUT", DISTRICT, {"name": "City", "contract": contract})
+
+    days, holds, positions = {}, {}, {}
+    for n in range(TEACHERS):
+        days[f"t{n}"], held = enter_teacher(f"t{n}")
+        holds[f"t{n}"] = set(held)
+        positions[f"p{n}"] = {"requires": held[:rng.randint(1, 2)], "holder": f"t{n}"}
+    for n in range(TEACHERS // 10):
+        positions[f"v{n}"] = {"requires": rng.sample(SUBJECTS, rng.randint(1, 2)), "holder": None}
+    for code, position in positions.items():
+        call("PUT", f"{DISTRICT}/positions/{code}", {"school": "Elm", "title": "Teacher", **position})
+    return days, holds, positions
+
+
+def review(**proposal):
+    summary = call("POST", f"{DISTRICT}/reviews", {"effective_on": AS_OF, **proposal})
+    outcomes = call("GET", f"{DISTRICT}/reviews/{summary['id']}")["comparison"]["outcomes"]
+    return summary["possible_grievances"], outcomes
+
+
+def check():
+    days, holds, positions = enter_district()
+    listed = call("GET", f"{DISTRICT}/seniority?as_of={AS_OF}")["teachers"]
+    assert {one["code"]: one["service_days"] for one in listed} == days
+    assert [one["service_days"] for one in listed] == sorted(days.values(), reverse=True)
+    rank = {one["code"]: one["rank"] for one in listed}
+
+    standing = call("GET", f"{DISTRICT}/teachers/t0/standing")
+    assert {one["position"]["code"] for one in standing["one_credential_short"]} == {
+        code for code, one in positions.items() if len(set(one["requires"]) - holds["t0"]) == 1
+    }
+
+    # The district cuts a quarter of its positions, and lays off whoever holds them.
+    cuts = [f"p{n}" for n in range(TEACHERS // 4)]
+    layoffs = [positions[code]["holder"] for code in cuts]
+    grievances, outcomes = review(cuts=cuts, layoffs=layoffs)
+    fates = {one["teacher"]["code"]: one["by_contract"] for one in outcomes}
+    moves = {teacher: fate["position"] for teacher, fate in fates.items() if "position" in fate}
+    taken = set(moves.values())
+    unused = [one for code, one in positions.items() if not one["holder"] and code not in taken]
+    assert grievances >= len(moves.keys() & layoffs) > 0
+    assert len(taken) == len(moves) and taken.isdisjoint(cuts)
+    for teacher, code in moves.items():
+        assert holds[teacher].issuperset(positions[code]["requires"])
+        if displaced := positions[code]["holder"]:
+            assert rank[teacher] < rank[displaced] and displaced in fates
+            assert not any(holds[teacher].issuperset(one["requires"]) for one in unused)
+
+    # It then follows the contract.
+    grievances, outcomes = review(
+        cuts=cuts,
+        layoffs=sorted(fates.keys() - moves.keys()),
+        reassignments=[{"teacher": teacher, "position": code} for teacher, code in moves.items()],
+    )
+    assert grievances == 0 and all(one["agrees"] for one in outcomes)
+
+    # The largest proposals lay everyone off, with every position cut and with none.
+    assert review(cuts=list(positions), layoffs=list(days), reassignments=[])[0] == 0
+    assert review(cuts=[], layoffs=list(days), reassignments=[])[0] == 2 * TEACHERS
+
+    # This is about the longest history that fits in a request.
+    starts = [{"first_day": AS_OF - timedelta(n)} for n in range(2200)]
+    call("PUT", f"{DISTRICT}/teachers/t0", {"name": "A", "appointments": starts, "credentials": []})
+    standing = call("GET", f"{DISTRICT}/teachers/t0/standing?as_of={AS_OF}")
+    assert standing["teacher"]["service_days"] == 2200
+
+
+with open("server.log", "w") as log:
+    server = subprocess.Popen(
+        [os.environ["PROGRAM"]], env={**os.environ, "ADMIN_TOKEN": TOKEN}, stdout=log, stderr=log
+    )
+    try:
+        wait_until_ready()
+        check()
+    finally:
+        connection.close()
+        server.terminate()
+        server.wait()
