@@ -14,14 +14,14 @@ import ./inbox
 import ./rosters
 import ./rules/comparison { Comparison }
 import ./rules/displacement
-import ./rules/grievances
+import ./rules/grievances { Grievance }
 import ./rules/proposal { Proposal }
 
 pub fn add_routes(edit router: http.Router<Text>) {
   router.query("GET /districts/:district/reviews", list_reviews)
   router.change("DELETE /districts/:district/reviews/:id", remove_review)
   router.with(api.whole_district, group => {
-    group.change("POST /districts/:district/reviews", add_review)
+    group.change_after("POST /districts/:district/reviews", examine, save_review)
     group.query("GET /districts/:district/reviews/:id", show_review)
   })
 }
@@ -32,15 +32,33 @@ fn list_reviews(officer: Officer, edit tx: Tx, paging: Paging) -> Page<Summary> 
   tx.page<Summary>(officer.district.reviews(), "id desc", paging.page())
 }
 
-fn add_review(editor: Editor, edit tx: Tx, proposed: Proposal) -> Created<Summary> {
-  roster = rosters.load(edit tx, editor.district, proposed.effective_on)
-  plan = proposed.plan(roster) catch e {
-    fail api.unprocessable(e.code, "{e.mistake.complaint}", code: "{e.mistake}")
-  }
+data Findings { proposed: Proposal, compared: Comparison, found: List<Grievance> }
 
-  lawful = displacement.follow_cuts(roster, plan.is_cut)
-  compared = comparison.compare(roster, lawful, plan)
-  found = grievances.find(roster, lawful, plan)
+// This takes seconds in the largest districts, so it holds neither a transaction nor the core that
+// serves requests. A review is of the records at one moment, so a later edit can't make it wrong.
+fn examine(
+  editor: Editor,
+  take _key: http.CallKey,
+  request: http.Request,
+  proposed: Proposal,
+) -> Findings {
+  roster = db.snapshot(tx => rosters.load(edit tx, editor.district, proposed.effective_on))
+  request.compute(() => {
+    plan = proposed.plan(roster) catch e {
+      fail api.unprocessable(e.code, "{e.mistake.complaint}", code: "{e.mistake}")
+    }
+
+    lawful = displacement.follow_cuts(roster, plan.is_cut)
+    Findings {
+      proposed,
+      compared: comparison.compare(roster, lawful, plan),
+      found: grievances.find(roster, lawful, plan),
+    }
+  })
+}
+
+fn save_review(editor: Editor, edit tx: Tx, findings: Findings) -> Created<Summary> {
+  Findings { proposed, compared, found } = findings
   review = row.required(tx.execute_one<Summary>("""
     insert into {editor.reviews()}
       (district_code, effective_on, proposal, comparison, possible_grievances)
