@@ -16,6 +16,13 @@ pub fn follow_cuts(roster: Roster, is_cut: [Bool]) -> Staffing {
   claim vacancies_come_first(roster, is_cut, result)
   claim layoffs_are_a_last_resort(roster, is_cut, result, roster.teachers.size)
 
+  // Whatever the ranks and tie breakers say, nobody loses their job to someone who has served less.
+  claim every position, holder in result.holder_of {
+    if holder is some(teacher) and roster.staffing.holder_of[position] is some(was) {
+      roster.teachers[teacher].service_days >= roster.teachers[was].service_days
+    }
+  }
+
   var now = roster.staffing.without(is_cut)
 
   // The vacancies that may still change hands, to make room for another teacher.

@@ -22,7 +22,7 @@ pub type Roster {
   pub readonly staffing: Staffing,
   pub readonly allows_displacement: Bool,
 }
-  claim seniority.is_most_senior_first(@teachers)
+  claim seniority.is_most_senior_first(@teachers) and seniority.service_comes_first(@teachers)
   claim @staffing.position_of.size == @teachers.size and @staffing.holder_of.size == @positions.size
 
 pub fn Roster.new(

@@ -19,11 +19,12 @@ pub data Ranked is Json {
 pub fn rank(teachers: [Teacher], tie_breakers: [TieBreaker], as_of: Date) -> List<Ranked> {
   claim result.size == teachers.size
   claim is_most_senior_first(result)
-
-  // No tie breaker outweighs a single day of service.
-  claim every a in result {
-    every b in result {
-      if a.service_days > b.service_days { a.rank < b.rank }
+  claim service_comes_first(result)
+  claim every entry in result {
+    any one in teachers {
+      entry.code == one.code
+        and entry.service_days == service.days_served(one.appointments, as_of)
+        and entry.credentials == one.credentials_on(as_of)
     }
   }
 
@@ -43,6 +44,15 @@ pub fn rank(teachers: [Teacher], tie_breakers: [TieBreaker], as_of: Date) -> Lis
 pub spec fn is_most_senior_first(list: [Ranked]) -> Bool {
   every i in 0..list.size {
     every j in 0..i { list[j].rank <= list[i].rank }
+  }
+}
+
+// No tie breaker outweighs a single day of service.
+pub spec fn service_comes_first(list: [Ranked]) -> Bool {
+  every a in list {
+    every b in list {
+      if a.service_days > b.service_days { a.rank < b.rank }
+    }
   }
 }
 
