@@ -4,24 +4,44 @@
 SPEC.md leaves these open. Each has the answer that the service uses today.
 
 - **Whom does a teacher displace, if there's a choice?** The least senior colleague whose position
-  they're qualified for. Teachers' own preferences aren't recorded.
+  they're qualified for. That's so even if displacing someone else would end the chain at a vacancy
+  and save a job. Teachers' own preferences aren't recorded.
 - **Which vacancy does a teacher get, if there's a choice?** The first by its code, but they're moved
   to another suitable vacancy if that makes room for a colleague. So seniority gives a right to a
   vacancy, and not to a particular one.
 - **What if the tie breakers leave a tie?** The teachers share a rank, and neither can displace the
-  other. Where one has to go first, the lower employee number is favored, and the review reports
-  the tie so that a person can settle it.
+  other. Where one has to go first, the employee number that sorts first as text is favored, and the
+  review reports the tie so that a person can settle it. A tie also stands, whatever tie breakers
+  follow, if one of the teachers lacks the lottery number or hire date that would decide it.
 - **What makes a vacancy suitable?** Only that the teacher holds every credential it requires.
   Distance, hours and pay aren't considered.
 - **Do part-time work, summers and leave count?** Every calendar day of an appointment counts in
   full. To leave out unpaid leave, enter the appointments on either side of it.
+- **How do representatives receive grievances?** They read their district's list. No mail is sent.
 
 ## Rules that must always hold
 1. My seniority is the number of whole days that I've served, and no day counts twice.
-2. Nobody is displaced or laid off while a vacancy that would have avoided it goes unused.
+2. No teacher displaces a colleague, or is laid off, while a vacancy that suits them goes unused.
 3. Only someone with more seniority than I have can displace me.
 4. Nobody is moved to a position without holding every credential that it requires.
 5. I'm not laid off while someone less senior has a position that I could claim.
 6. If the district lays me off and the contract would keep me, my representative is told.
 7. A member sees only their own standing, a representative sees only their own district, and only
    union staff change the records.
+
+## Other rules
+- "Today" is the date in UTC.
+- A teacher holds at most one position, and a position has at most one teacher.
+- A teacher with no position is on the seniority list, but takes no part in a layoff. There are no
+  recall rights.
+- A teacher who lacks a credential for their own position keeps it. Only a move needs credentials.
+- A teacher can't be removed while they hold a position. Removing them removes their account, and
+  leaves earlier reviews and grievances as they were.
+- A teacher has at most one account. An account for a district or a teacher that doesn't exist is
+  refused with 409.
+- A credential can be renamed in the catalog, but not removed.
+- When two staff save the same record, the later one replaces the earlier one whole.
+- A district's placement that differs from the service's, but breaks no rule, is shown as a
+  disagreement and raises no grievance.
+- With a bare layoff list, a teacher who is kept is presumed to stay in their position, unless it's
+  cut or the contract moves them to make way for someone who is also kept.
