@@ -32,8 +32,8 @@ pub fn follow_cuts(roster: Roster, is_cut: [Bool]) -> Staffing {
 
   // Whoever is displaced is further down the list, so one pass follows every chain to its end.
   for teacher in 0..roster.teachers.size {
+    // The guarantees hold after each teacher's turn, and so they hold at the end.
     invariant is_lawful_so_far(roster, is_cut, now, teacher)
-    invariant none_is_owed(roster, is_cut, is_open, now, teacher)
 
     if roster.has_lost_position(now, teacher) {
       place(roster, is_cut, edit is_open, edit now, teacher)

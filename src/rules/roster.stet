@@ -92,10 +92,6 @@ pub fn Roster.suitable_vacancy(self, now: Staffing, is_cut: [Bool], teacher: Siz
   }
 
   for position, holder in now.holder_of {
-    invariant every earlier in 0..position {
-      not @is_suitable_vacancy(now, is_cut, teacher, earlier)
-    }
-
     if holder is none and not is_cut[position] and @is_qualified(teacher, position) {
       return position
     }

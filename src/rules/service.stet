@@ -51,6 +51,7 @@ fn days_covered(spans: [Span], limit: Int) -> Int {
 
   var total = 0, counted_to: Int = earliest_day
   for at, span in spans {
+    // The total is right for the spans so far, and `counted_to` is where the latest of them ends.
     invariant total == range_list(earliest_day, limit).count(day => covers(spans[..at], day))
     invariant every done in spans[..at] { done.end <= counted_to }
     invariant counted_to == earliest_day or any done in spans[..at] { done.end == counted_to }
