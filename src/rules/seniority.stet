@@ -17,12 +17,20 @@ pub data Ranked is Json {
 
 // The most senior teacher comes first. Tied teachers stay in the order that they're given.
 pub fn rank(teachers: [Teacher], tie_breakers: [TieBreaker], as_of: Date) -> List<Ranked> {
+  // Nobody is left out, and nobody is listed twice.
+  claim is_permutation(result.map(entry => entry.code), teachers.map(one => one.code))
   claim result.size == teachers.size
   claim is_most_senior_first(result)
   claim service_comes_first(result)
   claim every entry in result {
+    entry.rank == 1 + result.count(other => other.rank < entry.rank)
+  }
+
+  claim if is_in_code_order(teachers) { ties_go_by_code(result) }
+  claim every entry in result {
     any one in teachers {
       entry.code == one.code
+        and entry.name == one.name
         and entry.service_days == service.days_served(one.appointments, as_of)
         and entry.credentials == one.credentials_on(as_of)
     }
@@ -56,6 +64,24 @@ pub spec fn service_comes_first(list: [Ranked]) -> Bool {
   }
 }
 
+pub spec fn is_in_code_order(teachers: [Teacher]) -> Bool {
+  every i in 0..teachers.size {
+    every j in 0..i { teachers[j].code < teachers[i].code }
+  }
+}
+
+pub spec fn ties_go_by_code(list: [Ranked]) -> Bool {
+  every i in 0..list.size {
+    every j in 0..i {
+      if list[j].rank == list[i].rank { list[j].code < list[i].code }
+    }
+  }
+}
+
+spec fn counts_seniors(ranks: [Int]) -> Bool {
+  every own in ranks { own == 1 + ranks.count(other => other < own) }
+}
+
 fn break_ties(
   by_service: [Int],
   teachers: [Teacher],
@@ -63,7 +89,9 @@ fn break_ties(
   as_of: Date,
 ) -> List<Int> {
   require by_service.size == teachers.size
+  proved require counts_seniors(by_service)
   claim keeps_order(by_service, result)
+  claim counts_seniors(result)
 
   var ranks = copy by_service
 
@@ -72,6 +100,7 @@ fn break_ties(
   var undecidable = Set<Int>()
   for tie_breaker in tie_breakers {
     invariant keeps_order(by_service, ranks)
+    invariant counts_seniors(ranks)
 
     scores = teachers.map(one => score(tie_breaker, one, as_of))
     for at, found in scores {
@@ -110,6 +139,9 @@ fn ranks_by(keys: [(Int, Int)]) -> List<Int> {
   claim every i in 0..keys.size {
     every j in 0..keys.size { (result[i] < result[j]) == (keys[i] < keys[j]) }
   }
+
+  claim every at, key in keys { result[at] == 1 + keys.count(other => other < key) }
+  claim counts_seniors(result)
 
   in_order = keys.sorted()
   keys.map(key => in_order.partition_point(other => other < key) + 1)
