@@ -3,6 +3,7 @@ import json { Json }
 import time { Date }
 import ./contract { TieBreaker }
 import ./names { Code, Name }
+import ./precedence
 import ./service
 import ./teacher { Teacher }
 
@@ -20,6 +21,26 @@ pub fn rank(teachers: [Teacher], tie_breakers: [TieBreaker], as_of: Date) -> Lis
   // Nobody is left out, and nobody is listed twice.
   claim is_permutation(result.map(entry => entry.code), teachers.map(one => one.code))
   claim result.size == teachers.size
+
+  // Each entry is made from that teacher's own record.
+  claim every entry in result {
+    any one in teachers {
+      entry.code == one.code
+        and entry.name == one.name
+        and entry.service_days == service.served(one.appointments, as_of)
+        and entry.credentials == one.credentials_on(as_of)
+        and entry.rank == rank_of(one, teachers, tie_breakers, as_of)
+    }
+  }
+
+  // Of any two teachers, one ranks higher just when the contract puts them ahead.
+  claim every a in teachers {
+    every b in teachers {
+      (rank_of(a, teachers, tie_breakers, as_of) < rank_of(b, teachers, tie_breakers, as_of))
+        == (precedence.between(a, b, teachers, tie_breakers, as_of) is :ahead)
+    }
+  }
+
   claim is_most_senior_first(result)
   claim service_comes_first(result)
   claim every entry in result {
@@ -27,17 +48,10 @@ pub fn rank(teachers: [Teacher], tie_breakers: [TieBreaker], as_of: Date) -> Lis
   }
 
   claim if is_in_code_order(teachers) { ties_go_by_code(result) }
-  claim every entry in result {
-    any one in teachers {
-      entry.code == one.code
-        and entry.name == one.name
-        and entry.service_days == service.days_served(one.appointments, as_of)
-        and entry.credentials == one.credentials_on(as_of)
-    }
-  }
 
   days = teachers.map(one => service.days_served(one.appointments, as_of))
   ranks = break_ties(ranks_by(days.map(served => (-served, 0))), teachers, tie_breakers, as_of)
+  prove every at, one in teachers { ranks[at] == rank_of(one, teachers, tie_breakers, as_of) }
   entries = List.filled_by(teachers.size, at => Ranked {
     rank: ranks[at],
     code: teachers[at].code,
@@ -82,6 +96,16 @@ spec fn counts_seniors(ranks: [Int]) -> Bool {
   every own in ranks { own == 1 + ranks.count(other => other < own) }
 }
 
+pub spec fn rank_of(
+  one: Teacher,
+  district: [Teacher],
+  tie_breakers: [TieBreaker],
+  day: Date,
+) -> Int {
+  opaque
+  1 + district.count(other => precedence.between(other, one, district, tie_breakers, day) is :ahead)
+}
+
 fn break_ties(
   by_service: [Int],
   teachers: [Teacher],
@@ -90,30 +114,84 @@ fn break_ties(
 ) -> List<Int> {
   require by_service.size == teachers.size
   proved require counts_seniors(by_service)
+  proved require every i, a in teachers {
+    every j, b in teachers {
+      (by_service[i] < by_service[j])
+        == (service.served(a.appointments, as_of) > service.served(b.appointments, as_of))
+    }
+  }
+
   claim keeps_order(by_service, result)
   claim counts_seniors(result)
+  claim every i, a in teachers {
+    every j, b in teachers {
+      (result[i] < result[j]) == (precedence.between(a, b, teachers, tie_breakers, as_of) is :ahead)
+    }
+  }
 
-  var ranks = copy by_service
-
-  // If a tie breaker needs something that one of the tied teachers has no record of, their tie
-  // stands. Otherwise someone could lose their job because a number was never entered.
-  var undecidable = Set<Int>()
-  for tie_breaker in tie_breakers {
+  var ranks = copy by_service, tie_stands = List.filled(teachers.size, false)
+  for applied, tie_breaker in tie_breakers {
     invariant keeps_order(by_service, ranks)
     invariant counts_seniors(ranks)
+    invariant agrees(ranks, tie_stands, teachers, tie_breakers[..applied], as_of)
 
     scores = teachers.map(one => score(tie_breaker, one, as_of))
-    for at, found in scores {
-      if found is none { undecidable.add(ranks[at]) }
+    prove every i, a in teachers {
+      every j, b in teachers { scores_agree(scores[i], scores[j], a, b, tie_breaker, as_of) }
     }
 
+    tie_stands = undecidable_ties(ranks, tie_stands, scores)
     ranks = ranks_by(List.filled_by(ranks.size, at => match scores[at] {
-      some(points) if not undecidable.has(ranks[at]) => (ranks[at], points)
+      some(points) if not tie_stands[at] => (ranks[at], points)
       else => (ranks[at], 0)
     }))
   }
 
   ranks
+}
+
+// If a tie breaker needs something that one of the tied teachers has no record of, their tie
+// stands. Otherwise someone could lose their job because a number was never entered.
+fn undecidable_ties(ranks: [Int], stood: [Bool], scores: [Int?]) -> List<Bool> {
+  require stood.size == ranks.size and scores.size == ranks.size
+  claim result.size == ranks.size
+  claim every at, own in ranks {
+    result[at]
+      == any tied in 0..scores.size { ranks[tied] == own and (stood[tied] or scores[tied] is none) }
+  }
+
+  var undecidable = Set<Int>()
+  for at, found in scores {
+    invariant every shared: Int {
+      undecidable.has(shared) == any tied in 0..at {
+        ranks[tied] == shared and (stood[tied] or scores[tied] is none)
+      }
+    }
+
+    if stood[at] or found is none { undecidable.add(ranks[at]) }
+  }
+
+  ranks.map(shared => undecidable.has(shared))
+}
+
+// The ranks so far are in the order that those tie breakers give.
+spec fn agrees(
+  ranks: [Int],
+  tie_stands: [Bool],
+  teachers: [Teacher],
+  tie_breakers: [TieBreaker],
+  day: Date,
+) -> Bool {
+  ranks.size == teachers.size and tie_stands.size == teachers.size and every i, a in teachers {
+    every j, b in teachers {
+      match precedence.between(a, b, teachers, tie_breakers, day) {
+        :ahead => ranks[i] < ranks[j]
+        :behind => ranks[i] > ranks[j]
+        :level => ranks[i] == ranks[j] and not tie_stands[i] and not tie_stands[j]
+        :undecidable => ranks[i] == ranks[j] and tie_stands[i] and tie_stands[j]
+      }
+    }
+  }
 }
 
 spec fn keeps_order(before: [Int], after: [Int]) -> Bool {
@@ -124,10 +202,33 @@ spec fn keeps_order(before: [Int], after: [Int]) -> Bool {
   }
 }
 
+// Comparing two teachers' scores says what the tie breaker does.
+spec fn scores_agree(
+  x: Int?,
+  y: Int?,
+  a: Teacher,
+  b: Teacher,
+  tie_breaker: TieBreaker,
+  day: Date,
+) -> Bool {
+  own = x else return precedence.lacks_record(a, tie_breaker)
+  not precedence.lacks_record(a, tie_breaker)
+    and if y is some(other) {
+      match precedence.by_tie_breaker(a, b, tie_breaker, day) {
+        :ahead => own < other
+        :behind => own > other
+        :level => own == other
+        :undecidable => false
+      }
+    } else {
+      true
+    }
+}
+
 // The lower score wins.
 fn score(tie_breaker: TieBreaker, one: Teacher, as_of: Date) -> Int? {
   match tie_breaker {
-    :earlier_hire => (try one.first_hired()).day_number()
+    :earlier_hire => try one.first_hired()
     :more_credentials => -one.credentials_on(as_of).size
     :lower_lottery_number => one.lottery_number
   }

@@ -1,3 +1,4 @@
+import random
 import ./service { Appointment }
 import ./teacher { HeldCredential }
 
@@ -77,4 +78,100 @@ test "a credential counts from its first valid day to its last, and a renewal co
   expect ann.credentials_on(date("2027-06-30")) == ["math"]
   expect ann.credentials_on(date("2027-07-01")) == ["art", "math"]
   expect ann.credentials_on(date("2027-07-02")) == ["art"]
+}
+
+// There are few days and numbers, so that most teachers are tied until a tie breaker is applied.
+// Some have no appointment or no lottery number, and some were hired after the date in question.
+fn drawn_teachers(edit rng: random.Rng) -> List<Teacher> {
+  var teachers = List<Teacher>()
+  for at in 0..rng.below(10) {
+    var one = Teacher { ..served(Code.of("t{at}") else panic("not a code"), 1), appointments: [] }
+    if rng.below(6) > 0 {
+      one.lottery_number = [Int.min_value(), 0, 1, Int.max_value()][rng.below(4)]
+    }
+
+    for _ in 0..[0, 1, 1, 1, 1, 2][rng.below(6)] {
+      day = Date.from_day_number(rng.below(4))
+      one.appointments.push(Appointment { first_day: day, last_day: day })
+    }
+
+    for _ in 0..rng.below(3) {
+      code: Code = if rng.below(2) == 0 { "art" } else { "math" }
+      one.credentials.push(HeldCredential {
+        code,
+        valid_until: Date.from_day_number(1 + rng.below(3)),
+      })
+    }
+
+    teachers.push(one)
+  }
+
+  teachers
+}
+
+fn drawn_tie_breakers(edit rng: random.Rng) -> List<TieBreaker> {
+  var tie_breakers = TieBreaker.all.map(one => one)
+  rng.shuffle(edit tie_breakers)
+  tie_breakers.truncate(rng.below(4))
+  tie_breakers
+}
+
+const drawn_day = Date.from_day_number(2)
+
+// Sorts the teachers into piles by a number, lowest first.
+fn piles(teachers: [Teacher], number: fn(Teacher) -> Int?) -> List<List<Teacher>> {
+  var numbers = teachers.filter_map(one => number(one)).sorted()
+  numbers.dedup()
+  numbers.map(shared => teachers.filter(one => number(one) == shared))
+}
+
+// Settles a tie as a clerk would, by splitting the pile again for each tie breaker.
+fn settle(tied: [Teacher], tie_breakers: [TieBreaker]) -> List<List<Teacher>> {
+  next = tie_breakers.first() else return [copy tied]
+  if tied.any(one => on_paper(one, next) is none) { return [copy tied] }
+  piles(tied, one => on_paper(one, next)).flat_map(pile => settle(pile, tie_breakers[1..]))
+}
+
+fn on_paper(one: Teacher, tie_breaker: TieBreaker) -> Int? {
+  valid = one.credentials.filter(held => held.valid_until is some(last) and drawn_day <= last)
+  match tie_breaker {
+    :earlier_hire => one.appointments.map(worked => Int(worked.first_day.day_number())).min()
+    :more_credentials => -Set.of(valid.map(held => held.code)).size
+    :lower_lottery_number => one.lottery_number
+  }
+}
+
+test "the list is the one that a clerk would get by sorting the teachers into piles" (seed: u64) {
+  var rng = random.new(seed), expected = List<Text>()
+  (teachers, tie_breakers) = (drawn_teachers(edit rng), drawn_tie_breakers(edit rng))
+  by_service = piles(teachers, one => {
+    -Set.of(one.appointments.map(worked => worked.first_day).filter(day => day <= drawn_day)).size
+  })
+
+  for tied in by_service.flat_map(pile => settle(pile, tie_breakers)) {
+    shared = expected.size + 1
+    for one in tied { expected.push("{shared} {one.code}") }
+  }
+
+  expect rank(teachers, tie_breakers, drawn_day).map(one => "{one.rank} {one.code}") == expected
+}
+
+test "nobody falls in rank because their record came last, or their number wasn't entered" (
+  seed: u64,
+) {
+  var rng = random.new(seed)
+  (teachers, tie_breakers) = (drawn_teachers(edit rng), drawn_tie_breakers(edit rng))
+  for entry in rank(teachers, tie_breakers, drawn_day) {
+    expect rank(teachers.reversed(), tie_breakers, drawn_day).has(entry)
+
+    forgotten = teachers.map(one => {
+      Teacher {
+        ..one,
+        lottery_number: if one.code == entry.code { none } else { one.lottery_number },
+      }
+    })
+
+    expect rank(forgotten, tie_breakers, drawn_day)
+      .any(one => one.code == entry.code and one.rank <= entry.rank)
+  }
 }

@@ -21,9 +21,13 @@ spec fn is_employed(appointments: [Appointment], day: Int) -> Bool {
 }
 
 // The days up to and including `as_of` on which the teacher had at least one appointment.
+pub spec fn served(appointments: [Appointment], as_of: Date) -> Int {
+  opaque
+  range_list(earliest_day, as_of.day_number() + 1).count(day => is_employed(appointments, day))
+}
+
 pub fn days_served(appointments: [Appointment], as_of: Date) -> Int {
-  claim result
-    == range_list(earliest_day, as_of.day_number() + 1).count(day => is_employed(appointments, day))
+  claim result == served(appointments, as_of)
 
   spans = appointments.map(appointment => appointment.span(as_of)).sorted_by(span => span.start)
   days_covered(spans, as_of.day_number() + 1)

@@ -1,7 +1,7 @@
 // What the union has on record about a teacher.
 import json { Json }
 import sql { Row }
-import time { Date }
+import time { Date, DayNumber }
 import ./names { Code, Name }
 import ./service { Appointment }
 
@@ -27,8 +27,19 @@ pub fn Teacher.credentials_on(self, day: Date) -> List<Code> {
     if held.covers(day) { result.has(held.code) }
   }
 
+  claim result.size == @credential_count(day)
+
   var codes = List<Code>()
-  for held in @credentials {
+  for at, held in @credentials {
+    invariant codes.size == range_list(0, at).count(i => is_first_valid(@credentials, i, day))
+    invariant every code in codes {
+      any i in 0..at { @credentials[i].code == code and @credentials[i].covers(day) }
+    }
+
+    invariant every i in 0..at {
+      if @credentials[i].covers(day) { codes.has(@credentials[i].code) }
+    }
+
     if (held.valid_from else day) <= day <= (held.valid_until else day) {
       _ = codes.push_unique(held.code)
     }
@@ -41,11 +52,23 @@ spec fn Teacher.holds(self, code: Code, day: Date) -> Bool {
   any held in @credentials { held.code == code and held.covers(day) }
 }
 
+// How many different credentials are valid on the day.
+pub spec fn Teacher.credential_count(self, day: Date) -> Int {
+  opaque
+  range_list(0, @credentials.size).count(at => is_first_valid(@credentials, at, day))
+}
+
+spec fn is_first_valid(held: [HeldCredential], at: Int, day: Date) -> Bool {
+  0 <= at < held.size and held[at].covers(day) and every earlier in 0..at {
+    not (held[earlier].code == held[at].code and held[earlier].covers(day))
+  }
+}
+
 spec fn HeldCredential.covers(self, day: Date) -> Bool {
   not (@valid_from is some(first) and day < first)
     and not (@valid_until is some(last) and last < day)
 }
 
-pub fn Teacher.first_hired(self) -> Date? {
-  @appointments.map(appointment => appointment.first_day).min()
+pub fn Teacher.first_hired(self) -> DayNumber? {
+  @appointments.map(appointment => appointment.first_day.day_number()).min()
 }
