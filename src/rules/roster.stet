@@ -24,6 +24,22 @@ pub type Roster {
 }
   claim seniority.is_most_senior_first(@teachers) and seniority.service_comes_first(@teachers)
   claim @staffing.position_of.size == @teachers.size and @staffing.holder_of.size == @positions.size
+  claim holders_are_on_record(@teachers, @positions, @staffing)
+
+// Each position is held by the teacher that its record names, and is vacant if that names nobody.
+spec fn holders_are_on_record(
+  teachers: [Ranked],
+  positions: [Position],
+  staffing: Staffing,
+) -> Bool {
+  opaque
+  staffing.holder_of.size == positions.size and every at, position in positions {
+    match staffing.holder_of[at] {
+      some(teacher) => teacher < teachers.size and position.holder == some(teachers[teacher].code)
+      none => position.holder is none
+    }
+  }
+}
 
 pub fn Roster.new(
   terms: Contract,
@@ -31,25 +47,54 @@ pub fn Roster.new(
   take positions: List<Position>,
   as_of: Date,
 ) -> Roster {
-  ranked = seniority.rank(teachers, terms.tie_breakers, as_of)
-  index_of = indexes(ranked.map(teacher => teacher.code))
-  var held = Staffing.empty(ranked.size, positions.size)
-  for at, position in positions {
-    code = position.holder else continue
-    held.assign(index_of.get(code) else panic("a holder is one of the district's teachers"), at)
-  }
+  claim result.teachers == seniority.rank(teachers, terms.tie_breakers, as_of)
+  claim result.positions == old positions
+  claim result.allows_displacement == terms.allows_displacement
 
-  Roster {
-    teachers: ranked,
-    positions,
-    staffing: held,
-    allows_displacement: terms.allows_displacement,
-  }
+  ranked = seniority.rank(teachers, terms.tie_breakers, as_of)
+  staffing = staffing_on_record(ranked, positions)
+  Roster { teachers: ranked, positions, staffing, allows_displacement: terms.allows_displacement }
 }
 
+// The tables' keys rule out both of these panics.
+fn staffing_on_record(teachers: [Ranked], positions: [Position]) -> Staffing {
+  claim result.position_of.size == teachers.size and result.holder_of.size == positions.size
+  claim holders_are_on_record(teachers, positions, result)
+
+  index_of = indexes(teachers.map(teacher => teacher.code))
+  var held = Staffing.empty(teachers.size, positions.size)
+  for at, position in positions {
+    invariant held.position_of.size == teachers.size and held.holder_of.size == positions.size
+    invariant every done, holder in held.holder_of {
+      match holder {
+        some(teacher) => done < at and positions[done].holder == some(teachers[teacher].code)
+        none => done >= at or positions[done].holder is none
+      }
+    }
+
+    code = position.holder else continue
+    teacher = index_of.get(code) else panic("a holder is one of the district's teachers")
+    if held.position_of[teacher] is not none { panic("a teacher holds at most one position") }
+    held.assign(teacher, at)
+  }
+
+  held
+}
+
+// Where each code is in the list. The tables' keys rule out a repeat.
 pub fn indexes(codes: [Code]) -> Map<Code, Size> {
+  claim every at, code in codes { result.get(code) == some(at) }
+  claim every code, at in result { at < codes.size and codes[at] == code }
+
   var found = Map<Code, Size>()
-  for at, code in codes { found[code] = at }
+  for at, code in codes {
+    invariant every done in 0..at { found.get(codes[done]) == some(done) }
+    invariant every known, done in found { done < at and codes[done] == known }
+
+    if found.has(code) { panic("a district uses each code once") }
+    found[code] = at
+  }
+
   found
 }
 

@@ -1,3 +1,5 @@
+import sim
+import tasks
 import ./sample
 
 test "a roster lists the most senior first, and links each teacher to their position" {
@@ -18,4 +20,21 @@ test "a teacher may displace a junior if the contract allows it, and never an eq
   expect roster.may_displace(0, 2) and not roster.may_displace(2, 0)
   expect not roster.may_displace(0, 1) and not roster.may_displace(1, 0)
   expect not sample.district(lines, allows_displacement: false).roster.may_displace(0, 2)
+}
+
+// Otherwise one of the two positions would look vacant, and could be given to someone else.
+test "records that contradict each other never make a roster" {
+  sim.allow_panics(1)
+  terms = Contract { allows_displacement: true, tie_breakers: [] }
+  ann = records.Teacher { code: "ann", name: "Ann", appointments: [], credentials: [] }
+  own = Position { code: "p0", school: "Elm", title: "Teacher", requires: [], holder: "ann" }
+  (copies_of_ann, positions_held) = each((1, 2), (2, 1), (0, 1))
+  expect tasks.isolated(() => {
+    Roster(
+      terms,
+      List.filled(copies_of_ann, ann),
+      List.filled(positions_held, own),
+      Date.from_day_number(0),
+    ).teachers.size
+  }) fails tasks.StopReport { .. }
 }
