@@ -34,55 +34,221 @@ pub table Mistake       | complaint: Literal {
   position_listed_twice | "is cut or filled more than once"
 }
 
+// It names each position and each teacher at most once. They're all the district's, and each of the
+// teachers holds a position.
+pub spec fn Proposal.is_workable(self, roster: Roster) -> Bool {
+  moves = @reassignments else []
+  names_positions(roster, @cuts + moves.map(move => move.position))
+    and names_holders(roster, @layoffs + moves.map(move => move.teacher))
+}
+
+spec fn names_positions(roster: Roster, codes: [Code]) -> Bool {
+  codes.all_distinct(code => code) and every code in codes {
+    any position in roster.positions { position.code == code }
+  }
+}
+
+spec fn names_holders(roster: Roster, codes: [Code]) -> Bool {
+  codes.all_distinct(code => code) and every code in codes {
+    any at, teacher in roster.teachers {
+      teacher.code == code and roster.staffing.position_of[at] is not none
+    }
+  }
+}
+
+// The plan has the cuts, the layoffs and the moves that are proposed, and no others.
+pub spec fn Proposal.is_planned_as(self, roster: Roster, plan: Plan) -> Bool {
+  plan.is_cut == roster.positions.map(position => @cuts.has(position.code))
+    and plan.is_laid_off == roster.teachers.map(teacher => @layoffs.has(teacher.code))
+    and match plan.staffing {
+      some(after) =>
+        @reassignments is some(moves) and is_left_by(roster, @cuts, @layoffs, moves, after)
+      none => @reassignments is none
+    }
+}
+
+// A teacher has a position if they're reassigned to it, or if it was theirs and neither is named.
+spec fn is_left_by(
+  roster: Roster,
+  cuts: [Code],
+  layoffs: [Code],
+  moves: [Reassignment],
+  after: Staffing,
+) -> Bool {
+  after.position_of.size == roster.teachers.size
+    and after.holder_of.size == roster.positions.size
+    and every t, teacher in roster.teachers {
+      every p, position in roster.positions {
+        is_moved_there = any move in moves {
+          move.teacher == teacher.code and move.position == position.code
+        }
+
+        is_left_there = roster.staffing.position_of[t] == some(p)
+          and not cuts.has(position.code)
+          and not layoffs.has(teacher.code)
+          and every move in moves {
+            move.teacher != teacher.code and move.position != position.code
+          }
+
+        (after.position_of[t] == some(p)) == (is_moved_there or is_left_there)
+      }
+    }
+}
+
 pub fn Proposal.plan(self, roster: Roster) -> Plan {
-  var lookup = Lookup {
-    teachers: indexes(roster.teachers.map(teacher => teacher.code)),
-    positions: indexes(roster.positions.map(position => position.code)),
-  }
+  claim succeeds == @is_workable(roster)
+  claim if succeeds { @is_planned_as(roster, result) }
 
-  var is_cut = List.filled(roster.positions.size, false)
-  for code in @cuts { is_cut[lookup.position(code)] = true }
+  moves = @reassignments else []
+  positions = find_positions(roster, @cuts + moves.map(move => move.position))
+  teachers = find_holders(roster, @layoffs + moves.map(move => move.teacher))
+  is_cut = marks(roster.positions.size, positions[..@cuts.size])
+  is_laid_off = marks(roster.teachers.size, teachers[..@layoffs.size])
+  if @reassignments is none { return Plan { is_cut, is_laid_off, staffing: none } }
 
-  var staffing = roster.staffing.without(is_cut)
-  var is_laid_off = List.filled(roster.teachers.size, false)
-  for code in @layoffs {
-    teacher = lookup.teacher(code, roster)
-    is_laid_off[teacher] = true
-    if staffing.position_of[teacher] is some(position) { staffing.vacate(position) }
-  }
-
-  reassignments = @reassignments else return Plan { is_cut, is_laid_off, staffing: none }
-  for move in reassignments {
-    teacher = lookup.teacher(move.teacher, roster)
-    staffing.assign(teacher, lookup.position(move.position))
-  }
-
+  staffing =
+    carry_out(roster, is_cut, is_laid_off, teachers[@layoffs.size..], positions[@cuts.size..])
   Plan { is_cut, is_laid_off, staffing }
 }
 
-// Finds teachers and positions by their codes, and lets a proposal name each only once.
-type Lookup {
-  teachers: Map<Code, Size>,
-  positions: Map<Code, Size>,
-  named_teachers: Set<Size> = Set(),
-  named_positions: Set<Size> = Set(),
-}
-
-fn Lookup.position(edit self, code: Code) -> Size {
-  position = @positions.get(code) else fail Unworkable { mistake: :unknown_position, code }
-  if not @named_positions.add(position) {
-    fail Unworkable { mistake: :position_listed_twice, code }
+fn find_positions(roster: Roster, codes: [Code]) -> List<Size> {
+  claim succeeds == names_positions(roster, codes)
+  claim if succeeds {
+    are_places_of(codes, roster.positions.map(position => position.code), result)
   }
 
-  position
+  find_each(
+    codes,
+    roster.positions.map(position => position.code),
+    :unknown_position,
+    :position_listed_twice,
+  )
 }
 
-fn Lookup.teacher(edit self, code: Code, roster: Roster) -> Size {
-  teacher = @teachers.get(code) else fail Unworkable { mistake: :unknown_teacher, code }
-  if roster.staffing.position_of[teacher] is none {
-    fail Unworkable { mistake: :holds_no_position, code }
+fn find_holders(roster: Roster, codes: [Code]) -> List<Size> {
+  claim succeeds == names_holders(roster, codes)
+  claim if succeeds {
+    are_places_of(codes, roster.teachers.map(teacher => teacher.code), result)
   }
 
-  if not @named_teachers.add(teacher) { fail Unworkable { mistake: :teacher_listed_twice, code } }
-  teacher
+  found = find_each(
+    codes,
+    roster.teachers.map(teacher => teacher.code),
+    :unknown_teacher,
+    :teacher_listed_twice,
+  )
+  for at, teacher in found {
+    if roster.staffing.position_of[teacher] is none {
+      fail Unworkable { mistake: :holds_no_position, code: codes[at] }
+    }
+  }
+
+  found
+}
+
+// Each code is at its place among the known ones, and nowhere else.
+spec fn are_places_of(codes: [Code], known: [Code], places: [Size]) -> Bool {
+  places.size == codes.size and every at, place in places {
+    place < known.size and every other, code in known { (code == codes[at]) == (other == place) }
+  }
+}
+
+fn find_each(
+  codes: [Code],
+  known: [Code],
+  if_unknown: Mistake,
+  if_repeated: Mistake,
+) -> List<Size> {
+  claim succeeds == (codes.all_distinct(code => code) and every code in codes { known.has(code) })
+  claim if succeeds { are_places_of(codes, known, result) }
+
+  index_of = indexes(known)
+  var found = List<Size>(), is_named = List.filled(known.size, false)
+  for at, code in codes {
+    invariant are_places_of(codes[..at], known, found)
+    invariant codes[..at].all_distinct(earlier => earlier)
+    invariant is_named.size == known.size
+      and every place in 0..known.size { is_named[place] == found.has(place) }
+
+    place = index_of.get(code) else fail Unworkable { mistake: if_unknown, code }
+    if is_named[place] { fail Unworkable { mistake: if_repeated, code } }
+    is_named[place] = true
+    found.push(place)
+  }
+
+  found
+}
+
+fn marks(size: Size, places: [Size]) -> List<Bool> {
+  claim result.size == size and every place in 0..size { result[place] == places.has(place) }
+
+  var is_marked = List.filled(size, false)
+  for place in places { is_marked[place] = true }
+  is_marked
+}
+
+// Each of the movers goes to the destination that's at the same place in its list.
+fn carry_out(
+  roster: Roster,
+  is_cut: [Bool],
+  is_laid_off: [Bool],
+  movers: [Size],
+  destinations: [Size],
+) -> Staffing {
+  require is_cut.size == roster.positions.size and is_laid_off.size == roster.teachers.size
+  require movers.size == destinations.size
+  proved require movers.all_distinct(one => one) and destinations.all_distinct(one => one)
+  claim has_carried_out(roster, is_cut, is_laid_off, movers, destinations, result)
+
+  var staffing = roster.staffing.without(List.filled_by(is_cut.size, position => {
+    is_cut[position]
+      or (roster.staffing.holder_of[position] is some(holder) and is_laid_off[holder])
+  }))
+
+  for at, mover in movers {
+    invariant has_carried_out(
+      roster,
+      is_cut,
+      is_laid_off,
+      movers[..at],
+      destinations[..at],
+      staffing,
+    )
+
+    staffing.assign(mover, destinations[at])
+  }
+
+  staffing
+}
+
+// The movers are at their destinations. Anyone else has their own position, unless they're laid
+// off, or it's cut or given to a mover.
+spec fn has_carried_out(
+  roster: Roster,
+  is_cut: [Bool],
+  is_laid_off: [Bool],
+  movers: [Size],
+  destinations: [Size],
+  after: Staffing,
+) -> Bool {
+  is_cut.size == roster.positions.size
+    and is_laid_off.size == roster.teachers.size
+    and movers.size == destinations.size
+    and after.position_of.size == roster.teachers.size
+    and after.holder_of.size == roster.positions.size
+    and (every at, mover in movers {
+      mover < roster.teachers.size and after.position_of[mover] == some(destinations[at])
+    })
+    and every teacher, held in roster.staffing.position_of {
+      movers.has(teacher)
+        or after.position_of[teacher]
+          == if held is some(own)
+              and not is_cut[own]
+              and not is_laid_off[teacher]
+              and not destinations.has(own) {
+                held
+              } else {
+                none
+              }
+    }
 }

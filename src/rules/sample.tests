@@ -11,13 +11,17 @@ pub data Sample { roster: Roster, is_cut: List<Bool> }
 
 // Each line is a position, with what it requires. After a colon comes its holder, with their days
 // of service and their credentials. So "cut p1 math: ann 90 math art" is a position that's cut, and
-// "p2 art" is a vacancy.
+// "p2 art" is a vacancy. ": zed 40 art" is a teacher who has no position.
 pub fn district(lines: [Str], allows_displacement: Bool = true) -> Sample {
-  var teachers = List<Teacher>(), positions = List<Position>()
+  var teachers = List<Teacher>(), positions = List<Position>(), is_cut = List<Bool>()
   for line in lines {
     (about_position, about_holder) = line.trim_prefix("cut ").cut(':')
     holder = about_holder.map(text => parse_teacher(text))
+    if holder is some(one) { teachers.push(one) }
     words = codes(about_position)
+    if words.is_empty() { continue }
+
+    is_cut.push(line.starts_with("cut "))
     positions.push(Position {
       code: words[0],
       school: "Elm",
@@ -25,15 +29,10 @@ pub fn district(lines: [Str], allows_displacement: Bool = true) -> Sample {
       requires: copy words[1..],
       holder: holder?.code,
     })
-
-    if holder is some(one) { teachers.push(one) }
   }
 
   terms = Contract { allows_displacement, tie_breakers: [] }
-  Sample {
-    roster: Roster(terms, teachers, positions, Date.from_day_number(0)),
-    is_cut: lines.map(line => line.starts_with("cut ")),
-  }
+  Sample { roster: Roster(terms, teachers, positions, Date.from_day_number(0)), is_cut }
 }
 
 pub fn codes(text: Str) -> List<Code> {
