@@ -50,6 +50,16 @@ test "a displaced senior gets the last vacancy ahead of a junior whose position 
     == "ann p1, bo p3, cy out"
 }
 
+test "a senior takes the vacancy, even though a junior then has to displace someone" {
+  expect moves(["cut p0: ann 90 math", "cut p1: bo 50 math", "p2 math: cy 10", "p3 math"])
+    == "ann p3, bo p2, cy out"
+}
+
+test "a teacher who had no position is given none, however senior they are" {
+  expect moves([": ann 90", "cut p0: bo 50", "p1: cy 10", "p2 art"]) == "bo p1, cy out"
+  expect moves([": ann 90", "p0"]) == ""
+}
+
 test "nobody displaces an equal or a senior" {
   expect moves(["cut p0: ann 50", "p1: bo 50", "p2: cy 51"]) == "ann out"
 }

@@ -53,6 +53,49 @@ pub spec fn vacancies_come_first(roster: Roster, is_cut: [Bool], now: Staffing) 
   }
 }
 
+// If a teacher displaced someone, each vacancy that suited them went to someone higher on the list.
+pub spec fn no_junior_gets_their_vacancy(roster: Roster, is_cut: [Bool], now: Staffing) -> Bool {
+  fits(roster, is_cut, now) and every position, holder in now.holder_of {
+    if holder is some(teacher)
+        and roster.staffing.holder_of[position] is some(was)
+        and was != teacher {
+      every vacancy in 0..is_cut.size {
+        if roster.is_suitable_vacancy(roster.staffing, is_cut, teacher, vacancy) {
+          now.holder_of[vacancy] is some(senior) and senior < teacher
+        }
+      }
+    }
+  }
+}
+
+// Whoever is given a position had one of their own, which was cut or taken from them.
+pub spec fn only_the_displaced_move(roster: Roster, is_cut: [Bool], now: Staffing) -> Bool {
+  fits(roster, is_cut, now) and every teacher, held in now.position_of {
+    if held != roster.staffing.position_of[teacher] {
+      roster.staffing.position_of[teacher] is some(own)
+        and (is_cut[own] or (now.holder_of[own] is some(senior) and senior < teacher))
+    }
+  }
+}
+
+// Nobody is displaced while someone lower on the list stays in a position that would have done.
+pub spec fn the_least_senior_is_displaced(roster: Roster, is_cut: [Bool], now: Staffing) -> Bool {
+  fits(roster, is_cut, now) and every position, holder in now.holder_of {
+    if holder is some(teacher)
+        and roster.staffing.holder_of[position] is some(was)
+        and was != teacher {
+      every other, junior in roster.staffing.holder_of {
+        if junior is some(lower)
+            and lower > was
+            and not is_cut[other]
+            and roster.has_every_credential(teacher, other) {
+          now.holder_of[other] is some(senior) and senior < teacher
+        }
+      }
+    }
+  }
+}
+
 // If one of the first `count` teachers is laid off, every position that suits them is filled. A
 // junior has one only if it wasn't a vacancy, and the contract allows no displacement.
 pub spec fn layoffs_are_a_last_resort(
