@@ -65,11 +65,28 @@ fn unused_vacancy(roster: Roster, plan: Plan, teacher: Size) -> Size? {
   roster.suitable_vacancy(try plan.staffing, plan.is_cut, teacher)
 }
 
-// A vacancy that the plan leaves unused, or else one that the contract gives to this teacher.
+// A vacancy that the plan leaves unused, that the contract gives to this teacher, or that the plan
+// gives to their junior. The contract may never move someone whom the plan does.
 fn vacancy_for(roster: Roster, lawful: Staffing, plan: Plan, teacher: Size) -> Size? {
   if unused_vacancy(roster, plan, teacher) is some(unused) { return unused }
-  position = try lawful.position_of[teacher]
-  if roster.staffing.holder_of[position] is none { position } else { none }
+  if lawful.position_of[teacher] is some(position) and roster.staffing.holder_of[position] is none {
+    return position
+  }
+
+  vacancy_given_to_junior(roster, try plan.staffing, teacher)
+}
+
+fn vacancy_given_to_junior(roster: Roster, proposed: Staffing, teacher: Size) -> Size? {
+  for position, holder in roster.staffing.holder_of {
+    if holder is none
+        and proposed.holder_of[position] is some(junior)
+        and roster.outranks(teacher, junior)
+        and roster.is_qualified(teacher, position) {
+      return position
+    }
+  }
+
+  none
 }
 
 // Finds the least senior colleague whom the district keeps in work that the teacher could claim.

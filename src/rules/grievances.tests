@@ -41,6 +41,24 @@ test "a teacher is displaced by someone who could have had a vacancy" {
   }
 }
 
+// The contract has Ann displace Fay, so it never moves Bo, and never gives him a vacancy.
+test "a teacher is displaced by someone whose vacancy is given to a junior" {
+  days = each(79, 80, 81)
+  cy = "cut p2: cy {days} art"
+  given = sample.district([
+    "cut p0: ann 90 math",
+    "p1 math: bo 80 art",
+    cy[..],
+    "p3 art: di 20 esl",
+    "p4 math: fay 10",
+    "p5 art",
+    "p6 esl",
+  ])
+
+  expect grounds(given, "", "ann p1, bo p3, cy p5, di p6").join(", ")
+    == if days < 80 { "di displaced_despite_vacancy bo p5" } else { "" }
+}
+
 test "a teacher is displaced by a junior, by an equal, or against the contract" {
   (days, allows_displacement) = each((49, true), (50, true), (51, false))
   given = sample.district(["cut p0: ann {days}", "p1: bo 50 art", "p2 art"], allows_displacement)

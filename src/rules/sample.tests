@@ -1,4 +1,5 @@
 // Small districts for the tests of the rules.
+import random
 import time { Date }
 import ./contract { Contract }
 import ./names { Code }
@@ -64,6 +65,23 @@ pub fn generated(drawn: [Drawn], allows_displacement: Bool) -> Sample {
   }
 
   district(lines.map(line => line[..]), allows_displacement)
+}
+
+// A district with several cuts and vacancies at once, and sometimes a teacher who has no position.
+pub fn busy(edit rng: random.Rng) -> Sample {
+  var lines = List<Text>()
+  for at in 0..3 + rng.below(7) {
+    position =
+      "{["cut ", "", ""][rng.below(3)]}p{at} {subject_names([0, 1, 2, 4, 3][rng.below(5)])}"
+    teacher = ": t{at} {1 + rng.below(6)} {subject_names(rng.below(8))}"
+    lines.push(match rng.below(10) {
+      0 => teacher
+      1..=3 => position
+      else => position + teacher
+    })
+  }
+
+  district(lines.map(line => line[..]), allows_displacement: rng.below(4) > 0)
 }
 
 fn subject_names(subjects: Subjects) -> Str {

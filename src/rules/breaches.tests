@@ -1,0 +1,144 @@
+// Compares the breaches that are found with a plain model of README.md's grounds, on drawn
+// proposals. The model goes by codes and the proposal as it was sent, and doesn't use its plan.
+import random
+import ./displacement
+import ./grievances { Ground }
+import ./names { Code }
+import ./proposal { Proposal, Reassignment }
+import ./roster { Position }
+import ./sample { Sample }
+import ./seniority { Ranked }
+
+data Model {
+  teachers: List<Ranked>,
+  positions: List<Position>,
+  allows_displacement: Bool,
+  proposed: Proposal,
+  by_contract: Map<Code, Code>,  // Each position's teacher.
+}
+
+fn Model.new(given: Sample, proposed: Proposal, lawful: Staffing) -> Model {
+  Roster { teachers, positions, allows_displacement, .. } = given.roster
+  var by_contract = Map<Code, Code>()
+  for at, holder in lawful.holder_of {
+    if holder is some(teacher) { by_contract[positions[at].code] = teachers[teacher].code }
+  }
+
+  Model { teachers, positions, allows_displacement, proposed, by_contract }
+}
+
+fn suits(position: Position, teacher: Ranked) -> Bool {
+  Set.of(teacher.credentials).has_all(Set.of(position.requires))
+}
+
+fn Model.named(self, code: Code?) -> Ranked? { @teachers.first_where(one => one.code == code) }
+
+fn Model.contract_keeps(self, code: Code) -> Bool { @by_contract.values().has(code) }
+
+fn Model.is_on_the_job(self, code: Code) -> Bool { @positions.any(one => one.holder == code) }
+
+// Who works in the position if the proposal is carried out.
+fn Model.worker(self, position: Position) -> Ranked? {
+  if @proposed.cuts.has(position.code) { return none }
+  if @proposed.reassignments is some(moves) {
+    if moves.first_where(move => move.position == position.code) is some(move) {
+      return @named(move.teacher)
+    }
+
+    if moves.any(move => move.teacher == position.holder) { return none }
+  } else if @by_contract.get(position.code) is some(newcomer) and position.holder is some(holder) {
+    if newcomer != holder and @contract_keeps(holder) and not @proposed.layoffs.has(newcomer) {
+      return none
+    }
+  }
+
+  if @proposed.layoffs.has(try position.holder) { none } else { @named(position.holder) }
+}
+
+fn Model.work_of(self, teacher: Ranked) -> Position? {
+  @positions.first_where(position => @worker(position) == teacher)
+}
+
+fn Model.has_unused_vacancy(self, teacher: Ranked) -> Bool {
+  @positions.any(position => {
+    not @proposed.cuts.has(position.code) and @worker(position) is none and suits(position, teacher)
+  })
+}
+
+fn Model.could_have_had_vacancy(self, teacher: Ranked) -> Bool {
+  @has_unused_vacancy(teacher) or @positions.any(position => {
+    goes_to_junior = @worker(position) is some(given) and given.rank > teacher.rank
+    position.holder is none
+      and suits(position, teacher)
+      and (goes_to_junior or @by_contract.get(position.code) == teacher.code)
+  })
+}
+
+fn Model.could_replace(self, teacher: Ranked, junior: Ranked) -> Bool {
+  if junior.rank <= teacher.rank or @proposed.layoffs.has(junior.code) { return false }
+  if @work_of(junior) is some(position) {
+    return suits(position, teacher) and (@allows_displacement or position.holder != junior.code)
+  }
+
+  @is_on_the_job(junior.code)
+    and not @contract_keeps(junior.code)
+    and Set.of(teacher.credentials).has_all(Set.of(junior.credentials))
+}
+
+fn Model.has_ground(self, teacher: Ranked, ground: Ground) -> Bool {
+  own = @positions.first_where(position => position.holder == teacher.code) else return false
+  is_laid_off = @proposed.layoffs.has(teacher.code)
+  is_complete = @proposed.reassignments is not none
+  newcomer = if @worker(own) == teacher { none } else { @worker(own) }
+  match ground {
+    :contract_keeps_teacher => is_laid_off and @contract_keeps(teacher.code)
+    :junior_kept => is_laid_off and @teachers.any(junior => @could_replace(teacher, junior))
+    :vacancy_not_offered => is_complete and is_laid_off and @has_unused_vacancy(teacher)
+    :displaced_without_right =>
+      newcomer is some(one) and (one.rank >= teacher.rank or not @allows_displacement)
+    :displaced_despite_vacancy => newcomer is some(one) and @could_have_had_vacancy(one)
+    :missing_credential =>
+      @work_of(teacher) is some(given) and given != own and not suits(given, teacher)
+    :left_without_position => is_complete and not is_laid_off and @work_of(teacher) is none
+  }
+}
+
+// Each teacher is laid off, moved anywhere or not mentioned, with no regard for the contract.
+fn drawn_proposal(given: Sample, edit rng: random.Rng) -> Proposal {
+  var proposed = given.propose("", none), moves = List<Reassignment>()
+  var free = given.roster.positions.map(one => one.code).filter(code => not proposed.cuts.has(code))
+  rng.shuffle(edit free)
+  for position in given.roster.positions {
+    teacher = position.holder else continue
+    match rng.below(4) {
+      0 => proposed.layoffs.push(teacher)
+      1 | 2 => if free.pop() is some(code) { moves.push(Reassignment { teacher, position: code }) }
+      else => {}
+    }
+  }
+
+  if rng.below(3) > 0 { proposed.reassignments = moves }
+  proposed
+}
+
+test "the grievances against a drawn proposal are the ones that its grounds call for" (seed: u64) {
+  var rng = random.new(seed), seen = Set<Ground>()
+  while seen.size < Ground.all.size {
+    given = sample.busy(edit rng)
+    proposed = drawn_proposal(given, edit rng)
+    lawful = displacement.follow_cuts(given.roster, given.is_cut)
+    model = Model(given, proposed, lawful)
+
+    var expected = List<Text>()
+    for teacher in model.teachers {
+      for ground in Ground.all {
+        if not model.has_ground(teacher, ground) { continue }
+        expected.push("{teacher.code} {ground.name}")
+        seen.add(ground)
+      }
+    }
+
+    found = grievances.find(given.roster, lawful, proposed.plan(given.roster))
+    expect found.map(one => "{one.teacher} {one.ground.name}").sorted() == expected.sorted()
+  }
+}
