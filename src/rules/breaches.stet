@@ -1,5 +1,6 @@
 // The ways in which a district's plan may wrong one teacher. `lawful` is who would hold what if the
 // contract were followed.
+import ./grounds
 import ./proposal { Plan }
 import ./roster { Roster }
 import ./staffing { Staffing }
@@ -14,6 +15,16 @@ pub type Breach =
   | left_without_position
 
 pub fn against(roster: Roster, lawful: Staffing, plan: Plan, teacher: Size) -> List<Breach> {
+  proved require grounds.all_fit(roster, lawful, plan) and teacher < roster.teachers.size
+
+  // Each breach that's found is real, and one is found on each ground that has a real one.
+  claim every one in result { grounds.is_real(one, roster, lawful, plan, teacher) }
+  claim every breach: Breach {
+    if grounds.is_real(breach, roster, lawful, plan, teacher) {
+      any one in result { grounds.of(one) == grounds.of(breach) }
+    }
+  }
+
   var found = in_displacement(roster, lawful, plan, teacher)
   if plan.is_laid_off[teacher] {
     found.append(in_layoff(roster, lawful, plan, teacher))
@@ -25,6 +36,8 @@ pub fn against(roster: Roster, lawful: Staffing, plan: Plan, teacher: Size) -> L
 }
 
 fn in_displacement(roster: Roster, lawful: Staffing, plan: Plan, teacher: Size) -> List<Breach> {
+  proved require grounds.all_fit(roster, lawful, plan) and teacher < roster.teachers.size
+
   proposed = plan.staffing else return []
   position = roster.staffing.position_of[teacher] else return []
   newcomer = proposed.holder_of[position] else return []
@@ -51,6 +64,8 @@ fn in_placement(roster: Roster, plan: Plan, teacher: Size) -> Breach? {
 }
 
 fn in_layoff(roster: Roster, lawful: Staffing, plan: Plan, teacher: Size) -> List<Breach> {
+  proved require grounds.all_fit(roster, lawful, plan) and teacher < roster.teachers.size
+
   var found = List<Breach>()
   if lawful.position_of[teacher] is some(position) { found.push(:contract_keeps_teacher(position)) }
   if unused_vacancy(roster, plan, teacher) is some(position) {
@@ -68,6 +83,15 @@ fn unused_vacancy(roster: Roster, plan: Plan, teacher: Size) -> Size? {
 // A vacancy that the plan leaves unused, that the contract gives to this teacher, or that the plan
 // gives to their junior. The contract may never move someone whom the plan does.
 fn vacancy_for(roster: Roster, lawful: Staffing, plan: Plan, teacher: Size) -> Size? {
+  proved require grounds.all_fit(roster, lawful, plan) and teacher < roster.teachers.size
+  proved require plan.staffing is not none
+  claim match result {
+    some(vacancy) => grounds.could_have_had(roster, lawful, plan, teacher, vacancy)
+    none => every vacancy: Size {
+      not grounds.could_have_had(roster, lawful, plan, teacher, vacancy)
+    }
+  }
+
   if unused_vacancy(roster, plan, teacher) is some(unused) { return unused }
   if lawful.position_of[teacher] is some(position) and roster.staffing.holder_of[position] is none {
     return position
@@ -91,6 +115,17 @@ fn vacancy_given_to_junior(roster: Roster, proposed: Staffing, teacher: Size) ->
 
 // Finds the least senior colleague whom the district keeps in work that the teacher could claim.
 fn junior_kept(roster: Roster, lawful: Staffing, plan: Plan, teacher: Size) -> Breach? {
+  proved require grounds.all_fit(roster, lawful, plan) and teacher < roster.teachers.size
+  claim match result {
+    some(breach) => breach is :junior_kept(junior, position)
+      and grounds.could_replace(roster, lawful, plan, teacher, junior, position)
+    none => every junior: Size {
+      every position: Size? {
+        not grounds.could_replace(roster, lawful, plan, teacher, junior, position)
+      }
+    }
+  }
+
   for junior in reverse teacher + 1..roster.teachers.size {
     if plan.is_laid_off[junior] or not roster.outranks(teacher, junior) { continue }
     if planned_position(roster, lawful, plan, junior) is some(position) {

@@ -2,6 +2,7 @@
 import json { Json }
 import sql { Row }
 import ./breaches { Breach }
+import ./grounds
 import ./names { Code }
 import ./proposal { Plan }
 import ./roster { Roster }
@@ -29,11 +30,16 @@ pub data Grievance is Json, Row {
 
 // The most senior teacher's come first.
 pub fn find(roster: Roster, lawful: Staffing, plan: Plan) -> List<Grievance> {
+  proved require grounds.all_fit(roster, lawful, plan)
   claim reports_wrongful_layoffs(roster, lawful, plan, result, roster.teachers.size)
+  claim reports_every_ground(roster, lawful, plan, result, roster.teachers.size)
+  claim every one in result { is_well_founded(one, roster, lawful, plan) }
 
   var found = List<Grievance>()
   for teacher in 0..roster.teachers.size {
     invariant reports_wrongful_layoffs(roster, lawful, plan, found, teacher)
+    invariant reports_every_ground(roster, lawful, plan, found, teacher)
+    invariant every one in found { is_well_founded(one, roster, lawful, plan) }
 
     wrongs = breaches.against(roster, lawful, plan, teacher)
     found.append(wrongs.map(breach => describe(roster, teacher, breach)))
@@ -62,7 +68,54 @@ spec fn reports_wrongful_layoffs(
   }
 }
 
+// Each of the first `count` teachers has a grievance on each ground that applies to them.
+pub spec fn reports_every_ground(
+  roster: Roster,
+  lawful: Staffing,
+  plan: Plan,
+  found: [Grievance],
+  count: Int,
+) -> Bool {
+  every at, teacher in roster.teachers {
+    every breach: Breach {
+      if at < count and grounds.is_real(breach, roster, lawful, plan, at) {
+        any one in found {
+          one.teacher == teacher.code and one.ground == grounds.of(breach)
+        }
+      }
+    }
+  }
+}
+
+pub spec fn is_well_founded(one: Grievance, roster: Roster, lawful: Staffing, plan: Plan) -> Bool {
+  any at in 0..roster.teachers.size {
+    any breach: Breach {
+      grounds.is_real(breach, roster, lawful, plan, at) and states(one, roster, at, breach)
+    }
+  }
+}
+
+// The grievance names the breach's teacher and ground, and its colleague and position.
+spec fn states(one: Grievance, roster: Roster, at: Int, breach: Breach) -> Bool {
+  (colleague, position): (Size?, Size?) = match breach {
+    :contract_keeps_teacher(post) | :vacancy_not_offered(post) | :missing_credential(post) =>
+      (none, post)
+    :displaced_without_right(other, post) | :displaced_despite_vacancy(other, post) => (other, post)
+    :junior_kept(other, post) => (other, post)
+    :left_without_position => (none, none)
+  }
+
+  one.ground == grounds.of(breach)
+    and roster.teachers.get(at)?.code == some(one.teacher)
+    and one.colleague
+      == (if colleague is some(named) { roster.teachers.get(named)?.code } else { none })
+    and one.position
+      == (if position is some(named) { roster.positions.get(named)?.code } else { none })
+}
+
 fn describe(roster: Roster, at: Size, breach: Breach) -> Grievance {
+  claim states(result, roster, at, breach)
+
   (teacher, who) = (roster.teachers[at].code, person(roster, at))
   match breach {
     :contract_keeps_teacher(position) => Grievance {

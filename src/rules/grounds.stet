@@ -1,0 +1,136 @@
+// When each ground for a grievance applies, in the terms that the claims use. `lawful` is who would
+// hold what if the contract were followed.
+import ./breaches { Breach }
+import ./grievances { Ground }
+import ./guarantees { fits }
+import ./proposal { Plan }
+import ./roster { Roster }
+import ./staffing { Staffing }
+
+pub spec fn all_fit(roster: Roster, lawful: Staffing, plan: Plan) -> Bool {
+  fits(roster, plan.is_cut, lawful)
+    and plan.is_laid_off.size == roster.teachers.size
+    and (if plan.staffing is some(proposed) { fits(roster, plan.is_cut, proposed) } else { true })
+}
+
+// Whether the plan does this wrong to the teacher, with just the colleague and position it names.
+pub spec fn is_real(
+  breach: Breach,
+  roster: Roster,
+  lawful: Staffing,
+  plan: Plan,
+  teacher: Int,
+) -> Bool {
+  if not (all_fit(roster, lawful, plan) and 0 <= teacher < roster.teachers.size) { return false }
+  (own, is_laid_off) = (roster.staffing.position_of[teacher], plan.is_laid_off[teacher])
+  match breach {
+    :contract_keeps_teacher(position) =>
+      is_laid_off and lawful.position_of[teacher] == some(position)
+    :vacancy_not_offered(position) => is_laid_off
+      and plan.staffing is some(proposed)
+      and roster.is_suitable_vacancy(proposed, plan.is_cut, teacher, position)
+    :junior_kept(junior, position) =>
+      is_laid_off and could_replace(roster, lawful, plan, teacher, junior, position)
+    :displaced_without_right(newcomer, position) => own == some(position)
+      and is_displaced_by(roster, plan, teacher, newcomer)
+      and not (roster.allows_displacement and is_senior(roster, newcomer, teacher))
+    :displaced_despite_vacancy(newcomer, vacancy) => is_displaced_by(
+      roster, plan, teacher, newcomer,
+    ) and could_have_had(roster, lawful, plan, newcomer, vacancy)
+    :missing_credential(position) => not is_laid_off
+      and own is some(former)
+      and former != position
+      and plan.staffing is some(proposed)
+      and proposed.position_of[teacher] == some(position)
+      and not roster.has_every_credential(teacher, position)
+    :left_without_position => not is_laid_off
+      and own is not none
+      and plan.staffing is some(proposed)
+      and proposed.position_of[teacher] is none
+  }
+}
+
+pub spec fn of(breach: Breach) -> Ground {
+  match breach {
+    :contract_keeps_teacher(_) => :contract_keeps_teacher
+    :vacancy_not_offered(_) => :vacancy_not_offered
+    :junior_kept(_, _) => :junior_kept
+    :displaced_without_right(_, _) => :displaced_without_right
+    :displaced_despite_vacancy(_, _) => :displaced_despite_vacancy
+    :missing_credential(_) => :missing_credential
+    :left_without_position => :left_without_position
+  }
+}
+
+spec fn is_senior(roster: Roster, teacher: Int, other: Int) -> Bool {
+  roster.teachers.get(teacher) is some(a)
+    and roster.teachers.get(other) is some(b)
+    and a.rank < b.rank
+}
+
+spec fn is_displaced_by(roster: Roster, plan: Plan, teacher: Int, newcomer: Int) -> Bool {
+  newcomer != teacher
+    and roster.staffing.position_of.get(teacher) is some(some(own))
+    and plan.staffing is some(proposed)
+    and proposed.holder_of.get(own) is some(some(holder))
+    and holder == newcomer
+}
+
+// The plan leaves the vacancy unused or gives it to a junior, or the contract gives it to the
+// teacher.
+pub spec fn could_have_had(
+  roster: Roster,
+  lawful: Staffing,
+  plan: Plan,
+  teacher: Int,
+  vacancy: Int,
+) -> Bool {
+  proposed = plan.staffing else return false
+  if roster.is_suitable_vacancy(proposed, plan.is_cut, teacher, vacancy) { return true }
+  if roster.staffing.holder_of.get(vacancy) is not some(none) { return false }
+  (lawful.position_of.get(teacher) is some(some(given)) and given == vacancy)
+    or (proposed.holder_of.get(vacancy) is some(some(junior))
+      and is_senior(roster, teacher, junior)
+      and roster.has_every_credential(teacher, vacancy))
+}
+
+// The junior is kept in a position that the teacher could claim. If their position isn't known, the
+// contract would lay them off, and the teacher has every credential that they have.
+pub spec fn could_replace(
+  roster: Roster,
+  lawful: Staffing,
+  plan: Plan,
+  teacher: Int,
+  junior: Int,
+  position: Size?,
+) -> Bool {
+  if not (all_fit(roster, lawful, plan) and is_senior(roster, teacher, junior)) { return false }
+  if plan.is_laid_off[junior] or position != workplace(roster, lawful, plan, junior) {
+    return false
+  }
+
+  own = roster.staffing.position_of[junior]
+  match position {
+    some(known) => roster.has_every_credential(teacher, known)
+      and (roster.allows_displacement or own != position)
+    none => own is not none
+      and lawful.position_of[junior] is none
+      and every code in roster.teachers[junior].credentials {
+        roster.teachers[teacher].credentials.has(code)
+      }
+  }
+}
+
+// With a bare layoff list, a teacher who is kept is presumed to stay in their position, unless it's
+// cut or the contract moves them to make way for someone who is also kept.
+spec fn workplace(roster: Roster, lawful: Staffing, plan: Plan, teacher: Int) -> Size? {
+  require all_fit(roster, lawful, plan) and 0 <= teacher < roster.teachers.size
+
+  if plan.staffing is some(proposed) { return proposed.position_of[teacher] }
+  own = roster.staffing.position_of[teacher] else return none
+  makes_way = lawful.holder_of[own] is some(newcomer)
+    and newcomer != teacher
+    and not plan.is_laid_off[newcomer]
+    and lawful.position_of[teacher] is not none
+  if plan.is_cut[own] or makes_way { none } else { own }
+}
