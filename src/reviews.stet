@@ -13,9 +13,8 @@ import ./api { Paging }
 import ./inbox
 import ./rosters
 import ./rules/comparison { Comparison }
-import ./rules/displacement
-import ./rules/grievances { Grievance }
 import ./rules/proposal { Proposal }
+import ./rules/review { Findings }
 
 pub fn add_routes(edit router: http.Router<Text>) {
   router.query("GET /districts/:district/reviews", list_reviews)
@@ -32,8 +31,6 @@ fn list_reviews(officer: Officer, edit tx: Tx, paging: Paging) -> Page<Summary> 
   tx.page<Summary>(officer.district.reviews(), "id desc", paging.page())
 }
 
-data Findings { proposed: Proposal, compared: Comparison, found: List<Grievance> }
-
 // This takes seconds in the largest districts, so it holds neither a transaction nor the core that
 // serves requests. A review is of the records at one moment, so a later edit can't make it wrong.
 fn examine(
@@ -44,22 +41,20 @@ fn examine(
 ) -> Findings {
   roster = db.snapshot(tx => rosters.load(edit tx, editor.district, proposed.effective_on))
   request.compute(() => {
-    plan = proposed.plan(roster) catch e {
+    review.of(roster, proposed) catch e {
       fail api.unprocessable(e.code, "{e.mistake.complaint}", code: "{e.mistake}")
-    }
-
-    lawful = displacement.follow_cuts(roster, plan.is_cut)
-    Findings {
-      proposed,
-      compared: comparison.compare(roster, lawful, plan),
-      found: grievances.find(roster, lawful, plan),
     }
   })
 }
 
 fn save_review(editor: Editor, edit tx: Tx, findings: Findings) -> Created<Summary> {
+  // A review isn't saved without delivering all of its grievances.
+  claim if succeeds {
+    inbox.deliver(review_id: result.value.id, found: findings.found) returned _
+  }
+
   Findings { proposed, compared, found } = findings
-  review = row.required(tx.execute_one<Summary>("""
+  saved = row.required(tx.execute_one<Summary>("""
     insert into {editor.reviews()}
       (district_code, effective_on, proposal, comparison, possible_grievances)
     values ({editor.district.code}, {proposed.effective_on}, {json.AsText(proposed)},
@@ -67,8 +62,8 @@ fn save_review(editor: Editor, edit tx: Tx, findings: Findings) -> Created<Summa
     returning id, made_at, effective_on, possible_grievances
     """))
 
-  inbox.deliver(edit tx, editor, review.id, found)
-  Created(review)
+  inbox.deliver(edit tx, editor, saved.id, found)
+  Created(saved)
 }
 
 data Review is Json, Row {

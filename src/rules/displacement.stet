@@ -1,8 +1,8 @@
 // Works out who holds which position once some are cut, if the contract is followed.
 import ./guarantees {
   fits, layoffs_are_a_last_resort, newcomers_are_qualified, only_cuts_are_emptied,
-  only_seniors_displace, vacancies_come_first, no_junior_gets_their_vacancy,
-  only_the_displaced_move, the_least_senior_is_displaced,
+  only_seniors_displace, vacancies_come_first, vacancies_go_in_list_order,
+  no_junior_gets_their_vacancy, only_the_displaced_move, the_least_senior_is_displaced,
 }
 import ./roster { Roster }
 import ./staffing { Staffing }
@@ -16,6 +16,7 @@ pub fn follow_cuts(roster: Roster, is_cut: [Bool]) -> Staffing {
   claim only_seniors_displace(roster, is_cut, result)
   claim vacancies_come_first(roster, is_cut, result)
   claim no_junior_gets_their_vacancy(roster, is_cut, result)
+  claim vacancies_go_in_list_order(roster, is_cut, result, roster.teachers.size)
   claim only_the_displaced_move(roster, is_cut, result)
   claim the_least_senior_is_displaced(roster, is_cut, result)
   claim layoffs_are_a_last_resort(roster, is_cut, result, roster.teachers.size)
@@ -39,7 +40,7 @@ pub fn follow_cuts(roster: Roster, is_cut: [Bool]) -> Staffing {
     // The guarantees hold after each teacher's turn, and so they hold at the end.
     invariant is_lawful_so_far(roster, is_cut, now, teacher)
     invariant none_is_owed(roster, is_cut, is_open, now, teacher)
-    invariant is_fair_so_far(roster, is_cut, now)
+    invariant is_fair_so_far(roster, is_cut, now, teacher)
 
     if roster.has_lost_position(now, teacher) {
       place(roster, is_cut, edit is_open, edit now, teacher)
@@ -63,8 +64,9 @@ spec fn is_lawful_so_far(roster: Roster, is_cut: [Bool], now: Staffing, count: I
     }
 }
 
-spec fn is_fair_so_far(roster: Roster, is_cut: [Bool], now: Staffing) -> Bool {
-  no_junior_gets_their_vacancy(roster, is_cut, now)
+// The right teachers have moved, in the right order.
+spec fn is_fair_so_far(roster: Roster, is_cut: [Bool], now: Staffing, count: Int) -> Bool {
+  vacancies_go_in_list_order(roster, is_cut, now, count)
     and only_the_displaced_move(roster, is_cut, now)
     and the_least_senior_is_displaced(roster, is_cut, now)
 }
@@ -103,16 +105,16 @@ fn place(
   proved require is_lawful_so_far(roster, is_cut, now, teacher)
   proved require none_is_owed(roster, is_cut, is_open, now, teacher)
   proved require teacher < roster.teachers.size and now.position_of[teacher] is none
-  proved require is_fair_so_far(roster, is_cut, now)
+  proved require is_fair_so_far(roster, is_cut, now, teacher)
   proved require roster.staffing.position_of[teacher] is not none
   claim is_lawful_so_far(roster, is_cut, now, teacher + 1)
-  claim is_fair_so_far(roster, is_cut, now)
+  claim is_fair_so_far(roster, is_cut, now, teacher + 1)
   claim none_is_owed(roster, is_cut, is_open, now, teacher + 1)
 
   for shift in vacancies.shifts_to_make_room(roster, is_open, now, teacher) {
     invariant is_lawful_so_far(roster, is_cut, now, teacher)
     invariant none_is_owed(roster, is_cut, is_open, now, teacher)
-    invariant is_fair_so_far(roster, is_cut, now)
+    invariant is_fair_so_far(roster, is_cut, now, teacher)
     invariant now.position_of[teacher] is none
 
     // allow(slow-guard): the check only loops over one position's credentials.

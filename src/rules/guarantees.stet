@@ -53,7 +53,7 @@ pub spec fn vacancies_come_first(roster: Roster, is_cut: [Bool], now: Staffing) 
   }
 }
 
-// If a teacher displaced someone, each vacancy that suited them went to someone higher on the list.
+// If a teacher displaced someone, each vacancy that suited them went to a senior or an equal.
 pub spec fn no_junior_gets_their_vacancy(roster: Roster, is_cut: [Bool], now: Staffing) -> Bool {
   fits(roster, is_cut, now) and every position, holder in now.holder_of {
     if holder is some(teacher)
@@ -61,7 +61,28 @@ pub spec fn no_junior_gets_their_vacancy(roster: Roster, is_cut: [Bool], now: St
         and was != teacher {
       every vacancy in 0..is_cut.size {
         if roster.is_suitable_vacancy(roster.staffing, is_cut, teacher, vacancy) {
-          now.holder_of[vacancy] is some(senior) and senior < teacher
+          now.holder_of[vacancy] is some(given)
+            and roster.teachers[given].rank <= roster.teachers[teacher].rank
+        }
+      }
+    }
+  }
+}
+
+// If a teacher loses their position and gets no vacancy, each that suited them went to someone
+// higher on the list. That's what settles a tie.
+pub spec fn vacancies_go_in_list_order(
+  roster: Roster,
+  is_cut: [Bool],
+  now: Staffing,
+  count: Int,
+) -> Bool {
+  fits(roster, is_cut, now) and every teacher, held in now.position_of {
+    has_vacancy = held is some(position) and roster.staffing.holder_of[position] is none
+    if teacher < count and held != roster.staffing.position_of[teacher] and not has_vacancy {
+      every vacancy in 0..is_cut.size {
+        if roster.is_suitable_vacancy(roster.staffing, is_cut, teacher, vacancy) {
+          now.holder_of[vacancy] is some(given) and given < teacher
         }
       }
     }

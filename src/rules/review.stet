@@ -1,0 +1,135 @@
+// Reviews a proposal against the contract. Its claims join up those of the other rules, so they go
+// from the proposal as it was sent to the grievances.
+import ./breaches { Breach }
+import ./comparison { Comparison }
+import ./displacement
+import ./grievances { Grievance }
+import ./grounds
+import ./guarantees
+import ./proposal { Plan, Proposal }
+import ./roster { Roster }
+import ./staffing { Staffing }
+
+pub data Findings { proposed: Proposal, compared: Comparison, found: List<Grievance> }
+
+pub fn of(roster: Roster, proposed: Proposal) -> Findings {
+  claim succeeds == proposed.is_workable(roster)
+  claim if succeeds { result.proposed == proposed }
+
+  // Nobody on the layoff list whom the contract would keep goes without a grievance.
+  claim if succeeds
+      and proposed.plan(roster) returns plan
+      and displacement.follow_cuts(roster, plan.is_cut) returns lawful {
+    every at, teacher in roster.teachers {
+      if proposed.layoffs.has(teacher.code) and lawful.position_of[at] is not none {
+        any one in result.found {
+          one.teacher == teacher.code and one.ground is :contract_keeps_teacher
+        }
+      }
+    }
+  }
+
+  // A district can't break a rule unnoticed, if it says where everyone goes.
+  claim if succeeds
+      and result.found.is_empty()
+      and proposed.plan(roster) returns plan
+      and plan.staffing is some(after) {
+    wrongs_nobody(roster, plan.is_cut, after)
+  }
+
+  // Nor is a district that follows the contract accused of anything.
+  claim if succeeds
+      and proposed.plan(roster) returns plan
+      and displacement.follow_cuts(roster, plan.is_cut) returns lawful
+      and follows(roster, plan, lawful) {
+    result.found.is_empty()
+  }
+
+  plan = proposed.plan(roster)
+  lawful = displacement.follow_cuts(roster, plan.is_cut)
+  found = grievances.find(roster, lawful, plan)
+  proof if found.is_empty() and plan.staffing is some(after) {
+    silence_is_earned(roster, lawful, plan, after)
+  }
+
+  proof if follows(roster, plan, lawful) { following_is_blameless(roster, lawful, plan) }
+  Findings { proposed, compared: comparison.compare(roster, lawful, plan), found }
+}
+
+spec fn wrongs_nobody(roster: Roster, is_cut: [Bool], after: Staffing) -> Bool {
+  guarantees.newcomers_are_qualified(roster, is_cut, after)
+    and guarantees.only_seniors_displace(roster, is_cut, after)
+    and guarantees.vacancies_come_first(roster, is_cut, after)
+    and guarantees.no_junior_gets_their_vacancy(roster, is_cut, after)
+    and guarantees.layoffs_are_a_last_resort(roster, is_cut, after, roster.teachers.size)
+}
+
+// The plan lays off just those whom the contract does, and moves teachers as it does if it says.
+spec fn follows(roster: Roster, plan: Plan, lawful: Staffing) -> Bool {
+  grounds.all_fit(roster, lawful, plan)
+    and (plan.staffing is none or plan.staffing == some(lawful))
+    and every teacher, own in roster.staffing.position_of {
+      plan.is_laid_off[teacher] == (own is not none and lawful.position_of[teacher] is none)
+    }
+}
+
+// Each way of breaking a guarantee is a breach.
+proof fn silence_is_earned(roster: Roster, lawful: Staffing, plan: Plan, after: Staffing) {
+  require grounds.all_fit(roster, lawful, plan) and plan.staffing == some(after)
+  require every teacher, held in after.position_of {
+    if held is not none {
+      not plan.is_laid_off[teacher] and roster.staffing.position_of[teacher] is not none
+    }
+  }
+
+  require every teacher in 0..roster.teachers.size {
+    every breach: Breach { not grounds.is_real(breach, roster, lawful, plan, teacher) }
+  }
+
+  claim wrongs_nobody(roster, plan.is_cut, after)
+
+  prove every position, holder in after.holder_of {
+    if holder is some(teacher) {
+      not grounds.is_real(:missing_credential(position), roster, lawful, plan, teacher)
+        and if roster.staffing.holder_of[position] is some(was) {
+          not grounds.is_real(
+            :displaced_without_right(teacher, position),
+            roster,
+            lawful,
+            plan,
+            was,
+          )
+            and every vacancy in 0..plan.is_cut.size {
+              not grounds.is_real(
+                :displaced_despite_vacancy(teacher, vacancy),
+                roster,
+                lawful,
+                plan,
+                was,
+              )
+            }
+        } else {
+          true
+        }
+    }
+  }
+
+  prove every teacher in 0..roster.teachers.size {
+    not grounds.is_real(:left_without_position, roster, lawful, plan, teacher)
+      and every position, holder in after.holder_of {
+        match holder {
+          some(kept) =>
+            not grounds.is_real(:junior_kept(kept, position), roster, lawful, plan, teacher)
+          none => not grounds.is_real(:vacancy_not_offered(position), roster, lawful, plan, teacher)
+        }
+      }
+  }
+}
+
+proof fn following_is_blameless(roster: Roster, lawful: Staffing, plan: Plan) {
+  require follows(roster, plan, lawful) and wrongs_nobody(roster, plan.is_cut, lawful)
+  require guarantees.only_cuts_are_emptied(roster, plan.is_cut, lawful)
+  claim every teacher in 0..roster.teachers.size {
+    every breach: Breach { not grounds.is_real(breach, roster, lawful, plan, teacher) }
+  }
+}
