@@ -8,3 +8,7 @@ limits src/main.stet
   // One file says which rows a statement can reach. Plain SQL can reach any.
   only src/access may use server/tables
   nobody may use db.unchecked
+
+  // A member is let in to see their standing, and the two lists that every role may read.
+  only src/standings may use src/access.Member.whole_district
+  only src/credentials, src/districts may use http.SignedIn.admit

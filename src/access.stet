@@ -49,8 +49,10 @@ pub check Editor { pub district: District }
 pub check Officer { pub district: District }
 
 // A teacher. Their rank depends on all of their district's records, but they mustn't be shown
-// those.
-pub check Member { pub district: District, pub teacher: Code }
+// those, so package.stet says who may ask for them.
+pub check Member { district: District, pub teacher: Code }
+
+pub fn Member.whole_district(self) -> District { @district }
 
 data InDistrict { district: Code }
 
@@ -58,7 +60,9 @@ pub Editor is verbs.Caller<Text> {
   checks = ["staff"]
 
   fn admit(take _by: Staff<Text>, given: InDistrict, edit tx: Tx) -> Editor {
-    Editor { district: find_district(edit tx, Districts.rows().read_only(), given.district) }
+    claim if succeeds { result.district.code == given.district }
+
+    Editor { district: find_district(edit tx, given.district) }
   }
 }
 
@@ -68,19 +72,38 @@ pub Officer is verbs.Caller<Text> {
   may_write = false
 
   fn admit(take by: SignedIn<Text>, given: InDistrict, edit tx: Tx) -> Officer {
-    Officer { district: find_district(edit tx, visible_districts(by), given.district) }
+    claim if succeeds { result.district.code == given.district }
+    claim if succeeds and by.role != Int(Role.staff) {
+      by.role == Int(Role.representative) and any membership(_, user) returned own {
+        user.id == by.id and own.district_code == some(result.district.code)
+      }
+    }
+
+    if by.role == Int(Role.staff) {
+      return Officer { district: find_district(edit tx, given.district) }
+    }
+
+    if by.role != Int(Role.representative) { fail error.forbidden() }
+    if membership(edit tx, by).district_code != given.district { fail error.not_found() }
+    Officer { district: District { code: given.district } }
   }
 }
-
-data Membership is Row { district_code: Code?, teacher_code: Code? }
 
 pub Member is verbs.Caller<Text> {
   checks = ["member"]
   may_write = false
 
   fn admit(take by: SignedIn<Text>, _given: (), edit tx: Tx) -> Member {
+    claim if succeeds {
+      by.role == Int(Role.member) and any membership(_, user) returned own {
+        user.id == by.id
+          and own.district_code == some(result.district.code)
+          and own.teacher_code == some(result.teacher)
+      }
+    }
+
     if by.role != Int(Role.member) { fail error.forbidden("Only a member has a standing.") }
-    own = error.found(tx.one<Membership>("select * from {Accounts.readable(by.owner())}"))
+    own = membership(edit tx, by)
     Member {
       district: District { code: own.district_code else panic("a member has a district") },
       teacher: own.teacher_code else panic("a member is a teacher"),
@@ -88,8 +111,18 @@ pub Member is verbs.Caller<Text> {
   }
 }
 
-fn find_district(edit tx: Tx, among: Rows<Districts>, code: Code) -> District {
-  District { code: error.found(tx.one<Code>("select code from {among} where code = {code}")) }
+data Membership is Row { district_code: Code?, teacher_code: Code? }
+
+// What the user's own account is for.
+fn membership(edit tx: Tx, user: SignedIn<Text>) -> Membership {
+  error.found(tx.one<Membership>("select * from {Accounts.readable(user.owner())}"))
+}
+
+fn find_district(edit tx: Tx, code: Code) -> District {
+  _ = error.found(
+    tx.one<Code>("select code from {Districts.rows().read_only()} where code = {code}")
+  )
+  District { code }
 }
 
 // ## The union's tables

@@ -45,3 +45,23 @@ test "each route keeps districts and roles apart" {
     read_rows: test_db.rows,
   )
 }
+
+// Whatever the proofs say is refused, these are the requests that have to work.
+test "a representative reads all of their own district, and can't tell that another exists" {
+  with_server(() => {
+    for name in ["north", "south"] { add_staffed_district(name) }
+    expect admin().post("/districts/north/reviews", wrongful_layoff).status() == 201
+    (rae, sal) =
+      (sign_up("rae", :representative, "north"), sign_up("sal", :representative, "south"))
+    ann = sign_up("ann", :member, "north")
+    for path in [
+      "teachers", "teachers/ann", "teachers/ann/standing", "positions", "seniority", "reviews",
+      "reviews/1", "grievances",
+    ] {
+      expect rae.get("/districts/north/{path}").status() == 200
+      expect ann.get("/districts/north/{path}").status() == 403
+      (other, missing) = (sal.get("/districts/north/{path}"), sal.get("/districts/nowhere/{path}"))
+      expect other.status() == 404 and missing.status() == 404 and other.body == missing.body
+    }
+  })
+}

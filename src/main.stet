@@ -21,6 +21,12 @@ import ./standings
 import ./teachers
 
 fn add_routes(edit router: http.Router<Text>) {
+  // Only union staff can call a route that writes, and any other needs a token too.
+  claim before http.Router.adds(_, route, _) {
+    route.entry is :staff
+      or (not route.writes and (route.entry is :credential or route.text == "GET /healthz"))
+  }
+
   districts.add_routes(edit router)
   accounts.add_routes(edit router)
   credentials.add_routes(edit router)

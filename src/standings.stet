@@ -39,7 +39,10 @@ fn show_standing(officer: Officer, edit tx: Tx, teacher: Code, when: When) -> Da
 }
 
 fn show_own_standing(member: Member, edit tx: Tx, when: When) -> DatedStanding {
-  find_standing(edit tx, member.district, member.teacher, when.date())
+  claim if succeeds { result.standing.value.teacher.code == member.teacher }
+  claim before rosters.load(_, district, _) { district.code == member.whole_district().code }
+
+  find_standing(edit tx, member.whole_district(), member.teacher, when.date())
 }
 
 fn find_standing(edit tx: Tx, district: District, code: Code, as_of: Date) -> DatedStanding {
