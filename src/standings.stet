@@ -46,6 +46,21 @@ fn show_own_standing(member: Member, edit tx: Tx, when: When) -> DatedStanding {
 }
 
 fn find_standing(edit tx: Tx, district: District, code: Code, as_of: Date) -> DatedStanding {
+  // The reply is that teacher's standing and nothing more, and no colleague's record can refuse it.
+  claim if succeeds {
+    result.as_of == as_of and any rosters.load(_, _, day) returned loaded {
+      day == as_of and any at, one in loaded.teachers {
+        one.code == code and result.standing.value == standing.of(loaded, at)
+      }
+    }
+  }
+
+  claim if fails {
+    every rosters.load(_, _, _) returned loaded {
+      every one in loaded.teachers { one.code != code }
+    }
+  }
+
   roster = rosters.load(edit tx, district, as_of)
   teacher = error.found(roster.teachers.find_where(one => one.code == code))
   DatedStanding { as_of, standing: format.Flat(standing.of(roster, teacher)) }

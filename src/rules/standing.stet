@@ -28,6 +28,15 @@ pub data NearMiss {
 }
 
 pub fn of(roster: Roster, teacher: Size) -> Standing {
+  claim teacher < roster.teachers.size and result.teacher == roster.teachers[teacher]
+  claim result.teachers_in_district == roster.teachers.size
+  claim result.tied_with == tie_size(roster, teacher) - 1
+  claim result.position
+    == roster.staffing.position_of[teacher].map(own => post(roster.positions[own]))
+  claim result.vacancies == claimable(roster, teacher, :vacant, roster.positions.size)
+  claim result.held_by_juniors == claimable(roster, teacher, :displaceable, roster.positions.size)
+  claim result.one_credential_short == near_misses(roster, teacher, roster.positions.size)
+
   entry = roster.teachers[teacher]
   var standing = Standing {
     teacher: entry,
@@ -40,6 +49,10 @@ pub fn of(roster: Roster, teacher: Size) -> Standing {
   }
 
   for at, position in roster.positions {
+    invariant standing.vacancies == claimable(roster, teacher, :vacant, at)
+    invariant standing.held_by_juniors == claimable(roster, teacher, :displaceable, at)
+    invariant standing.one_credential_short == near_misses(roster, teacher, at)
+
     holder = roster.staffing.holder_of[at]
     if holder == teacher { continue }
     may_displace = holder is some(colleague) and roster.may_displace(teacher, colleague)
@@ -60,4 +73,88 @@ pub fn of(roster: Roster, teacher: Size) -> Standing {
 
 fn post(position: Position) -> Post {
   Post { code: position.code, school: position.school, title: position.title }
+}
+
+// ## What a standing may depend on
+
+// All that a teacher may learn about who holds a position.
+pub type Tenure = own | vacant | displaceable | out_of_reach
+
+pub spec fn tenure(roster: Roster, teacher: Size, position: Int) -> Tenure {
+  holder = roster.staffing.holder_of.get(position) else return :out_of_reach
+  colleague = holder else return :vacant
+  if colleague == teacher { return :own }
+  is_junior = teacher < roster.teachers.size
+    and roster.teachers[colleague].rank > roster.teachers[teacher].rank
+  if is_junior and roster.allows_displacement { :displaceable } else { :out_of_reach }
+}
+
+pub spec fn tie_size(roster: Roster, teacher: Size) -> Int {
+  own = roster.teachers.get(teacher) else return 0
+  roster.teachers.count(other => other.rank == own.rank)
+}
+
+// Those of the first `count` positions that have this tenure, and that the teacher is qualified
+// for.
+spec fn claimable(roster: Roster, teacher: Size, wanted: Tenure, count: Int) -> [Post] {
+  if count <= 0 or count > roster.positions.size { return [] }
+  earlier = claimable(roster, teacher, wanted, count - 1)
+  if tenure(roster, teacher, count - 1) == wanted
+      and roster.has_every_credential(teacher, count - 1) {
+    earlier + [post(roster.positions[count - 1])]
+  } else {
+    earlier
+  }
+}
+
+// Those of the first `count` positions, besides their own, that the teacher lacks one credential
+// for.
+spec fn near_misses(roster: Roster, teacher: Size, count: Int) -> [NearMiss] {
+  if count <= 0 or count > roster.positions.size or teacher >= roster.teachers.size { return [] }
+  earlier = near_misses(roster, teacher, count - 1)
+  (position, held) = (roster.positions[count - 1], tenure(roster, teacher, count - 1))
+  lacking = position.requires.filter(code => not roster.teachers[teacher].credentials.has(code))
+  if held is :own or lacking.size != 1 { return earlier }
+  earlier + [
+    NearMiss {
+      position: post(position),
+      missing: lacking[0],
+      would_be_claimable: held is not :out_of_reach,
+    },
+  ]
+}
+
+// Two districts, or one on two dates, that a teacher mustn't be able to tell apart. Their
+// colleagues may have any names, numbers, service, credentials and order, and may hold other
+// positions.
+pub spec fn look_alike(a: Roster, in_a: Size, b: Roster, in_b: Size) -> Bool {
+  in_a < a.teachers.size
+    and in_b < b.teachers.size
+    and a.teachers[in_a] == b.teachers[in_b]
+    and a.teachers.size == b.teachers.size
+    and tie_size(a, in_a) == tie_size(b, in_b)
+    and a.positions.size == b.positions.size
+    and every at, position in a.positions {
+      other = b.positions[at]
+      (position.code, position.school, position.title) == (other.code, other.school, other.title)
+        and position.requires == other.requires
+        and tenure(a, in_a, at) == tenure(b, in_b, at)
+    }
+}
+
+pub proof fn shows_nothing_else_of_colleagues(a: Roster, in_a: Size, b: Roster, in_b: Size) {
+  require look_alike(a, in_a, b, in_b)
+  claim if of(a, in_a) returns first and of(b, in_b) returns second { first == second }
+
+  same_lists(a, in_a, b, in_b, a.positions.size)
+  prove a.staffing.position_of[in_a] == b.staffing.position_of[in_b]
+}
+
+proof fn same_lists(a: Roster, in_a: Size, b: Roster, in_b: Size, count: Int) {
+  require look_alike(a, in_a, b, in_b)
+  claim claimable(a, in_a, :vacant, count) == claimable(b, in_b, :vacant, count)
+  claim claimable(a, in_a, :displaceable, count) == claimable(b, in_b, :displaceable, count)
+  claim near_misses(a, in_a, count) == near_misses(b, in_b, count)
+
+  if count > 0 { same_lists(a, in_a, b, in_b, count - 1) }
 }
