@@ -3,6 +3,12 @@
 ## Open questions
 SPEC.md leaves these open. Each has the answer that the service uses today.
 
+- **How much may a member learn about colleagues?** Their own rank, how many teachers the district
+  has, how many share their rank, and whether a position is vacant or held by someone they could
+  displace. A member who compares dates can find the day on which they pass a colleague, and so that
+  colleague's service. With any date allowed, that gave away hire dates and planned last days. So a
+  member's date has to be within 366 days of today, and a change of order in that span still shows.
+  A representative can look up any date for them.
 - **Whom does a teacher displace, if there's a choice?** The least senior colleague whose position
   they're qualified for. That's so even if displacing someone else would end the chain at a vacancy
   and save a job. Teachers' own preferences aren't recorded.

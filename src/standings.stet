@@ -23,7 +23,9 @@ pub fn add_routes(edit router: http.Router<Text>) {
 
 data When is http.Query { as_of: Date? = none }
 
-fn When.date(self) -> Date { @as_of else time.date(Clock.now()) }
+fn When.date(self) -> Date { @as_of else today() }
+
+fn today() -> Date { time.date(Clock.now()) }
 
 data SeniorityList is Json { as_of: Date, teachers: List<Ranked> }
 
@@ -38,11 +40,23 @@ fn show_standing(officer: Officer, edit tx: Tx, teacher: Code, when: When) -> Da
   find_standing(edit tx, officer.district, teacher, when.date())
 }
 
+// A member who could try every date would find, to the day, when each colleague was hired or is due
+// to leave. So they're kept to the dates that a layoff could be about.
+const member_horizon_days = 366
+
 fn show_own_standing(member: Member, edit tx: Tx, when: When) -> DatedStanding {
   claim if succeeds { result.standing.value.teacher.code == member.teacher }
-  claim before rosters.load(_, district, _) { district.code == member.whole_district().code }
+  claim before rosters.load(_, district, day) {
+    district.code == member.whole_district().code
+      and any today() returned now { -366 <= day.day_number() - now.day_number() <= 366 }
+  }
 
-  find_standing(edit tx, member.whole_district(), member.teacher, when.date())
+  as_of = when.date()
+  error.check(
+    (as_of.day_number() - today().day_number()).abs() <= member_horizon_days,
+    "A member's standing is for a date within a year of today.",
+  )
+  find_standing(edit tx, member.whole_district(), member.teacher, as_of)
 }
 
 fn find_standing(edit tx: Tx, district: District, code: Code, as_of: Date) -> DatedStanding {
