@@ -38,8 +38,12 @@ pub data Vacancy { position: Code }
 pub data Displacement { position: Code, colleague: Code }
 
 pub fn compare(roster: Roster, lawful: Staffing, plan: Plan) -> Comparison {
+  claim shows_layoffs(roster, lawful, plan, result.outcomes, roster.teachers.size)
+
   var outcomes = List<Outcome>()
   for teacher, held in roster.staffing.position_of {
+    invariant shows_layoffs(roster, lawful, plan, outcomes, teacher)
+
     position = held else continue
     by_contract = fate_in(roster, lawful, teacher) else :laid_off
     by_district = proposed_fate(roster, plan, teacher)
@@ -63,6 +67,29 @@ pub fn compare(roster: Roster, lawful: Staffing, plan: Plan) -> Comparison {
 
   unresolved_ties = ties_among(roster, outcomes)
   Comparison { outcomes, unresolved_ties }
+}
+
+// Each of the first `count` teachers whom either side lays off is shown, with which side does. It's
+// a disagreement if only one does.
+spec fn shows_layoffs(
+  roster: Roster,
+  lawful: Staffing,
+  plan: Plan,
+  outcomes: [Outcome],
+  count: Int,
+) -> Bool {
+  every at, teacher in roster.teachers {
+    by_contract = lawful.position_of.get(at) is some(none)
+    by_district = plan.is_laid_off.get(at) is some(true)
+    if at < count and roster.staffing.position_of[at] is not none and (by_contract or by_district) {
+      any one in outcomes {
+        one.teacher == teacher
+          and (one.by_contract is :laid_off) == by_contract
+          and (one.by_district is :laid_off) == by_district
+          and one.agrees == (by_contract == by_district)
+      }
+    }
+  }
 }
 
 fn proposed_fate(roster: Roster, plan: Plan, teacher: Size) -> Fate {
