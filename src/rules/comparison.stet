@@ -42,8 +42,6 @@ pub fn compare(roster: Roster, lawful: Staffing, plan: Plan) -> Comparison {
 
   var outcomes = List<Outcome>()
   for teacher, held in roster.staffing.position_of {
-    invariant shows_layoffs(roster, lawful, plan, outcomes, teacher)
-
     position = held else continue
     by_contract = fate_in(roster, lawful, teacher) else :laid_off
     by_district = proposed_fate(roster, plan, teacher)

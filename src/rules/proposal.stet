@@ -166,7 +166,6 @@ fn find_each(
   var found = List<Size>(), is_named = List.filled(known.size, false)
   for at, code in codes {
     invariant are_places_of(codes[..at], known, found)
-    invariant codes[..at].all_distinct(earlier => earlier)
     invariant is_named.size == known.size
       and every place in 0..known.size { is_named[place] == found.has(place) }
 

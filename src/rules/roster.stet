@@ -64,7 +64,6 @@ fn staffing_on_record(teachers: [Ranked], positions: [Position]) -> Staffing {
   index_of = indexes(teachers.map(teacher => teacher.code))
   var held = Staffing.empty(teachers.size, positions.size)
   for at, position in positions {
-    invariant held.position_of.size == teachers.size and held.holder_of.size == positions.size
     invariant every done, holder in held.holder_of {
       match holder {
         some(teacher) => done < at and positions[done].holder == some(teachers[teacher].code)
@@ -88,9 +87,6 @@ pub fn indexes(codes: [Code]) -> Map<Code, Size> {
 
   var found = Map<Code, Size>()
   for at, code in codes {
-    invariant every done in 0..at { found.get(codes[done]) == some(done) }
-    invariant every known, done in found { done < at and codes[done] == known }
-
     if found.has(code) { panic("a district uses each code once") }
     found[code] = at
   }

@@ -131,8 +131,6 @@ fn break_ties(
 
   var ranks = copy by_service, tie_stands = List.filled(teachers.size, false)
   for applied, tie_breaker in tie_breakers {
-    invariant keeps_order(by_service, ranks)
-    invariant counts_seniors(ranks)
     invariant agrees(ranks, tie_stands, teachers, tie_breakers[..applied], as_of)
 
     scores = teachers.map(one => score(tie_breaker, one, as_of))

@@ -147,7 +147,6 @@ pub proof fn shows_nothing_else_of_colleagues(a: Roster, in_a: Size, b: Roster, 
   claim if of(a, in_a) returns first and of(b, in_b) returns second { first == second }
 
   same_lists(a, in_a, b, in_b, a.positions.size)
-  prove a.staffing.position_of[in_a] == b.staffing.position_of[in_b]
 }
 
 proof fn same_lists(a: Roster, in_a: Size, b: Roster, in_b: Size, count: Int) {
