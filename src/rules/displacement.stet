@@ -126,6 +126,13 @@ fn place(
     return
   }
 
+  // Everyone who has taken a vacancy is higher on the list.
+  prove every vacancy in 0..is_cut.size {
+    if roster.is_suitable_vacancy(roster.staffing, is_cut, teacher, vacancy) {
+      now.holder_of[vacancy] is some(given) and given < teacher
+    }
+  }
+
   // None of these could be freed for this teacher, so none is ever freed for a junior.
   for position in 0..is_open.size {
     if is_open[position] and roster.is_qualified(teacher, position) { is_open[position] = false }
@@ -145,6 +152,17 @@ fn make_shift(roster: Roster, is_open: [Bool], edit now: Staffing, shift: Shift)
 
 // The position of the least senior colleague whom the teacher may displace, and could replace.
 fn least_senior_claim(roster: Roster, now: Staffing, teacher: Size) -> Size? {
+  proved require now.position_of.size == roster.teachers.size and teacher < roster.teachers.size
+  claim if result is some(position) {
+    now.holder_of.get(position) is some(some(junior))
+      and could_claim(roster, now, teacher, junior)
+      and every lower in junior + 1..roster.teachers.size {
+        not could_claim(roster, now, teacher, lower)
+      }
+  } else {
+    every junior in 0..roster.teachers.size { not could_claim(roster, now, teacher, junior) }
+  }
+
   for colleague in reverse teacher + 1..roster.teachers.size {
     position = now.position_of[colleague] else continue
     if roster.may_displace(teacher, colleague) and roster.is_qualified(teacher, position) {
@@ -153,4 +171,12 @@ fn least_senior_claim(roster: Roster, now: Staffing, teacher: Size) -> Size? {
   }
 
   none
+}
+
+spec fn could_claim(roster: Roster, now: Staffing, teacher: Size, junior: Int) -> Bool {
+  roster.allows_displacement
+    and teacher < junior < roster.teachers.size
+    and roster.teachers[teacher].rank < roster.teachers[junior].rank
+    and now.position_of.get(junior) is some(some(position))
+    and roster.has_every_credential(teacher, position)
 }
