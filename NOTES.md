@@ -23,6 +23,8 @@ SPEC.md leaves these open. Each has the answer that the service uses today.
   Distance, hours and pay aren't considered.
 - **Do part-time work, summers and leave count?** Every calendar day of an appointment counts in
   full. To leave out unpaid leave, enter the appointments on either side of it.
+- **May a representative tell how busy other districts are?** Reviews and grievances are numbered
+  across all districts, so a gap shows how many were made elsewhere, though not where or about whom.
 - **How do representatives receive grievances?** They read their district's list. No mail is sent.
 
 ## Rules that must always hold
@@ -51,3 +53,7 @@ SPEC.md leaves these open. Each has the answer that the service uses today.
   disagreement and raises no grievance.
 - With a bare layoff list, a teacher who is kept is presumed to stay in their position, unless it's
   cut or the contract moves them to make way for someone who is also kept.
+- A teacher who displaces someone "could have had a vacancy" if one that suits them is left unused, is
+  given to their junior, or would be theirs under the contract.
+- If it isn't known where a kept junior will work, a senior who is laid off gets `junior_kept` only if
+  the contract would lay that junior off, and the senior has every credential that they have.
