@@ -65,6 +65,20 @@ test "a teacher is displaced by a junior, by an equal, or against the contract" 
   expect grounds(given, "", "ann p1, bo p2") == ["bo displaced_without_right ann p1"]
 }
 
+// Ann isn't qualified for her own position, so it doesn't count as a vacancy that she passed over.
+test "a teacher is displaced by a senior who lost no position" {
+  others: List<Str> = ["p1 math: bo 50 art", "p2 art"]
+  uncut = sample.district(others + ["p0 esl: ann 90 math", "cut p3: zed 99 esl", "p4 esl"])
+  expect grounds(uncut, "", "zed p4, ann p1, bo p2") == ["bo displaced_without_right ann p1"]
+  expect raised(uncut, "", "zed p4, ann p1, bo p2")[0].explanation
+    .ends_with("whose own position is neither cut nor given to anyone else.")
+
+  cut = sample.district(others + ["cut p0 esl: ann 90 math"])
+  expect grounds(cut, "", "ann p1, bo p2").is_empty()
+  taken = sample.district(others + ["p0 esl: ann 90 math", "cut p3: zed 99 esl"])
+  expect grounds(taken, "", "zed p0, ann p1, bo p2").is_empty()
+}
+
 test "a teacher is moved without a credential, or is forgotten" {
   given = sample.district(["cut p0: ann 90 math", "p1 math esl"])
   expect grounds(given, "", "ann p1") == ["ann missing_credential - p1"]
