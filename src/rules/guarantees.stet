@@ -38,6 +38,21 @@ pub spec fn only_seniors_displace(roster: Roster, is_cut: [Bool], now: Staffing)
   }
 }
 
+// Nobody is displaced except to make room for a teacher whose own position was cut, or went to
+// someone more senior still. So every chain of displacements begins at a cut.
+pub spec fn displacements_stem_from_cuts(roster: Roster, is_cut: [Bool], now: Staffing) -> Bool {
+  fits(roster, is_cut, now) and every position, holder in now.holder_of {
+    if holder is some(teacher)
+        and roster.staffing.holder_of[position] is some(was)
+        and was != teacher {
+      roster.staffing.position_of[teacher] is some(own)
+        and (is_cut[own]
+          or (now.holder_of[own] is some(senior)
+            and roster.teachers[senior].rank < roster.teachers[teacher].rank))
+    }
+  }
+}
+
 // No vacancy is left over that suits a teacher who displaced someone.
 pub spec fn vacancies_come_first(roster: Roster, is_cut: [Bool], now: Staffing) -> Bool {
   fits(roster, is_cut, now) and every position, holder in now.holder_of {

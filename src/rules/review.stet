@@ -59,6 +59,7 @@ pub fn of(roster: Roster, proposed: Proposal) -> Findings {
 spec fn wrongs_nobody(roster: Roster, is_cut: [Bool], after: Staffing) -> Bool {
   guarantees.newcomers_are_qualified(roster, is_cut, after)
     and guarantees.only_seniors_displace(roster, is_cut, after)
+    and guarantees.displacements_stem_from_cuts(roster, is_cut, after)
     and guarantees.vacancies_come_first(roster, is_cut, after)
     and guarantees.no_junior_gets_their_vacancy(roster, is_cut, after)
     and guarantees.layoffs_are_a_last_resort(roster, is_cut, after, roster.teachers.size)
