@@ -30,7 +30,7 @@ SPEC.md leaves these open. Each has the answer that the service uses today.
 ## Rules that must always hold
 1. My seniority is the number of whole days that I've served, and no day counts twice.
 2. No teacher displaces a colleague, or is laid off, while a vacancy that suits them goes unused.
-3. Only someone with more seniority than I have can displace me.
+3. Only someone who has lost their own position, and has more seniority than I have, can displace me.
 4. Nobody is moved to a position without holding every credential that it requires.
 5. I'm not laid off while someone less senior has a position that I could claim.
 6. If the district lays me off and the contract would keep me, my representative is told.

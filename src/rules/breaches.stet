@@ -43,8 +43,12 @@ fn in_displacement(roster: Roster, lawful: Staffing, plan: Plan, teacher: Size) 
   newcomer = proposed.holder_of[position] else return []
   if newcomer == teacher { return [] }
 
+  // Only a teacher who has lost their own position has a right to anyone else's.
+  has_to_move = roster.staffing.position_of[newcomer] is some(left)
+    and (plan.is_cut[left] or proposed.holder_of[left] is not none)
+
   var found = List<Breach>()
-  if not roster.may_displace(newcomer, teacher) {
+  if not (has_to_move and roster.may_displace(newcomer, teacher)) {
     found.push(:displaced_without_right(newcomer, position))
   }
 

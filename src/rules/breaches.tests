@@ -74,6 +74,14 @@ fn Model.could_have_had_vacancy(self, teacher: Ranked) -> Bool {
   })
 }
 
+fn Model.could_have_stayed(self, mover: Ranked) -> Bool {
+  @positions.any(position => {
+    position.holder == mover.code
+      and not @proposed.cuts.has(position.code)
+      and @worker(position) is none
+  })
+}
+
 fn Model.could_replace(self, teacher: Ranked, junior: Ranked) -> Bool {
   if junior.rank <= teacher.rank or @proposed.layoffs.has(junior.code) { return false }
   if @work_of(junior) is some(position) {
@@ -94,8 +102,8 @@ fn Model.has_ground(self, teacher: Ranked, ground: Ground) -> Bool {
     :contract_keeps_teacher => is_laid_off and @contract_keeps(teacher.code)
     :junior_kept => is_laid_off and @teachers.any(junior => @could_replace(teacher, junior))
     :vacancy_not_offered => is_complete and is_laid_off and @has_unused_vacancy(teacher)
-    :displaced_without_right =>
-      newcomer is some(one) and (one.rank >= teacher.rank or not @allows_displacement)
+    :displaced_without_right => newcomer is some(one)
+      and (one.rank >= teacher.rank or not @allows_displacement or @could_have_stayed(one))
     :displaced_despite_vacancy => newcomer is some(one) and @could_have_had_vacancy(one)
     :missing_credential =>
       @work_of(teacher) is some(given) and given != own and not suits(given, teacher)

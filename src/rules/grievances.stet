@@ -142,7 +142,8 @@ fn describe(roster: Roster, at: Size, breach: Breach) -> Grievance {
       teacher,
       position: roster.positions[position].code,
       colleague: roster.teachers[newcomer].code,
-      explanation: "{who} is displaced by {person(roster, newcomer)}, {why_not_allowed(roster)}.",
+      explanation: "{who} is displaced by {person(roster, newcomer)}, "
+        + "{why_not_allowed(roster, newcomer, at)}.",
     }
     :displaced_despite_vacancy(newcomer, vacancy) => Grievance {
       ground: :displaced_despite_vacancy,
@@ -177,10 +178,8 @@ fn post(roster: Roster, at: Size) -> Text {
   "position {position.code} ({position.title} at {position.school})"
 }
 
-fn why_not_allowed(roster: Roster) -> Str {
-  if roster.allows_displacement {
-    "who isn't more senior"
-  } else {
-    "but the contract allows no displacement"
-  }
+fn why_not_allowed(roster: Roster, newcomer: Size, displaced: Size) -> Str {
+  if not roster.allows_displacement { return "but the contract allows no displacement" }
+  if not roster.outranks(newcomer, displaced) { return "who isn't more senior" }
+  "whose own position is neither cut nor given to anyone else"
 }

@@ -60,9 +60,14 @@ test "a teacher is displaced by someone whose vacancy is given to a junior" {
 }
 
 test "a teacher is displaced by a junior, by an equal, or against the contract" {
-  (days, allows_displacement) = each((49, true), (50, true), (51, false))
+  (days, allows_displacement, why) = each(
+    (49, true, "who isn't more senior."),
+    (50, true, "who isn't more senior."),
+    (51, false, "but the contract allows no displacement."),
+  )
   given = sample.district(["cut p0: ann {days}", "p1: bo 50 art", "p2 art"], allows_displacement)
   expect grounds(given, "", "ann p1, bo p2") == ["bo displaced_without_right ann p1"]
+  expect raised(given, "", "ann p1, bo p2")[0].explanation.ends_with(why)
 }
 
 // Ann isn't qualified for her own position, so it doesn't count as a vacancy that she passed over.

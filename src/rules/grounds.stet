@@ -33,7 +33,9 @@ pub spec fn is_real(
       is_laid_off and could_replace(roster, lawful, plan, teacher, junior, position)
     :displaced_without_right(newcomer, position) => own == some(position)
       and is_displaced_by(roster, plan, teacher, newcomer)
-      and not (roster.allows_displacement and is_senior(roster, newcomer, teacher))
+      and not (roster.allows_displacement
+        and is_senior(roster, newcomer, teacher)
+        and loses_position(roster, plan, newcomer))
     :displaced_despite_vacancy(newcomer, vacancy) => is_displaced_by(
       roster, plan, teacher, newcomer,
     ) and could_have_had(roster, lawful, plan, newcomer, vacancy)
@@ -74,6 +76,13 @@ spec fn is_displaced_by(roster: Roster, plan: Plan, teacher: Int, newcomer: Int)
     and plan.staffing is some(proposed)
     and proposed.holder_of.get(own) is some(some(holder))
     and holder == newcomer
+}
+
+spec fn loses_position(roster: Roster, plan: Plan, teacher: Int) -> Bool {
+  roster.staffing.position_of.get(teacher) is some(some(own))
+    and plan.staffing is some(proposed)
+    and (plan.is_cut.get(own) is some(true)
+      or (proposed.holder_of.get(own) is some(some(holder)) and holder != teacher))
 }
 
 // The plan leaves the vacancy unused or gives it to a junior, or the contract gives it to the
