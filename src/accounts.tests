@@ -1,5 +1,6 @@
 import keys
-import server/scenarios
+import tasks
+import server/scenarios { wait }
 import ./scene { add_district, admin, sign_up, with_server }
 
 with scenarios
@@ -17,6 +18,22 @@ test "only staff hand out tokens, and a token ends when it's replaced or its acc
     expect sam.get("/districts").status() == 401
     expect admin().get("/accounts").json_at("items")
       == `[{"id":1,"name":"rae","role":"representative","district":"north"}]`
+  })
+}
+
+test "a request that's held open can't win back an account whose token has been replaced" {
+  with_server(() => {
+    thief = sign_up("sam", :staff).with_slow_body(2s)
+    (stolen, replaced) = tasks.all(
+      () => thief.post("/accounts/1/token", `{       }`),
+      () => {
+        wait(1s)
+        admin().post("/accounts/1/token", "")
+      },
+    )
+
+    expect stolen.status() == 401
+    expect scene.with_token("sam", replaced.text_at("token")).get("/accounts").status() == 200
   })
 }
 
