@@ -1,5 +1,6 @@
+import tasks
 import server/access_test { Customer }
-import server/scenarios
+import server/scenarios { wait }
 import server/test_db
 import ./scene {
   add_staffed_district, add_teacher, admin, put_position, sign_up, with_server, wrongful_layoff,
@@ -63,5 +64,48 @@ test "a representative reads all of their own district, and can't tell that anot
       (other, missing) = (sal.get("/districts/north/{path}"), sal.get("/districts/nowhere/{path}"))
       expect other.status() == 404 and missing.status() == 404 and other.body == missing.body
     }
+  })
+}
+
+// Ann's token ends while her request's body is still on its way.
+fn status_when_cut_off(role: Role, method: Str, path: Str, is_removed: Bool) -> Int {
+  ann = sign_up("ann", role, if role is :staff { none } else { "north" }).with_slow_body(2s)
+  account = "/accounts/{admin().get("/accounts").int_at("items.0.id")}"
+  (reply, _) = tasks.all(
+    () => ann.call(method, path, `{       }`),
+    () => {
+      wait(1s)
+      if is_removed { admin().delete(account) } else { admin().post("{account}/token", "") }
+    },
+  )
+
+  _ = admin().delete(account)
+  reply.status()
+}
+
+test "no route serves a request whose token ended after it began" {
+  set_time_limit(5m)
+  is_removed = each(true, false)
+  with_server(() => {
+    add_staffed_district("north")
+    var not_refused = List<Text>(), tried = 0
+    for (method, pattern) in scenarios.served_routes() {
+      path = scenarios.fill_in_path(pattern.replace(":district", "north"), ["0"])[0]
+      roles: List<Role> = match pattern {
+        "/healthz" => []
+        "/me/standing" => [:member]
+        _ if method == "GET" and pattern != "/accounts" => [:staff, :representative]
+        else => [:staff]
+      }
+
+      for role in roles {
+        tried += 1
+        if status_when_cut_off(role, method, path, is_removed) != 401 {
+          not_refused.push("{role.name}: {method} {pattern}")
+        }
+      }
+    }
+
+    expect not_refused == [] and tried > 0
   })
 }
