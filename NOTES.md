@@ -47,6 +47,8 @@ SPEC.md leaves these open. Each has the answer that the service uses today.
   leaves earlier reviews and grievances as they were.
 - A teacher has at most one account. An account for a district or a teacher that doesn't exist is
   refused with 409.
+- Once a token is replaced or its account removed, it's refused even for a request that's still
+  arriving, or a review that's still being worked out.
 - A credential can be renamed in the catalog, but not removed.
 - When two staff save the same record, the later one replaces the earlier one whole.
 - A district's placement that differs from the service's, but breaks no rule, is shown as a

@@ -9,6 +9,10 @@ limits src/main.stet
   only src/access may use server/tables
   nobody may use db.unchecked
 
+  // A handler takes one of that file's callers, since the library's don't check the token again.
+  nobody may use http.SignedIn.admit, http.Staff.admit, http.MaybeStaff.admit, verbs.HasRole.admit
+
   // A member is let in to see their standing, and the two lists that every role may read.
   only src/standings may use src/access.Member.whole_district
-  only src/credentials, src/districts may use http.SignedIn.admit
+  only src/districts may use src/access.visible_districts
+  only src/credentials may use src/access.credentials

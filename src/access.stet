@@ -19,25 +19,45 @@ pub type Role = member | representative | staff
 pub Role is Json
 pub Role is Row
 
+// Who sent a request, and with which token. The admin's has no hash.
+pub type Login { account: Text, token_hash: [u8; 32]? }
+
 data TokenOwner is Row { id: Int, role: Role }
 
 // The admin's token is a setting, and has no account. Every other is stored, as its hash.
-pub fn sign_in(request: http.SignInRequest, admin_token: keys.Key) -> auth.SignIn<Text> {
+pub fn sign_in(request: http.SignInRequest, admin_token: keys.Key) -> auth.SignIn<Login> {
   proof = auth.verify_key("ADMIN_TOKEN", request.bearer(), admin_token) catch e {
     return auth.key_unavailable(e)
   }
 
   if proof is not none {
-    return auth.by_proof_lookup(proof, _ => :found("admin", Int(Role.staff)))
+    admin = Login { account: "admin", token_hash: none }
+    return auth.by_proof_lookup_with_id(
+      proof,
+      _ => :found(admin, Int(Role.staff)),
+      login => login.account,
+    )
   }
 
-  auth.by_hash(request.bearer(), hash => {
-    owner = Accounts.whole().find_by_token<TokenOwner>("token_hash", hash) else return :unknown
-    :found("{owner.id}", Int(owner.role))
-  })
+  auth.by_hash_with_id(
+    request.bearer(),
+    hash => {
+      owner = Accounts.whole().find_by_token<TokenOwner>("token_hash", hash) else return :unknown
+      :found(Login { account: "{owner.id}", token_hash: hash }, Int(owner.role))
+    },
+    login => login.account,
+  )
 }
 
 // ## Callers
+// A request signs in before its body arrives, and its token may have ended since. So each caller's
+// `admit` looks at their account again, in the transaction that does the work.
+
+// Anyone with a token.
+pub check User { by: SignedIn<Login> }
+
+// Union staff, who may change the union's tables.
+pub check Clerk { by: Staff<Login> }
 
 // Permission to read one district's records.
 pub check District { pub code: Code }
@@ -54,24 +74,44 @@ pub check Member { district: District, pub teacher: Code }
 
 pub fn Member.whole_district(self) -> District { @district }
 
+pub User is verbs.Caller<Login> {
+  checks = ["live token"]
+  may_write = false
+
+  fn admit(take by: SignedIn<Login>, _given: (), edit tx: Tx) -> User {
+    _ = membership(edit tx, by)
+    User { by }
+  }
+}
+
+pub Clerk is verbs.Caller<Login> {
+  checks = ["live token", "staff"]
+
+  fn admit(take by: Staff<Login>, _given: (), edit tx: Tx) -> Clerk {
+    _ = membership(edit tx, http.caller_of_staff(by))
+    Clerk { by }
+  }
+}
+
 data InDistrict { district: Code }
 
-pub Editor is verbs.Caller<Text> {
-  checks = ["staff"]
+pub Editor is verbs.Caller<Login> {
+  checks = ["live token", "staff"]
 
-  fn admit(take _by: Staff<Text>, given: InDistrict, edit tx: Tx) -> Editor {
+  fn admit(take by: Staff<Login>, given: InDistrict, edit tx: Tx) -> Editor {
     claim if succeeds { result.district.code == given.district }
 
+    _ = membership(edit tx, http.caller_of_staff(by))
     Editor { district: find_district(edit tx, given.district) }
   }
 }
 
-pub Officer is verbs.Caller<Text> {
-  checks = ["representative"]
+pub Officer is verbs.Caller<Login> {
+  checks = ["live token", "representative"]
   role = Int(Role.representative)
   may_write = false
 
-  fn admit(take by: SignedIn<Text>, given: InDistrict, edit tx: Tx) -> Officer {
+  fn admit(take by: SignedIn<Login>, given: InDistrict, edit tx: Tx) -> Officer {
     claim if succeeds { result.district.code == given.district }
     claim if succeeds and by.role != Int(Role.staff) {
       by.role == Int(Role.representative) and any membership(_, user) returned own {
@@ -79,21 +119,22 @@ pub Officer is verbs.Caller<Text> {
       }
     }
 
+    own = membership(edit tx, by)
     if by.role == Int(Role.staff) {
       return Officer { district: find_district(edit tx, given.district) }
     }
 
     if by.role != Int(Role.representative) { fail error.forbidden() }
-    if membership(edit tx, by).district_code != given.district { fail error.not_found() }
+    if own.district_code != given.district { fail error.not_found() }
     Officer { district: District { code: given.district } }
   }
 }
 
-pub Member is verbs.Caller<Text> {
-  checks = ["member"]
+pub Member is verbs.Caller<Login> {
+  checks = ["live token", "member"]
   may_write = false
 
-  fn admit(take by: SignedIn<Text>, _given: (), edit tx: Tx) -> Member {
+  fn admit(take by: SignedIn<Login>, _given: (), edit tx: Tx) -> Member {
     claim if succeeds {
       by.role == Int(Role.member) and any membership(_, user) returned own {
         user.id == by.id
@@ -113,9 +154,12 @@ pub Member is verbs.Caller<Text> {
 
 data Membership is Row { district_code: Code?, teacher_code: Code? }
 
-// What the user's own account is for.
-fn membership(edit tx: Tx, user: SignedIn<Text>) -> Membership {
-  error.found(tx.one<Membership>("select * from {Accounts.readable(user.owner())}"))
+// What the user's own account is for. It fails if their token has ended.
+fn membership(edit tx: Tx, user: SignedIn<Login>) -> Membership {
+  hash = user.id.token_hash else return Membership { district_code: none, teacher_code: none }
+  own = Accounts.readable(user.owner())
+  tx.one<Membership>("select * from {own} where token_hash = {hash}")
+    else fail error.new(401, "That token has ended.")
 }
 
 fn find_district(edit tx: Tx, code: Code) -> District {
@@ -134,19 +178,19 @@ Accounts is tables.OfMember {
   member_column = "id"
 }
 
-pub fn accounts(staff: Staff<Text>) -> Writable<Accounts, Everyone> {
-  Accounts.whole().for_staff(staff)
+pub fn accounts(clerk: Clerk) -> Writable<Accounts, Everyone> {
+  Accounts.whole().for_staff(clerk.by)
 }
 
 pub type Districts {}
 Districts is tables.Shared { name = "district" }
 
-pub fn districts(_: Staff<Text>) -> Writable<Districts, Everyone> { Districts.rows() }
+pub fn districts(_: Clerk) -> Writable<Districts, Everyone> { Districts.rows() }
 
 // Staff see every district, and others only their own.
-pub fn visible_districts(user: SignedIn<Text>) -> Rows<Districts> {
-  if user.role == Int(Role.staff) { return Districts.rows().read_only() }
-  own = Accounts.readable(user.owner())
+pub fn visible_districts(user: User) -> Rows<Districts> {
+  if user.by.role == Int(Role.staff) { return Districts.rows().read_only() }
+  own = Accounts.readable(user.by.owner())
   Districts.rows().where("code in (select account.district_code from {own})").read_only()
 }
 
@@ -155,9 +199,7 @@ Credentials is tables.Shared { name = "credential" }
 
 pub fn credentials() -> Rows<Credentials> { Credentials.rows().read_only() }
 
-pub fn editable_credentials(_: Staff<Text>) -> Writable<Credentials, Everyone> {
-  Credentials.rows()
-}
+pub fn editable_credentials(_: Clerk) -> Writable<Credentials, Everyone> { Credentials.rows() }
 
 // ## A district's tables
 // A District can read its own rows of each, and an Editor can change them.

@@ -4,15 +4,15 @@ import json { Json }
 import sql { Row }
 import server/auth
 import server/db { Page, Tx }
-import server/http { Created, Staff }
+import server/http { Created }
 import server/row
 import server/verbs { Verbs }
-import ./access { Role }
+import ./access { Clerk, Login, Role }
 import ./api { Paging }
 import ./rules/names { Code, Name }
 
-pub fn add_routes(edit router: http.Router<Text>) {
-  router.read("GET /accounts", list_accounts)
+pub fn add_routes(edit router: http.Router<Login>) {
+  router.query("GET /accounts", list_accounts)
   router.change("POST /accounts", add_account)
   router.change("DELETE /accounts/:id", remove_account)
 
@@ -27,14 +27,14 @@ Account is Row {
   teacher as "teacher_code"
 }
 
-fn list_accounts(staff: Staff<Text>, paging: Paging) -> Page<Account> {
-  db.page<Account>(access.accounts(staff), "id", paging.page())
+fn list_accounts(clerk: Clerk, edit tx: Tx, paging: Paging) -> Page<Account> {
+  tx.page<Account>(access.accounts(clerk), "id", paging.page())
 }
 
 data NewAccount is Json { name: Name, role: Role, district: Code? = none, teacher: Code? = none }
 data Added is Json, Row { id: Int }
 
-fn add_account(staff: Staff<Text>, edit tx: Tx, new: NewAccount) -> Created<Added> {
+fn add_account(clerk: Clerk, edit tx: Tx, new: NewAccount) -> Created<Added> {
   error.check(
     (new.district is none) == (new.role is :staff),
     "Staff have no district, and everyone else needs one.",
@@ -45,18 +45,18 @@ fn add_account(staff: Staff<Text>, edit tx: Tx, new: NewAccount) -> Created<Adde
   )
 
   Created(row.required(tx.execute_one<Added>("""
-    insert into {access.accounts(staff)} (name, role, district_code, teacher_code)
+    insert into {access.accounts(clerk)} (name, role, district_code, teacher_code)
     values ({new.name}, {new.role}, {new.district}, {new.teacher}) returning id
     """)))
 }
 
-fn remove_account(staff: Staff<Text>, edit tx: Tx, id: Int) {
-  tx.must_change("delete from {access.accounts(staff)} where id = {id}")
+fn remove_account(clerk: Clerk, edit tx: Tx, id: Int) {
+  tx.must_change("delete from {access.accounts(clerk)} where id = {id}")
 }
 
 // The account's last token stops working.
-fn replace_token(staff: Staff<Text>, edit tx: Tx, id: Int) -> http.Response {
+fn replace_token(clerk: Clerk, edit tx: Tx, id: Int) -> http.Response {
   token = auth.new_token()
-  tx.must_change("update {access.accounts(staff)} set token_hash = {token.hash} where id = {id}")
+  tx.must_change("update {access.accounts(clerk)} set token_hash = {token.hash} where id = {id}")
   http.json_with_token(201, "token", token)
 }

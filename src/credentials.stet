@@ -3,28 +3,28 @@
 import json { Json }
 import sql { Row }
 import server/db { Page, Tx }
-import server/http { SignedIn, Staff }
+import server/http
 import server/verbs { Verbs }
-import ./access
+import ./access { Clerk, Login, User }
 import ./api { Paging }
 import ./rules/names { Code, Name }
 
-pub fn add_routes(edit router: http.Router<Text>) {
-  router.read("GET /credentials", list_credentials)
+pub fn add_routes(edit router: http.Router<Login>) {
+  router.query("GET /credentials", list_credentials)
   router.change("PUT /credentials/:credential", save_credential)
 }
 
 data Credential is Json, Row { code: Code, name: Name }
 
-fn list_credentials(_: SignedIn<Text>, paging: Paging) -> Page<Credential> {
-  db.page<Credential>(access.credentials(), "code", paging.page())
+fn list_credentials(_: User, edit tx: Tx, paging: Paging) -> Page<Credential> {
+  tx.page<Credential>(access.credentials(), "code", paging.page())
 }
 
 data CredentialForm is Json { name: Name }
 
-fn save_credential(staff: Staff<Text>, edit tx: Tx, credential: Code, form: CredentialForm) {
+fn save_credential(clerk: Clerk, edit tx: Tx, credential: Code, form: CredentialForm) {
   tx.execute("""
-    insert into {access.editable_credentials(staff)} (code, name) values ({credential}, {form.name})
+    insert into {access.editable_credentials(clerk)} (code, name) values ({credential}, {form.name})
     on conflict (code) do update set name = excluded.name
     """)
 }

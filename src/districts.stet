@@ -2,30 +2,30 @@
 import json { Json }
 import sql { Row }
 import server/db { Page, Tx }
-import server/http { SignedIn, Staff }
+import server/http
 import server/verbs { Verbs }
-import ./access
+import ./access { Clerk, Login, User }
 import ./api { Paging }
 import ./rules/contract { Contract }
 import ./rules/names { Code, Name }
 
-pub fn add_routes(edit router: http.Router<Text>) {
-  router.read("GET /districts", list_districts)
+pub fn add_routes(edit router: http.Router<Login>) {
+  router.query("GET /districts", list_districts)
   router.change("PUT /districts/:district", save_district)
 }
 
 data Listed is Json, Row { code: Code, name: Name, contract: Contract }
 
-fn list_districts(user: SignedIn<Text>, paging: Paging) -> Page<Listed> {
-  db.page<Listed>(access.visible_districts(user), "code", paging.page())
+fn list_districts(user: User, edit tx: Tx, paging: Paging) -> Page<Listed> {
+  tx.page<Listed>(access.visible_districts(user), "code", paging.page())
 }
 
 data DistrictForm is Json { name: Name, contract: Contract }
 
-fn save_district(staff: Staff<Text>, edit tx: Tx, district: Code, form: DistrictForm) {
+fn save_district(clerk: Clerk, edit tx: Tx, district: Code, form: DistrictForm) {
   terms = form.contract
   tx.execute("""
-    insert into {access.districts(staff)} (code, name, allows_displacement, tie_breakers)
+    insert into {access.districts(clerk)} (code, name, allows_displacement, tie_breakers)
     values ({district}, {form.name}, {terms.allows_displacement}, {terms.tie_breakers}::text[])
     on conflict (code) do update set name = excluded.name,
       allows_displacement = excluded.allows_displacement, tie_breakers = excluded.tie_breakers

@@ -6,12 +6,12 @@ import sql { Row }
 import server/db { Page, Tx }
 import server/http
 import server/verbs { Verbs }
-import ./access { Editor, Officer }
+import ./access { Editor, Login, Officer }
 import ./api { Paging }
 import ./rules/grievances { Grievance }
 import ./rules/names { Code }
 
-pub fn add_routes(edit router: http.Router<Text>) {
+pub fn add_routes(edit router: http.Router<Login>) {
   router.query("GET /districts/:district/grievances", list_grievances)
 }
 

@@ -9,7 +9,7 @@ import system
 import server/config
 import server/db { Db, Tx }
 import server/http
-import ./access { Role }
+import ./access { Login, Role }
 import ./accounts
 import ./credentials
 import ./database
@@ -20,7 +20,7 @@ import ./reviews
 import ./standings
 import ./teachers
 
-fn add_routes(edit router: http.Router<Text>) {
+fn add_routes(edit router: http.Router<Login>) {
   // Only union staff can call a route that writes, and any other needs a token too.
   claim before http.Router.adds(_, route, _) {
     route.entry is :staff

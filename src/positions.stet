@@ -4,13 +4,13 @@ import json { Json }
 import server/db { Page, Tx }
 import server/http
 import server/verbs { Verbs }
-import ./access { District, Editor, Officer }
+import ./access { District, Editor, Login, Officer }
 import ./api { Paging }
 import ./credentials
 import ./rules/names { Code, Name }
 import ./rules/roster { Position }
 
-pub fn add_routes(edit router: http.Router<Text>) {
+pub fn add_routes(edit router: http.Router<Login>) {
   router.query("GET /districts/:district/positions", list_positions)
   router.change("PUT /districts/:district/positions/:position", save_position)
   router.change("DELETE /districts/:district/positions/:position", remove_position)

@@ -8,7 +8,7 @@ import server/db { Page, Tx }
 import server/http { Created }
 import server/row
 import server/verbs { Verbs }
-import ./access { Editor, Officer }
+import ./access { Editor, Login, Officer }
 import ./api { Paging }
 import ./inbox
 import ./rosters
@@ -16,7 +16,7 @@ import ./rules/comparison { Comparison }
 import ./rules/proposal { Proposal }
 import ./rules/review { Findings }
 
-pub fn add_routes(edit router: http.Router<Text>) {
+pub fn add_routes(edit router: http.Router<Login>) {
   router.query("GET /districts/:district/reviews", list_reviews)
   router.change("DELETE /districts/:district/reviews/:id", remove_review)
   router.with(api.whole_district, group => {

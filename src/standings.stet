@@ -6,14 +6,14 @@ import time { Date }
 import server/db { Tx }
 import server/http
 import server/verbs { Verbs }
-import ./access { District, Member, Officer }
+import ./access { District, Login, Member, Officer }
 import ./api
 import ./rosters
 import ./rules/names { Code }
 import ./rules/seniority { Ranked }
 import ./rules/standing { Standing }
 
-pub fn add_routes(edit router: http.Router<Text>) {
+pub fn add_routes(edit router: http.Router<Login>) {
   router.with(api.whole_district, group => {
     group.query("GET /districts/:district/seniority", show_list)
     group.query("GET /districts/:district/teachers/:teacher/standing", show_standing)

@@ -5,7 +5,7 @@ import sql { Row }
 import server/db { Page, Tx }
 import server/http
 import server/verbs { Verbs }
-import ./access { District, Editor, Officer }
+import ./access { District, Editor, Login, Officer }
 import ./api { Paging }
 import ./credentials as catalog
 import ./positions
@@ -13,7 +13,7 @@ import ./rules/names { Code, Name }
 import ./rules/service { Appointment }
 import ./rules/teacher { HeldCredential, Teacher }
 
-pub fn add_routes(edit router: http.Router<Text>) {
+pub fn add_routes(edit router: http.Router<Login>) {
   router.query("GET /districts/:district/teachers", list_teachers)
   router.query("GET /districts/:district/teachers/:teacher", show_teacher)
   router.change("PUT /districts/:district/teachers/:teacher", save_teacher)
