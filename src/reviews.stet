@@ -39,6 +39,17 @@ fn examine(
   request: http.Request,
   proposed: Proposal,
 ) -> Findings {
+  // The proposal is judged as it was sent, on its own district's records and its own date.
+  claim before review.of(judged_on, judged) {
+    judged == proposed and any rosters.load(_, district, day) returned loaded {
+      loaded == judged_on and district.code == editor.district.code and day == proposed.effective_on
+    }
+  }
+
+  claim if succeeds {
+    any review.of(_, _) returned findings { findings == result }
+  }
+
   roster = db.snapshot(tx => rosters.load(edit tx, editor.district, proposed.effective_on))
   request.compute(() => {
     review.of(roster, proposed) catch e {

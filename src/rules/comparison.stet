@@ -69,7 +69,7 @@ pub fn compare(roster: Roster, lawful: Staffing, plan: Plan) -> Comparison {
 
 // Each of the first `count` teachers whom either side lays off is shown, with which side does. It's
 // a disagreement if only one does.
-spec fn shows_layoffs(
+pub spec fn shows_layoffs(
   roster: Roster,
   lawful: Staffing,
   plan: Plan,

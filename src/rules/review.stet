@@ -16,6 +16,16 @@ pub fn of(roster: Roster, proposed: Proposal) -> Findings {
   claim succeeds == proposed.is_workable(roster)
   claim if succeeds { result.proposed == proposed }
 
+  // The findings have just the grievances that apply, and show each side's layoffs.
+  claim if succeeds
+      and proposed.plan(roster) returns plan
+      and displacement.follow_cuts(roster, plan.is_cut) returns lawful {
+    everyone = roster.teachers.size
+    grievances.reports_every_ground(roster, lawful, plan, result.found, everyone)
+      and (every one in result.found { grievances.is_well_founded(one, roster, lawful, plan) })
+      and comparison.shows_layoffs(roster, lawful, plan, result.compared.outcomes, everyone)
+  }
+
   // Nobody on the layoff list whom the contract would keep goes without a grievance.
   claim if succeeds
       and proposed.plan(roster) returns plan
