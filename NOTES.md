@@ -5,20 +5,31 @@ SPEC.md leaves these open. Each has the answer that the service uses today.
 
 - **How much may a member learn about colleagues?** Their own rank, how many teachers the district
   has, how many share their rank, and whether a position is vacant or held by someone they could
-  displace. A member who compares dates can find the day on which they pass a colleague, and so that
-  colleague's service. With any date allowed, that gave away hire dates and planned last days. So a
-  member's date has to be within 366 days of today, and a change of order in that span still shows.
-  A representative can look up any date for them.
+  displace, on any date within 366 days of today. By comparing dates they can find the day on which
+  they pass a colleague. If the two were hired together, about nine requests give that colleague's
+  planned last day and their position. Keeping members to today would stop that, but they'd have to
+  ask a representative about the date of a layoff.
 - **Whom does a teacher displace, if there's a choice?** The least senior colleague whose position
   they're qualified for. That's so even if displacing someone else would end the chain at a vacancy
-  and save a job. Teachers' own preferences aren't recorded.
+  and save a job, or would keep a senior in work in place of a junior. Teachers' own preferences
+  aren't recorded.
+- **Does a teacher still hold their position once their last appointment has ended?** Yes, until
+  staff make it a vacancy, since the end of a school year looks the same as leaving. So someone who
+  retires in June can displace a colleague in September, and their position isn't offered to anyone.
+  The alternative is to record a leaving date.
+- **What may a teacher with no position claim?** In a review, nothing, since there are no recall
+  rights, and a proposal that names them is refused. But they're on the seniority list, and their
+  standing lists positions as though they had just lost one. The alternative is to list none.
 - **Which vacancy does a teacher get, if there's a choice?** The first by its code, but they're moved
   to another suitable vacancy if that makes room for a colleague. So seniority gives a right to a
   vacancy, and not to a particular one.
 - **What if the tie breakers leave a tie?** The teachers share a rank, and neither can displace the
   other. Where one has to go first, the employee number that sorts first as text is favored, and the
   review reports the tie so that a person can settle it. A tie also stands, whatever tie breakers
-  follow, if one of the teachers lacks the lottery number or hire date that would decide it.
+  follow, if one of the teachers lacks the lottery number or hire date that would decide it. So one
+  missing number ties everyone who was level with that teacher, even those who have numbers, and can
+  cost one of them a grievance. Only the review shows the tie, and the list of grievances doesn't.
+  The alternatives are to refuse such a review, or to make the tie a ground for a grievance.
 - **What makes a vacancy suitable?** Only that the teacher holds every credential it requires.
   Distance, hours and pay aren't considered.
 - **Do part-time work, summers and leave count?** Every calendar day of an appointment counts in
@@ -40,8 +51,6 @@ SPEC.md leaves these open. Each has the answer that the service uses today.
 ## Other rules
 - "Today" is the date in UTC.
 - A teacher holds at most one position, and a position has at most one teacher.
-- A teacher with no position is on the seniority list, but takes no part in a layoff. There are no
-  recall rights.
 - A teacher who lacks a credential for their own position keeps it. Only a move needs credentials.
 - A teacher can't be removed while they hold a position. Removing them removes their account, and
   leaves earlier reviews and grievances as they were.
@@ -52,7 +61,8 @@ SPEC.md leaves these open. Each has the answer that the service uses today.
 - A credential can be renamed in the catalog, but not removed.
 - When two staff save the same record, the later one replaces the earlier one whole.
 - A district's placement that differs from the service's, but breaks no rule, is shown as a
-  disagreement and raises no grievance.
+  disagreement. It raises a grievance only if it lays off someone whom the service's outcome keeps, or
+  has someone displace a colleague when that outcome gives them a vacancy.
 - With a bare layoff list, a teacher who is kept is presumed to stay in their position, unless it's
   cut or the contract moves them to make way for someone who is also kept.
 - A teacher who displaces someone "could have had a vacancy" if one that suits them is left unused, is
