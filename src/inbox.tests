@@ -1,5 +1,5 @@
 import keys
-import server/scenarios
+import server/scenarios { Reply, wait }
 import ./scene { add_staffed_district, admin, sign_up, with_server, wrongful_layoff }
 
 with scenarios
@@ -30,14 +30,38 @@ test "a representative receives a review's grievances, until it's withdrawn" {
   })
 }
 
+fn submit() -> Reply {
+  admin().with_header("idempotency-key", "k").post(reviews, wrongful_layoff)
+}
+
+fn expect_retry_to_deliver_once() {
+  var retry = submit()
+
+  // A request that lost the database may not have freed its key, so the retry is told to wait.
+  if retry.status() == 503 {
+    expect retry.header("retry-after") == "1"
+    wait(1s)
+    retry = submit()
+  }
+
+  expect retry.status() == 201
+  expect admin().get(reviews).int_at("items.size") == 1
+  expect admin().get(received).int_at("items.size") == 2
+}
+
 test "a retry delivers each grievance once, even if a reply is lost" {
   set_time_limit(5m)
   with_server(() => {
     add_staffed_district("north")
-    staff = admin().with_header("idempotency-key", "k")
-    _ = simulate(only: [:lost_reply], () => staff.post(reviews, wrongful_layoff))
-    expect staff.post(reviews, wrongful_layoff).status() == 201
-    expect admin().get(reviews).int_at("items.size") == 1
-    expect admin().get(received).int_at("items.size") == 2
+    _ = simulate(only: [:lost_reply], () => submit())
+    expect_retry_to_deliver_once()
+  })
+}
+
+test "a retry delivers each grievance once, even if the first request couldn't free its key" {
+  with_server(() => {
+    add_staffed_district("north")
+    _ = simulate(replay: "stalled(sql_reply, 10), closed_early(sql_reply, 26)", () => submit())
+    expect_retry_to_deliver_once()
   })
 }
