@@ -9,10 +9,6 @@ SPEC.md leaves these open. Each has the answer that the service uses today.
   they pass a colleague. If the two were hired together, about nine requests give that colleague's
   planned last day and their position. Keeping members to today would stop that, but they'd have to
   ask a representative about the date of a layoff.
-- **Whom does a teacher displace, if there's a choice?** The least senior colleague whose position
-  they're qualified for. That's so even if displacing someone else would end the chain at a vacancy
-  and save a job, or would keep a senior in work in place of a junior. Teachers' own preferences
-  aren't recorded.
 - **Does a teacher still hold their position once their last appointment has ended?** Yes, until
   staff make it a vacancy, since the end of a school year looks the same as leaving. So someone who
   retires in June can displace a colleague in September, and their position isn't offered to anyone.
@@ -20,9 +16,6 @@ SPEC.md leaves these open. Each has the answer that the service uses today.
 - **What may a teacher with no position claim?** In a review, nothing, since there are no recall
   rights, and a proposal that names them is refused. But they're on the seniority list, and their
   standing lists positions as though they had just lost one. The alternative is to list none.
-- **Which vacancy does a teacher get, if there's a choice?** The first by its code, but they're moved
-  to another suitable vacancy if that makes room for a colleague. So seniority gives a right to a
-  vacancy, and not to a particular one.
 - **What if the tie breakers leave a tie?** The teachers share a rank, and neither can displace the
   other. Where one has to go first, the employee number that sorts first as text is favored, and the
   review reports the tie so that a person can settle it. A tie also stands, whatever tie breakers
@@ -30,13 +23,6 @@ SPEC.md leaves these open. Each has the answer that the service uses today.
   missing number ties everyone who was level with that teacher, even those who have numbers, and can
   cost one of them a grievance. Only the review shows the tie, and the list of grievances doesn't.
   The alternatives are to refuse such a review, or to make the tie a ground for a grievance.
-- **What makes a vacancy suitable?** Only that the teacher holds every credential it requires.
-  Distance, hours and pay aren't considered.
-- **Do part-time work, summers and leave count?** Every calendar day of an appointment counts in
-  full. To leave out unpaid leave, enter the appointments on either side of it.
-- **May a representative tell how busy other districts are?** Reviews and grievances are numbered
-  across all districts, so a gap shows how many were made elsewhere, though not where or about whom.
-- **How do representatives receive grievances?** They read their district's list. No mail is sent.
 
 ## Rules that must always hold
 1. My seniority is the number of whole days that I've served, and no day counts twice.
@@ -49,6 +35,18 @@ SPEC.md leaves these open. Each has the answer that the service uses today.
    union staff change the records.
 
 ## Other rules
+- A teacher displaces the least senior colleague whose position they're qualified for. That's so even
+  if displacing someone else would end the chain at a vacancy and save a job, or would keep a senior
+  in work in place of a junior. Teachers' own preferences aren't recorded.
+- A vacancy is suitable if the teacher holds every credential that it requires. Distance, hours and
+  pay aren't considered.
+- A teacher gets the first suitable vacancy by its code, but is moved to another if that makes room
+  for a colleague. So seniority gives a right to a vacancy, and not to a particular one.
+- Every calendar day of an appointment counts in full, including part-time work, summers and leave.
+  To leave out unpaid leave, enter the appointments on either side of it.
+- Reviews and grievances are numbered across all districts, so a gap shows how many were made
+  elsewhere, though not where or about whom.
+- Representatives receive grievances by reading their district's list. No mail is sent.
 - "Today" is the date in UTC.
 - A teacher holds at most one position, and a position has at most one teacher.
 - A teacher who lacks a credential for their own position keeps it. Only a move needs credentials.
