@@ -121,5 +121,6 @@ pub Migrations is db.Schema {
         alter table review add column possible_grievances bigint not null default 0
         """,
     ),
+    db.step("add_leaving_date", "alter table teacher add column leaves_on date"),
   ]
 }

@@ -2,6 +2,7 @@
 import error
 import json { Json }
 import sql { Row }
+import time { Date }
 import server/db { Page, Tx }
 import server/http
 import server/verbs { Verbs }
@@ -20,7 +21,7 @@ pub fn add_routes(edit router: http.Router<Login>) {
   router.change("DELETE /districts/:district/teachers/:teacher", remove_teacher)
 }
 
-data TeacherRow is Json, Row { code: Code, name: Name, lottery_number: Int? }
+data TeacherRow is Json, Row { code: Code, name: Name, lottery_number: Int?, leaves_on: Date? }
 data AppointmentRow is Row { district_code: Code, teacher_code: Code, appointment: Appointment }
 data CredentialRow is Row { district_code: Code, teacher_code: Code, held: HeldCredential }
 
@@ -29,7 +30,14 @@ fn TeacherRow.with_history(
   take appointments: List<Appointment>,
   take credentials: List<HeldCredential>,
 ) -> Teacher {
-  Teacher { code: @code, name: @name, lottery_number: @lottery_number, appointments, credentials }
+  Teacher {
+    code: @code,
+    name: @name,
+    lottery_number: @lottery_number,
+    leaves_on: @leaves_on,
+    appointments,
+    credentials,
+  }
 }
 
 fn list_teachers(officer: Officer, edit tx: Tx, paging: Paging) -> Page<TeacherRow> {
@@ -75,6 +83,7 @@ pub fn load_all(edit tx: Tx, district: District) -> List<Teacher> {
 data TeacherForm is Json {
   name: Name,
   lottery_number: Int? = none,
+  leaves_on: Date? = none,
   appointments: List<Appointment>,
   credentials: List<HeldCredential>,
 }
@@ -84,10 +93,10 @@ fn save_teacher(editor: Editor, edit tx: Tx, teacher: Code, form: TeacherForm) {
   catalog.refuse_unknown(edit tx, form.credentials.map(held => held.code))
   district_code = editor.district.code
   tx.execute("""
-    insert into {editor.teachers()} (district_code, code, name, lottery_number)
-    values ({district_code}, {teacher}, {form.name}, {form.lottery_number})
-    on conflict (district_code, code)
-      do update set name = excluded.name, lottery_number = excluded.lottery_number
+    insert into {editor.teachers()} (district_code, code, name, lottery_number, leaves_on)
+    values ({district_code}, {teacher}, {form.name}, {form.lottery_number}, {form.leaves_on})
+    on conflict (district_code, code) do update set name = excluded.name,
+      lottery_number = excluded.lottery_number, leaves_on = excluded.leaves_on
     """)
 
   tx.execute("delete from {editor.appointments()} where teacher_code = {teacher}")

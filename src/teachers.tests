@@ -12,6 +12,10 @@ fn record(appointments: Str = "", credentials: Str = "") -> Text {
   `{"name":"Ann","appointments":[` + appointments + `],"credentials":[` + credentials + `]}`
 }
 
+fn record_leaving(day: Str) -> Text {
+  record().replace(`"name"`, `"leaves_on":"` + day + `","name"`)
+}
+
 fn with_district(steps: fn()) {
   with_server(() => {
     add_district("north")
@@ -36,6 +40,20 @@ test "a teacher's record is entered, replaced whole and removed" {
   })
 }
 
+test "a leaving date is shown with the record, until the record is saved without it" {
+  with_district(() => {
+    for day in ["2027-06-30", "9999-12-31"] {
+      expect admin().put(path, record_leaving(day)).status() == 204
+      expect admin().get(path).text_at("leaves_on") == day
+      expect admin().get("/districts/north/teachers").text_at("items.0.leaves_on") == day
+    }
+
+    expect admin().put(path, record()).status() == 204
+    expect admin().get(path).body
+      == `{"code":"ann","name":"Ann","appointments":[],"credentials":[]}`
+  })
+}
+
 test "two districts can use the same employee number" {
   with_district(() => {
     add_district("south")
@@ -52,6 +70,8 @@ test "a record with impossible dates or an unknown credential is refused" {
       record(`{"first_day":"2020-01-02","last_day":"2020-01-01"}`),
       record(`{"first_day":"2021-02-29"}`),
       record(`{"first_day":"0000-01-01"}`),
+      record_leaving("2027-06-31"),
+      record_leaving("0000-01-01"),
       record(credentials: `{"code":"math","valid_until":"0000-01-01"}`),
       record(credentials: `{"code":"math","valid_from":"2020-01-02","valid_until":"2020-01-01"}`),
     ] {

@@ -16,6 +16,7 @@ pub data Teacher is Json {
   code: Code,  // The district's employee number.
   name: Name,
   lottery_number: Int? = none,
+  leaves_on: Date? = none,
   appointments: List<Appointment>,
   credentials: List<HeldCredential>,
 }

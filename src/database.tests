@@ -1,0 +1,41 @@
+import keys
+import server/scenarios
+import server/test_db
+import ./main
+import ./scene { admin }
+
+with scenarios
+with Keys, KeyChecks = scene.secrets()
+
+test "a database from before leaving dates keeps its records, reviews and grievances" {
+  test_db.run(
+    main.main,
+    Migrations.steps[..10],
+    inserts: [
+      "insert into district values ('north', 'North', true, array[]::text[])",
+      "insert into teacher values ('north', 'ann', 'Ann', 7)",
+      "insert into appointment values ('north', 'ann', '2027-01-01', null)",
+      "insert into school_position values ('north', 'p1', 'Elm', 'Art', array[]::text[], 'ann')",
+      """
+        insert into review (district_code, effective_on, proposal, comparison)
+        values ('north', '2027-06-30',
+          '\{"effective_on":"2027-06-30","cuts":[],"layoffs":["ann"]}',
+          '\{"outcomes":[],"unresolved_ties":[]}')
+        """,
+      """
+        insert into grievance (district_code, review_id, ground, teacher, explanation)
+        values ('north', 1, 'contract_keeps_teacher', 'ann', 'As it was.')
+        """,
+    ],
+    () => {
+      expect admin().get("/districts/north/teachers").json_at("items")
+        == `[{"code":"ann","name":"Ann","lottery_number":7}]`
+      standing = admin().get("/districts/north/teachers/ann/standing")
+      expect standing.int_at("teacher.service_days") == 60
+      expect standing.text_at("position.code") == "p1"
+      expect admin().get("/districts/north/reviews/1").text_at("proposal.layoffs.0") == "ann"
+      expect admin().get("/districts/north/grievances").text_at("items.0.explanation")
+        == "As it was."
+    },
+  )
+}
