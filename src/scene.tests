@@ -8,6 +8,7 @@ import server/test_db
 import ./access { Role }
 import ./database
 import ./main
+import ./rules/grievances { Grievance }
 
 const admin_token: Str = "the admin's token for tests"
 
@@ -33,10 +34,10 @@ pub fn sign_up(name: Str, role: Role, district: Str? = none) -> TestClient {
   with_token(name, admin().post("/accounts/{id}/token", "").text_at("token"))
 }
 
-pub fn add_district(code: Str, allows_displacement: Bool = true) {
-  contract = json.object()
-    .put("allows_displacement", allows_displacement)
-    .put("tie_breakers", ["lower_lottery_number"])
+pub fn add_district(code: Str, allows_displacement: Bool = true, has_lottery: Bool = true) {
+  tie_breakers: List<Str> = if has_lottery { ["lower_lottery_number"] } else { [] }
+  contract =
+    json.object().put("allows_displacement", allows_displacement).put("tie_breakers", tie_breakers)
   body = json.object().put("name", code).object("contract", contract).finish()
   expect admin().put("/districts/{code}", body).status() == 204
 }
@@ -82,3 +83,46 @@ pub fn add_staffed_district(district: Str) {
 
 // For that district, this lays off Ann when the contract would lay off Cy.
 pub const wrongful_layoff: Str = `{"effective_on":"2027-06-30","cuts":["math-1"],"layoffs":["ann"]}`
+
+// ## The district "east", where everyone teaches math
+
+pub fn add_east(has_lottery: Bool = false) {
+  add_credentials()
+  add_district("east", has_lottery: has_lottery)
+}
+
+pub fn add_to_east(
+  code: Str,
+  position: Str?,
+  since: Int = 2020,
+  lottery_number: Int? = none,
+  leaves_on: Str? = none,
+) {
+  body = json.object()
+    .put("name", "Teacher {code}")
+    .put("lottery_number", lottery_number)
+    .put("leaves_on", leaves_on)
+    .put("appointments", [Since { first_day: "{since}-09-01" }])
+    .put("credentials", [Held { code: "math" }])
+  expect admin().put("/districts/east/teachers/{code}", body.finish()).status() == 204
+  if position is some(held) {
+    expect put_position("east", held, ["math"], code).status() == 204
+  }
+}
+
+pub fn propose_in_east(cuts: [Str], layoffs: [Str], effective_on: Str = "2027-09-01") -> Reply {
+  body = json.object().put("effective_on", effective_on).put("cuts", cuts).put("layoffs", layoffs)
+  admin().post("/districts/east/reviews", body.finish())
+}
+
+pub fn grievances_in_east(review: Reply) -> List<Grievance> {
+  page = admin().get("/districts/east/grievances?review_id={review.int_at("id")}")
+  json.decode<List<Grievance>>(page.json_at("items"))
+}
+
+// Each as its teacher, its ground, and any colleague and position.
+pub fn grounds_in_east(review: Reply) -> List<Text> {
+  grievances_in_east(review).map(one => {
+    "{one.teacher} {one.ground.name} {one.colleague else "-"} {one.position else "-"}"
+  })
+}

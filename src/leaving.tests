@@ -1,0 +1,77 @@
+// What a teacher's leaving date does to the list, a review and a standing.
+import keys
+import server/scenarios { Reply }
+import ./scene { add_east, add_to_east, admin, grounds_in_east, propose_in_east, with_server }
+
+with scenarios
+with Keys, KeyChecks = scene.secrets()
+
+fn with_retiree(steps: fn()) {
+  with_server(() => {
+    add_east()
+    add_to_east("A", "P1", since: 2000, leaves_on: "2027-06-30")
+    add_to_east("B", "P2")
+    steps()
+  })
+}
+
+// What the contract does with B, who has to be the only teacher affected.
+fn fate_of_b(review: Reply) -> Text {
+  saved = admin().get("/districts/east/reviews/{review.int_at("id")}")
+  expect saved.int_at("comparison.outcomes.size") == 1
+  expect saved.text_at("comparison.outcomes.0.teacher.code") == "B"
+  saved.json_at("comparison.outcomes.0.by_contract")
+}
+
+test "a retiree stays on the list, and gains no more service" {
+  with_retiree(() => {
+    for (day, days) in [("2027-06-29", 9798), ("2027-06-30", 9799), ("2027-09-01", 9799)] {
+      list = admin().get("/districts/east/seniority?as_of={day}")
+      expect list.text_at("teachers.0.code") == "A"
+      expect list.int_at("teachers.0.service_days") == days
+    }
+  })
+}
+
+test "a retiree whose position is cut displaces nobody, and can't be named in a proposal" {
+  with_retiree(() => {
+    review = propose_in_east(["P1"], ["B"])
+    expect fate_of_b(review) == `{"action":"stays"}`
+    expect grounds_in_east(review) == ["B contract_keeps_teacher - P2"]
+
+    moves_a = `{"effective_on":"2027-09-01","cuts":[],"layoffs":[],`
+      + `"reassignments":[{"teacher":"A","position":"P1"}]}`
+    for refusal in [
+      propose_in_east(["P1"], ["A"]),
+      admin().post("/districts/east/reviews", moves_a),
+    ] {
+      expect refusal.status() == 422 and refusal.text_at("code") == "holds_no_position"
+    }
+  })
+}
+
+test "a retiree's position is a vacancy from the day that they leave, but its record is kept" {
+  with_retiree(() => {
+    on_the_day = propose_in_east(["P2"], ["B"], effective_on: "2027-06-30")
+    expect fate_of_b(on_the_day) == `{"action":"takes_vacancy","position":"P1"}`
+    expect grounds_in_east(on_the_day) == ["B contract_keeps_teacher - P1"]
+
+    day_before = propose_in_east(["P2"], ["B"], effective_on: "2027-06-29")
+    expect fate_of_b(day_before) == `{"action":"laid_off"}`
+    expect grounds_in_east(day_before).is_empty()
+
+    standing = "/districts/east/teachers/B/standing"
+    expect admin().get("{standing}?as_of=2027-06-30").text_at("vacancies.0.code") == "P1"
+    expect admin().get("{standing}?as_of=2027-06-29").int_at("vacancies.size") == 0
+    expect admin().get("/districts/east/positions").text_at("items.0.holder") == "A"
+  })
+}
+
+test "the end of an appointment doesn't make a retiree of its teacher" {
+  with_retiree(() => {
+    ended = `{"name":"A","credentials":[{"code":"math"}],`
+      + `"appointments":[{"first_day":"2000-09-01","last_day":"2027-06-30"}]}`
+    expect admin().put("/districts/east/teachers/A", ended).status() == 204
+    expect fate_of_b(propose_in_east(["P2"], ["B"])) == `{"action":"laid_off"}`
+  })
+}
