@@ -2,7 +2,6 @@
 // seniority list is proved to agree with this, and shares no code with it.
 import time { Date }
 import ./contract { TieBreaker }
-import ./service
 import ./teacher { Teacher }
 
 // A tie that's `level` may be broken by a further tie breaker, and one that's `undecidable` can't.
@@ -16,10 +15,7 @@ pub spec fn between(
   tie_breakers: [TieBreaker],
   day: Date,
 ) -> Precedence {
-  last = tie_breakers.last() else return larger_first(
-    service.served(a.appointments, day),
-    service.served(b.appointments, day),
-  )
+  last = tie_breakers.last() else return larger_first(a.served(day), b.served(day))
 
   earlier = tie_breakers[..tie_breakers.size - 1]
   so_far = between(a, b, district, earlier, day)

@@ -41,6 +41,20 @@ spec fn holders_are_on_record(
   }
 }
 
+// The positions are the stored ones, except that each is vacant if its holder has left.
+spec fn are_as_of(
+  teachers: [records.Teacher],
+  stored: [Position],
+  day: Date,
+  positions: [Position],
+) -> Bool {
+  positions.size == stored.size and every at, position in stored {
+    is_vacated = any one in teachers { position.holder == some(one.code) and one.is_gone(day) }
+    positions[at]
+      == Position { ..position, holder: if is_vacated { none } else { position.holder } }
+  }
+}
+
 pub fn Roster.new(
   terms: Contract,
   teachers: [records.Teacher],
@@ -48,8 +62,15 @@ pub fn Roster.new(
   as_of: Date,
 ) -> Roster {
   claim result.teachers == seniority.rank(teachers, terms.tie_breakers, as_of)
-  claim result.positions == old positions
+  claim are_as_of(teachers, old positions, as_of, result.positions)
   claim result.allows_displacement == terms.allows_displacement
+
+  // A teacher who has left has no position, and so is never given one (guarantees.stet).
+  claim every one in teachers {
+    every at, entry in result.teachers {
+      if entry.code == one.code and one.is_gone(as_of) { result.staffing.position_of[at] is none }
+    }
+  }
 
   ranked = seniority.rank(teachers, terms.tie_breakers, as_of)
   staffing = staffing_on_record(ranked, positions)

@@ -27,7 +27,7 @@ pub fn rank(teachers: [Teacher], tie_breakers: [TieBreaker], as_of: Date) -> Lis
     any one in teachers {
       entry.code == one.code
         and entry.name == one.name
-        and entry.service_days == service.served(one.appointments, as_of)
+        and entry.service_days == one.served(as_of)
         and entry.credentials == one.credentials_on(as_of)
         and entry.rank == rank_of(one, teachers, tie_breakers, as_of)
     }
@@ -116,8 +116,7 @@ fn break_ties(
   proved require counts_seniors(by_service)
   proved require every i, a in teachers {
     every j, b in teachers {
-      (by_service[i] < by_service[j])
-        == (service.served(a.appointments, as_of) > service.served(b.appointments, as_of))
+      (by_service[i] < by_service[j]) == (a.served(as_of) > b.served(as_of))
     }
   }
 

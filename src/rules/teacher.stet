@@ -16,9 +16,24 @@ pub data Teacher is Json {
   code: Code,  // The district's employee number.
   name: Name,
   lottery_number: Int? = none,
-  leaves_on: Date? = none,
+  leaves_on: Date? = none,  // It may be a day of service, but their position is already vacant.
   appointments: List<Appointment>,
   credentials: List<HeldCredential>,
+}
+
+pub spec fn Teacher.is_gone(self, day: Date) -> Bool { @leaves_on is some(last) and last <= day }
+
+// Their days of service up to and including `day`.
+pub spec fn Teacher.served(self, day: Date) -> Int {
+  match @leaves_on {
+    some(last) if last < day => service.served(@appointments, last)
+    else => service.served(@appointments, day)
+  }
+}
+
+pub proof fn service_ends_on_leaving(one: Teacher, day: Date, later: Date) {
+  require one.is_gone(day) and day <= later
+  claim one.served(later) == one.served(day)
 }
 
 // In alphabetical order. One that has been renewed is listed once.
