@@ -9,10 +9,6 @@ SPEC.md leaves these open. Each has the answer that the service uses today.
   they pass a colleague. If the two were hired together, about nine requests give that colleague's
   planned last day and their position. Keeping members to today would stop that, but they'd have to
   ask a representative about the date of a layoff.
-- **Does a teacher still hold their position once their last appointment has ended?** Yes, until
-  staff make it a vacancy, since the end of a school year looks the same as leaving. So someone who
-  retires in June can displace a colleague in September, and their position isn't offered to anyone.
-  The alternative is to record a leaving date.
 - **What may a teacher with no position claim?** In a review, nothing, since there are no recall
   rights, and a proposal that names them is refused. But they're on the seniority list, and their
   standing lists positions as though they had just lost one. The alternative is to list none.
@@ -33,6 +29,7 @@ SPEC.md leaves these open. Each has the answer that the service uses today.
 6. If the district lays me off and the contract would keep me, my representative is told.
 7. A member sees only their own standing, a representative sees only their own district, and only
    union staff change the records.
+8. A teacher who has left displaces nobody, takes no vacancy and gains no more seniority.
 
 ## Other rules
 - A teacher displaces the least senior colleague whose position they're qualified for. That's so even
@@ -50,8 +47,9 @@ SPEC.md leaves these open. Each has the answer that the service uses today.
 - "Today" is the date in UTC.
 - A teacher holds at most one position, and a position has at most one teacher.
 - A teacher who lacks a credential for their own position keeps it. Only a move needs credentials.
-- A teacher can't be removed while they hold a position. Removing them removes their account, and
-  leaves earlier reviews and grievances as they were.
+- A teacher can't be removed while a position names them as its holder, even if they've left.
+  Removing them removes their account, and leaves earlier reviews and grievances as they were.
+- A teacher who has left keeps their account.
 - A teacher has at most one account. An account for a district or a teacher that doesn't exist is
   refused with 409.
 - Once a token is replaced or its account removed, it's refused even for a request that's still

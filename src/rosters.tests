@@ -30,6 +30,7 @@ fn drawn_day(edit rng: random.Rng) -> Date {
 fn drawn_teacher(code: Code, edit rng: random.Rng) -> Teacher {
   var one = Teacher { code, name: "Teacher {code}", appointments: [], credentials: [] }
   if rng.below(5) > 0 { one.lottery_number = rng.below(3) }
+  if rng.below(4) == 0 { one.leaves_on = drawn_day(edit rng) }
   for _ in 0..rng.below(3) {
     first_day = drawn_day(edit rng)
     one.appointments.push(Appointment {
@@ -85,6 +86,7 @@ fn enter(district: Str, records: Records) {
     form = json.object()
       .put("name", one.name)
       .put("lottery_number", one.lottery_number)
+      .put("leaves_on", one.leaves_on)
       .put("appointments", one.appointments)
       .put("credentials", one.credentials)
     expect admin().put("/districts/{district}/teachers/{one.code}", form.finish()).status() == 204
@@ -108,6 +110,10 @@ fn drawn_proposal(records: Records, edit rng: random.Rng) -> Proposal {
   }
 
   for teacher in records.positions.filter_map(one => one.holder) {
+    if records.teachers.any(one => one.code == teacher and one.has_left(proposed.effective_on)) {
+      continue
+    }
+
     match rng.below(3) {
       0 => proposed.layoffs.push(teacher)
       1 => if free.pop() is some(position) { moves.push(Reassignment { teacher, position }) }

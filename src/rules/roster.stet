@@ -73,8 +73,19 @@ pub fn Roster.new(
   }
 
   ranked = seniority.rank(teachers, terms.tie_breakers, as_of)
+  vacate_for_leavers(edit positions, teachers, as_of)
   staffing = staffing_on_record(ranked, positions)
   Roster { teachers: ranked, positions, staffing, allows_displacement: terms.allows_displacement }
+}
+
+fn vacate_for_leavers(edit positions: List<Position>, teachers: [records.Teacher], day: Date) {
+  claim are_as_of(teachers, old positions, day, positions)
+
+  leavers =
+    Set.of(teachers.filter_map(one => if one.has_left(day) { some(one.code) } else { none }))
+  for edit position in positions {
+    if position.holder is some(code) and leavers.has(code) { position.holder = none }
+  }
 }
 
 // The tables' keys rule out both of these panics.

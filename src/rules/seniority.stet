@@ -4,7 +4,6 @@ import time { Date }
 import ./contract { TieBreaker }
 import ./names { Code, Name }
 import ./precedence
-import ./service
 import ./teacher { Teacher }
 
 // A teacher's entry in the list, on one date.
@@ -49,7 +48,7 @@ pub fn rank(teachers: [Teacher], tie_breakers: [TieBreaker], as_of: Date) -> Lis
 
   claim if is_in_code_order(teachers) { ties_go_by_code(result) }
 
-  days = teachers.map(one => service.days_served(one.appointments, as_of))
+  days = teachers.map(one => one.days_served(as_of))
   ranks = break_ties(ranks_by(days.map(served => (-served, 0))), teachers, tie_breakers, as_of)
   prove every at, one in teachers { ranks[at] == rank_of(one, teachers, tie_breakers, as_of) }
   entries = List.filled_by(teachers.size, at => Ranked {

@@ -81,7 +81,8 @@ test "a credential counts from its first valid day to its last, and a renewal co
 }
 
 // There are few days and numbers, so that most teachers are tied until a tie breaker is applied.
-// Some have no appointment or no lottery number, and some were hired after the date in question.
+// Some have no appointment or no lottery number, and some were hired after the date in question
+// or have left before it.
 fn drawn_teachers(edit rng: random.Rng) -> List<Teacher> {
   var teachers = List<Teacher>()
   for at in 0..rng.below(10) {
@@ -90,6 +91,7 @@ fn drawn_teachers(edit rng: random.Rng) -> List<Teacher> {
       one.lottery_number = [Int.min_value(), 0, 1, Int.max_value()][rng.below(4)]
     }
 
+    if rng.below(4) == 0 { one.leaves_on = Date.from_day_number(rng.below(4)) }
     for _ in 0..[0, 1, 1, 1, 1, 2][rng.below(6)] {
       day = Date.from_day_number(rng.below(4))
       one.appointments.push(Appointment { first_day: day, last_day: day })
@@ -145,7 +147,8 @@ test "the list is the one that a clerk would get by sorting the teachers into pi
   var rng = random.new(seed), expected = List<Text>()
   (teachers, tie_breakers) = (drawn_teachers(edit rng), drawn_tie_breakers(edit rng))
   by_service = piles(teachers, one => {
-    -Set.of(one.appointments.map(worked => worked.first_day).filter(day => day <= drawn_day)).size
+    days = one.appointments.map(worked => worked.first_day)
+    -Set.of(days.filter(day => day <= drawn_day and day <= (one.leaves_on else day))).size
   })
 
   for tied in by_service.flat_map(pile => settle(pile, tie_breakers)) {

@@ -21,6 +21,14 @@ pub data Teacher is Json {
   credentials: List<HeldCredential>,
 }
 
+pub fn Teacher.has_left(self, day: Date) -> Bool { day >= (@leaves_on else return false) }
+
+pub fn Teacher.days_served(self, day: Date) -> Int {
+  claim result == @served(day)
+
+  service.days_served(@appointments, min(day, @leaves_on else day))
+}
+
 pub spec fn Teacher.is_gone(self, day: Date) -> Bool { @leaves_on is some(last) and last <= day }
 
 // Their days of service up to and including `day`.
