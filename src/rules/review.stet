@@ -39,6 +39,20 @@ pub fn of(roster: Roster, proposed: Proposal) -> Findings {
     }
   }
 
+  // Nor does anyone who is laid off while a colleague of their own rank is kept.
+  claim if succeeds {
+    every teacher in roster.teachers {
+      every at, colleague in roster.teachers {
+        if proposed.layoffs.has(teacher.code)
+            and colleague.rank == teacher.rank
+            and roster.staffing.position_of[at] is not none
+            and not proposed.layoffs.has(colleague.code) {
+          any one in result.found { one.teacher == teacher.code }
+        }
+      }
+    }
+  }
+
   // A district can't break a rule unnoticed, if it says where everyone goes.
   claim if succeeds
       and result.found.is_empty()
