@@ -12,13 +12,6 @@ SPEC.md leaves these open. Each has the answer that the service uses today.
 - **What may a teacher with no position claim?** In a review, nothing, since there are no recall
   rights, and a proposal that names them is refused. But they're on the seniority list, and their
   standing lists positions as though they had just lost one. The alternative is to list none.
-- **What if the tie breakers leave a tie?** The teachers share a rank, and neither can displace the
-  other. Where one has to go first, the employee number that sorts first as text is favored, and the
-  review reports the tie so that a person can settle it. A tie also stands, whatever tie breakers
-  follow, if one of the teachers lacks the lottery number or hire date that would decide it. So one
-  missing number ties everyone who was level with that teacher, even those who have numbers, and can
-  cost one of them a grievance. Only the review shows the tie, and the list of grievances doesn't.
-  The alternatives are to refuse such a review, or to make the tie a ground for a grievance.
 
 ## Rules that must always hold
 1. My seniority is the number of whole days that I've served, and no day counts twice.
@@ -30,6 +23,7 @@ SPEC.md leaves these open. Each has the answer that the service uses today.
 7. A member sees only their own standing, a representative sees only their own district, and only
    union staff change the records.
 8. A teacher who has left displaces nobody, takes no vacancy and gains no more seniority.
+9. If I'm laid off while a colleague of my own rank is kept, my representative is told.
 
 ## Other rules
 - A teacher displaces the least senior colleague whose position they're qualified for. That's so even
@@ -39,7 +33,12 @@ SPEC.md leaves these open. Each has the answer that the service uses today.
   pay aren't considered.
 - A teacher gets the first suitable vacancy by its code, but is moved to another if that makes room
   for a colleague. So seniority gives a right to a vacancy, and not to a particular one.
-- Every calendar day of an appointment counts in full, including part-time work, summers and leave.
+- Teachers whom the tie breakers leave tied share a rank, and neither can displace the other. Where
+  one has to go first, the employee number that sorts first as text is favored.
+- A tie stands, whatever tie breakers follow, if one of the teachers lacks the lottery number or hire
+  date that would decide it. So one missing number ties everyone who was level with that teacher,
+  even those who have numbers, and even if that teacher has no position.
+ of an appointment counts in full, including part-time work, summers and leave.
   To leave out unpaid leave, enter the appointments on either side of it.
 - Reviews and grievances are numbered across all districts, so a gap shows how many were made
   elsewhere, though not where or about whom.

@@ -111,13 +111,16 @@ def check():
             assert rank[teacher] < rank[displaced] and displaced in fates
             assert not any(holds[teacher].issuperset(one["requires"]) for one in unused)
 
-    # It then follows the contract.
+    # It then follows the contract, which leaves only the ties to settle.
+    layoffs = fates.keys() - moves.keys()
+    kept_ranks = {rank[teacher] for teacher in days.keys() - layoffs}
     grievances, outcomes = review(
         cuts=cuts,
-        layoffs=sorted(fates.keys() - moves.keys()),
+        layoffs=sorted(layoffs),
         reassignments=[{"teacher": teacher, "position": code} for teacher, code in moves.items()],
     )
-    assert grievances == 0 and all(one["agrees"] for one in outcomes)
+    assert grievances == sum(rank[teacher] in kept_ranks for teacher in layoffs)
+    assert all(one["agrees"] for one in outcomes)
 
     # The largest proposals lay everyone off, with every position cut and with none.
     assert review(cuts=list(positions), layoffs=list(days), reassignments=[])[0] == 0

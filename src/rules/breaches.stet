@@ -3,6 +3,7 @@
 import ./grounds
 import ./proposal { Plan }
 import ./roster { Roster }
+import ./seniority
 import ./staffing { Staffing }
 
 pub type Breach =
@@ -13,9 +14,37 @@ pub type Breach =
   | displaced_despite_vacancy(newcomer: Size, vacancy: Size)
   | missing_credential(position: Size)
   | left_without_position
+  | tie_unresolved(colleague: Size, position: Size)
 
-pub fn against(roster: Roster, lawful: Staffing, plan: Plan, teacher: Size) -> List<Breach> {
+// The first teacher of each rank whom the plan keeps. They're found once for a whole review, since
+// thousands of teachers may share a rank.
+pub fn find_first_kept(roster: Roster, plan: Plan) -> Map<Int, Size> {
+  proved require plan.is_laid_off.size == roster.teachers.size
+  claim are_first_kept(roster, plan, result)
+
+  is_kept = List.filled_by(roster.teachers.size, teacher => {
+    roster.staffing.position_of[teacher] is not none and not plan.is_laid_off[teacher]
+  })
+
+  seniority.first_of_each_rank(roster.teachers, is_kept)
+}
+
+spec fn are_first_kept(roster: Roster, plan: Plan, by_rank: Map<Int, Size>) -> Bool {
+  (every rank, first in by_rank { grounds.is_first_kept(roster, plan, rank, first) })
+    and every at, teacher in roster.teachers {
+      if grounds.is_kept(roster, plan, at) { by_rank.has(teacher.rank) }
+    }
+}
+
+pub fn against(
+  roster: Roster,
+  lawful: Staffing,
+  plan: Plan,
+  first_kept: Map<Int, Size>,
+  teacher: Size,
+) -> List<Breach> {
   proved require grounds.all_fit(roster, lawful, plan) and teacher < roster.teachers.size
+  proved require are_first_kept(roster, plan, first_kept)
 
   // Each breach that's found is real, and one is found on each ground that has a real one.
   claim every one in result { grounds.is_real(one, roster, lawful, plan, teacher) }
@@ -28,6 +57,7 @@ pub fn against(roster: Roster, lawful: Staffing, plan: Plan, teacher: Size) -> L
   var found = in_displacement(roster, lawful, plan, teacher)
   if plan.is_laid_off[teacher] {
     found.append(in_layoff(roster, lawful, plan, teacher))
+    if in_tie(roster, first_kept, teacher) is some(breach) { found.push(breach) }
   } else if in_placement(roster, plan, teacher) is some(breach) {
     found.push(breach)
   }
@@ -78,6 +108,12 @@ fn in_layoff(roster: Roster, lawful: Staffing, plan: Plan, teacher: Size) -> Lis
 
   if junior_kept(roster, lawful, plan, teacher) is some(breach) { found.push(breach) }
   found
+}
+
+fn in_tie(roster: Roster, first_kept: Map<Int, Size>, teacher: Size) -> Breach? {
+  colleague = try first_kept.get(roster.teachers[teacher].rank)
+  position = roster.staffing.position_of[colleague] else panic("whoever is kept has a position")
+  :tie_unresolved(colleague, position)
 }
 
 fn unused_vacancy(roster: Roster, plan: Plan, teacher: Size) -> Size? {

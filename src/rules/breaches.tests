@@ -108,6 +108,11 @@ fn Model.has_ground(self, teacher: Ranked, ground: Ground) -> Bool {
     :missing_credential =>
       @work_of(teacher) is some(given) and given != own and not suits(given, teacher)
     :left_without_position => is_complete and not is_laid_off and @work_of(teacher) is none
+    :tie_unresolved => is_laid_off and @teachers.any(other => {
+      other.rank == teacher.rank
+        and @is_on_the_job(other.code)
+        and not @proposed.layoffs.has(other.code)
+    })
   }
 }
 

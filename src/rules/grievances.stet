@@ -16,6 +16,7 @@ pub type Ground =
   | displaced_despite_vacancy
   | missing_credential
   | left_without_position
+  | tie_unresolved
 
 pub Ground is Json
 pub Ground is Row
@@ -32,17 +33,27 @@ pub data Grievance is Json, Row {
 pub fn find(roster: Roster, lawful: Staffing, plan: Plan) -> List<Grievance> {
   proved require grounds.all_fit(roster, lawful, plan)
   claim reports_wrongful_layoffs(roster, lawful, plan, result, roster.teachers.size)
+  claim reports_tied_layoffs(roster, plan, result)
   claim reports_every_ground(roster, lawful, plan, result, roster.teachers.size)
   claim every one in result { is_well_founded(one, roster, lawful, plan) }
 
+  first_kept = breaches.find_first_kept(roster, plan)
   var found = List<Grievance>()
   for teacher in 0..roster.teachers.size {
     invariant reports_wrongful_layoffs(roster, lawful, plan, found, teacher)
     invariant reports_every_ground(roster, lawful, plan, found, teacher)
     invariant every one in found { is_well_founded(one, roster, lawful, plan) }
 
-    wrongs = breaches.against(roster, lawful, plan, teacher)
+    wrongs = breaches.against(roster, lawful, plan, first_kept, teacher)
     found.append(wrongs.map(breach => describe(roster, teacher, breach)))
+  }
+
+  // If anyone of a teacher's rank is kept, one of them is the first.
+  prove every at, teacher in roster.teachers {
+    if plan.is_laid_off[at] and first_kept.get(teacher.rank) is some(colleague) {
+      roster.staffing.position_of[colleague] is some(held)
+        and grounds.is_real(:tie_unresolved(colleague, held), roster, lawful, plan, at)
+    }
   }
 
   found
@@ -63,6 +74,21 @@ spec fn reports_wrongful_layoffs(
         and lawful.position_of.get(at) is some(some(_)) {
       any one in found {
         one.teacher == teacher.code and one.ground is :contract_keeps_teacher
+      }
+    }
+  }
+}
+
+// A teacher has a grievance if the plan lays them off, and keeps anyone of their rank.
+spec fn reports_tied_layoffs(roster: Roster, plan: Plan, found: [Grievance]) -> Bool {
+  every at, teacher in roster.teachers {
+    every other, colleague in roster.teachers {
+      if plan.is_laid_off.get(at) is some(true)
+          and colleague.rank == teacher.rank
+          and grounds.is_kept(roster, plan, other) {
+        any one in found {
+          one.teacher == teacher.code and one.ground is :tie_unresolved
+        }
       }
     }
   }
@@ -103,6 +129,7 @@ spec fn states(one: Grievance, roster: Roster, at: Int, breach: Breach) -> Bool 
     :displaced_without_right(other, post) | :displaced_despite_vacancy(other, post) => (other, post)
     :junior_kept(other, post) => (other, post)
     :left_without_position => (none, none)
+    :tie_unresolved(other, post) => (other, post)
   }
 
   one.ground == grounds.of(breach)
@@ -164,6 +191,14 @@ fn describe(roster: Roster, at: Size, breach: Breach) -> Grievance {
       ground: :left_without_position,
       teacher,
       explanation: "{who} loses their position, but is neither reassigned nor on the layoff list.",
+    }
+    :tie_unresolved(colleague, position) => Grievance {
+      ground: :tie_unresolved,
+      teacher,
+      position: roster.positions[position].code,
+      colleague: roster.teachers[colleague].code,
+      explanation: "{who} is laid off, while {person(roster, colleague)} is kept. "
+        + "The tie has to be settled.",
     }
   }
 }

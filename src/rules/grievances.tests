@@ -95,7 +95,21 @@ test "a lawful choice that differs from the service's is no grievance" {
   expect grounds(sample.district(["cut p0: ann 90", "p1", "p2"]), "", "ann p2").is_empty()
 }
 
-test "a district that follows the contract gets no grievances" (
+// As text, 10 comes before 9. 0 has no position, and 1 is laid off too.
+test "a tie names the first colleague who is kept, and the position that they had" {
+  (allows_displacement, moves) = (each(true, false), each(none, some("10 p4")))
+  given = sample.district(
+    [": 0 50", "cut p0: ann 50", "p1 art: 9 50", "cut p2 art: 10 50 art", "cut p3: 1 50", "p4 art"],
+    allows_displacement,
+  )
+
+  expect grounds(given, "ann 1", moves) == ["ann tie_unresolved 10 p2", "1 tie_unresolved 10 p2"]
+  expect raised(given, "ann 1", moves)[0].explanation
+    == "ANN (rank 1, 50 days) is laid off, while 10 (rank 1, 50 days) is kept. "
+      + "The tie has to be settled."
+}
+
+test "a district that follows the contract gets no grievances but for its ties" (
   drawn: List<Drawn>,
   allows_displacement: Bool,
 ) {
@@ -109,6 +123,11 @@ test "a district that follows the contract gets no grievances" (
     }
   }
 
-  expect grounds(given, layoffs, none).is_empty()
-  expect grounds(given, layoffs, moves).is_empty()
+  (everyone, laid_off) = (given.roster.teachers, sample.codes(layoffs))
+  kept_ranks = everyone.filter(one => not laid_off.has(one.code)).map(one => one.rank)
+  tied = everyone.filter(one => laid_off.has(one.code) and kept_ranks.has(one.rank))
+  for said in [none, some(moves[..])] {
+    expect raised(given, layoffs, said).map(one => (one.teacher, one.ground))
+      == tied.map(one => (one.code, Ground.tie_unresolved))
+  }
 }

@@ -49,6 +49,9 @@ pub spec fn is_real(
       and own is not none
       and plan.staffing is some(proposed)
       and proposed.position_of[teacher] is none
+    :tie_unresolved(colleague, position) => is_laid_off
+      and is_first_kept(roster, plan, roster.teachers[teacher].rank, colleague)
+      and roster.staffing.position_of[colleague] == some(position)
   }
 }
 
@@ -61,6 +64,7 @@ pub spec fn of(breach: Breach) -> Ground {
     :displaced_despite_vacancy(_, _) => :displaced_despite_vacancy
     :missing_credential(_) => :missing_credential
     :left_without_position => :left_without_position
+    :tie_unresolved(_, _) => :tie_unresolved
   }
 }
 
@@ -68,6 +72,20 @@ spec fn is_senior(roster: Roster, teacher: Int, other: Int) -> Bool {
   roster.teachers.get(teacher) is some(a)
     and roster.teachers.get(other) is some(b)
     and a.rank < b.rank
+}
+
+// They hold a position, which may be cut, and aren't on the layoff list.
+pub spec fn is_kept(roster: Roster, plan: Plan, teacher: Int) -> Bool {
+  roster.staffing.position_of.get(teacher) is some(some(_))
+    and plan.is_laid_off.get(teacher) is some(false)
+}
+
+// Of those who have this rank and are kept, they're the first by employee number.
+pub spec fn is_first_kept(roster: Roster, plan: Plan, rank: Int, teacher: Int) -> Bool {
+  first = roster.teachers.get(teacher) else return false
+  first.rank == rank and is_kept(roster, plan, teacher) and every at, other in roster.teachers {
+    if other.rank == rank and is_kept(roster, plan, at) { first.code <= other.code }
+  }
 }
 
 spec fn is_displaced_by(roster: Roster, plan: Plan, teacher: Int, newcomer: Int) -> Bool {

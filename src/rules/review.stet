@@ -61,12 +61,13 @@ pub fn of(roster: Roster, proposed: Proposal) -> Findings {
     wrongs_nobody(roster, plan.is_cut, after)
   }
 
-  // Nor is a district that follows the contract accused of anything.
+  // Nor is a district that follows the contract accused of anything. It may only have a tie to
+  // settle.
   claim if succeeds
       and proposed.plan(roster) returns plan
       and displacement.follow_cuts(roster, plan.is_cut) returns lawful
       and follows(roster, plan, lawful) {
-    result.found.is_empty()
+    every one in result.found { one.ground is :tie_unresolved }
   }
 
   plan = proposed.plan(roster)
@@ -155,6 +156,8 @@ proof fn following_is_blameless(roster: Roster, lawful: Staffing, plan: Plan) {
   require follows(roster, plan, lawful) and wrongs_nobody(roster, plan.is_cut, lawful)
   require guarantees.only_cuts_are_emptied(roster, plan.is_cut, lawful)
   claim every teacher in 0..roster.teachers.size {
-    every breach: Breach { not grounds.is_real(breach, roster, lawful, plan, teacher) }
+    every breach: Breach {
+      if grounds.is_real(breach, roster, lawful, plan, teacher) { breach is :tie_unresolved(_, _) }
+    }
   }
 }

@@ -62,6 +62,26 @@ pub fn rank(teachers: [Teacher], tie_breakers: [TieBreaker], as_of: Date) -> Lis
   entries.sorted_by(entry => entry.rank)
 }
 
+// For each rank that has a teacher who is wanted, the place of the first by employee number.
+pub fn first_of_each_rank(list: [Ranked], is_wanted: [Bool]) -> Map<Int, Size> {
+  require is_wanted.size == list.size
+  claim every shared, at in result { at < list.size and is_wanted[at] and list[at].rank == shared }
+  claim every at, entry in list {
+    if is_wanted[at] {
+      result.get(entry.rank) is some(first) and list[first].code <= entry.code
+    }
+  }
+
+  var firsts = Map<Int, Size>()
+  for at, entry in list {
+    if not is_wanted[at] { continue }
+    if firsts.get(entry.rank) is some(first) and list[first].code <= entry.code { continue }
+    firsts[entry.rank] = at
+  }
+
+  firsts
+}
+
 pub spec fn is_most_senior_first(list: [Ranked]) -> Bool {
   every i in 0..list.size {
     every j in 0..i { list[j].rank <= list[i].rank }
