@@ -1,7 +1,9 @@
 // What a representative is told when a tie decides who is laid off.
 import keys
 import server/scenarios
-import ./scene { add_east, add_to_east, grounds_in_east, propose_in_east, with_server }
+import ./scene {
+  add_east, add_to_east, admin, grievances_in_east, grounds_in_east, propose_in_east, with_server,
+}
 
 with scenarios
 with Keys, KeyChecks = scene.secrets()
@@ -14,6 +16,9 @@ test "a tie is a grievance until the missing lottery number is entered" {
     add_to_east("C", "P3")
     review = propose_in_east(["P1"], ["A"])
     expect grounds_in_east(review) == ["A tie_unresolved B P2"]
+    expect grievances_in_east(review)[0].explanation
+      == "Teacher A (rank 1, 2,557 days) is laid off, while Teacher B (rank 1, 2,557 days) is kept. "
+        + "The tie has to be settled. The lottery number of Teacher C (employee C) is missing."
 
     add_to_east("C", "P3", lottery_number: 3)
     expect grounds_in_east(propose_in_east(["P1"], ["A"]))
@@ -31,5 +36,40 @@ test "a tie is a grievance whichever teacher is laid off, unless both are" {
     expect grounds_in_east(propose_in_east(["P1"], ["B"]))
       == ["B contract_keeps_teacher - P2", "B tie_unresolved C P3"]
     expect grounds_in_east(propose_in_east(["P2", "P3"], ["B", "C"])).is_empty()
+  })
+}
+
+// Nobody has served yet, or has a lottery number. 9 and 10 have no appointment and no position.
+test "a tie's explanation names the first teacher who lacks what the first tie breaker needs" {
+  with_server(() => {
+    add_east()
+    terms = `{"name":"East","contract":{"allows_displacement":true,`
+      + `"tie_breakers":["more_credentials","earlier_hire","lower_lottery_number"]}}`
+    expect admin().put("/districts/east", terms).status() == 204
+    add_to_east("0", "P1", since: 2028)
+    add_to_east("1", "P2", since: 2028)
+    for code in ["9", "10"] {
+      unhired = `{"name":"Newcomer","appointments":[],"credentials":[{"code":"math"}]}`
+      expect admin().put("/districts/east/teachers/{code}", unhired).status() == 204
+    }
+
+    [only] = grievances_in_east(propose_in_east(["P1"], ["0"])) else panic("there's one grievance")
+    expect only.explanation.ends_with(
+      "settled. The hire date of Newcomer (employee 10) is missing."
+    )
+  })
+}
+
+test "a colleague who has left isn't kept, though their missing number still leaves a tie" {
+  with_server(() => {
+    add_east(has_lottery: true)
+    add_to_east("A", "P1", leaves_on: "2027-09-01")
+    add_to_east("B", "P2", lottery_number: 1)
+    add_to_east("C", "P3", lottery_number: 2)
+    expect grounds_in_east(propose_in_east(["P1", "P2", "P3"], ["B", "C"])).is_empty()
+
+    review = propose_in_east(["P1", "P2"], ["B"])
+    expect grounds_in_east(review) == ["B tie_unresolved C P3"]
+    expect grievances_in_east(review)[0].explanation.ends_with("(employee A) is missing.")
   })
 }

@@ -198,7 +198,7 @@ fn describe(roster: Roster, at: Size, breach: Breach) -> Grievance {
       position: roster.positions[position].code,
       colleague: roster.teachers[colleague].code,
       explanation: "{who} is laid off, while {person(roster, colleague)} is kept. "
-        + "The tie has to be settled.",
+        + "The tie has to be settled.{what_is_missing(roster, at)}",
     }
   }
 }
@@ -217,4 +217,17 @@ fn why_not_allowed(roster: Roster, newcomer: Size, displaced: Size) -> Str {
   if not roster.allows_displacement { return "but the contract allows no displacement" }
   if not roster.outranks(newcomer, displaced) { return "who isn't more senior" }
   "whose own position is neither cut nor given to anyone else"
+}
+
+// A further sentence, if a missing record left the teacher's tie standing.
+fn what_is_missing(roster: Roster, tied: Size) -> Text {
+  missing = roster.missing_records.get(roster.teachers[tied].rank) else return ""
+  owner = roster.teachers[missing.teacher]
+  record = match missing.needed_by {
+    :earlier_hire => "hire date"
+    :more_credentials => "list of credentials"
+    :lower_lottery_number => "lottery number"
+  }
+
+  " The {record} of {owner.name} (employee {owner.code}) is missing."
 }

@@ -4,7 +4,7 @@ import sql { Row }
 import time { Date }
 import ./contract { Contract }
 import ./names { Code, Name }
-import ./seniority { Ranked }
+import ./seniority { MissingRecord, Ranked }
 import ./staffing { Staffing }
 import ./teacher as records
 
@@ -21,6 +21,7 @@ pub type Roster {
   pub readonly positions: List<Position>,
   pub readonly staffing: Staffing,
   pub readonly allows_displacement: Bool,
+  pub readonly missing_records: Map<Int, MissingRecord>,  // By rank.
 }
   claim seniority.is_most_senior_first(@teachers) and seniority.service_comes_first(@teachers)
   claim @staffing.position_of.size == @teachers.size and @staffing.holder_of.size == @positions.size
@@ -73,9 +74,16 @@ pub fn Roster.new(
   }
 
   ranked = seniority.rank(teachers, terms.tie_breakers, as_of)
+  missing_records = seniority.missing_records(ranked, teachers, terms.tie_breakers, as_of)
   vacate_for_leavers(edit positions, teachers, as_of)
   staffing = staffing_on_record(ranked, positions)
-  Roster { teachers: ranked, positions, staffing, allows_displacement: terms.allows_displacement }
+  Roster {
+    teachers: ranked,
+    positions,
+    staffing,
+    allows_displacement: terms.allows_displacement,
+    missing_records,
+  }
 }
 
 fn vacate_for_leavers(edit positions: List<Position>, teachers: [records.Teacher], day: Date) {

@@ -82,6 +82,32 @@ pub fn first_of_each_rank(list: [Ranked], is_wanted: [Bool]) -> Map<Int, Size> {
   firsts
 }
 
+// A teacher, by their place in the list, and the tie breaker that they have no record for.
+pub data MissingRecord { teacher: Size, needed_by: TieBreaker }
+
+// For each rank, the missing record that stopped its tie breakers, if one did. Those after it were
+// never tried, so it doesn't matter who lacks what they need.
+pub fn missing_records(
+  list: [Ranked],
+  teachers: [Teacher],
+  tie_breakers: [TieBreaker],
+  as_of: Date,
+) -> Map<Int, MissingRecord> {
+  var found = Map<Int, MissingRecord>()
+  for needed_by in tie_breakers {
+    var lacking = Set<Code>()
+    for one in teachers {
+      if score(needed_by, one, as_of) is none { lacking.add(one.code) }
+    }
+
+    for shared, first in first_of_each_rank(list, list.map(entry => lacking.has(entry.code))) {
+      if not found.has(shared) { found[shared] = MissingRecord { teacher: first, needed_by } }
+    }
+  }
+
+  found
+}
+
 pub spec fn is_most_senior_first(list: [Ranked]) -> Bool {
   every i in 0..list.size {
     every j in 0..i { list[j].rank <= list[i].rank }

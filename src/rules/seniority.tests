@@ -127,6 +127,13 @@ fn piles(teachers: [Teacher], number: fn(Teacher) -> Int?) -> List<List<Teacher>
   numbers.map(shared => teachers.filter(one => number(one) == shared))
 }
 
+fn by_service(teachers: [Teacher]) -> List<List<Teacher>> {
+  piles(teachers, one => {
+    days = one.appointments.map(worked => worked.first_day)
+    -Set.of(days.filter(day => day <= drawn_day and day <= (one.leaves_on else day))).size
+  })
+}
+
 // Settles a tie as a clerk would, by splitting the pile again for each tie breaker.
 fn settle(tied: [Teacher], tie_breakers: [TieBreaker]) -> List<List<Teacher>> {
   next = tie_breakers.first() else return [copy tied]
@@ -146,17 +153,33 @@ fn on_paper(one: Teacher, tie_breaker: TieBreaker) -> Int? {
 test "the list is the one that a clerk would get by sorting the teachers into piles" (seed: u64) {
   var rng = random.new(seed), expected = List<Text>()
   (teachers, tie_breakers) = (drawn_teachers(edit rng), drawn_tie_breakers(edit rng))
-  by_service = piles(teachers, one => {
-    days = one.appointments.map(worked => worked.first_day)
-    -Set.of(days.filter(day => day <= drawn_day and day <= (one.leaves_on else day))).size
-  })
-
-  for tied in by_service.flat_map(pile => settle(pile, tie_breakers)) {
+  for tied in by_service(teachers).flat_map(pile => settle(pile, tie_breakers)) {
     shared = expected.size + 1
     for one in tied { expected.push("{shared} {one.code}") }
   }
 
   expect rank(teachers, tie_breakers, drawn_day).map(one => "{one.rank} {one.code}") == expected
+}
+
+// Each record for want of which the clerk has to leave a pile as it is.
+fn wanted(tied: [Teacher], tie_breakers: [TieBreaker]) -> List<Text> {
+  next = tie_breakers.first() else return []
+  lacking = tied.filter(one => on_paper(one, next) is none).map(one => one.code).sorted()
+  if lacking.first() is some(code) { return ["{code} {next.name}"] }
+  piles(tied, one => on_paper(one, next)).flat_map(pile => wanted(pile, tie_breakers[1..]))
+}
+
+test "the missing records are the ones that would stop the clerk" (seed: u64) {
+  var rng = random.new(seed), found = List<Text>()
+  (teachers, tie_breakers) = (drawn_teachers(edit rng).reversed(), drawn_tie_breakers(edit rng))
+  list = rank(teachers, tie_breakers, drawn_day)
+  for shared, missing in missing_records(list, teachers, tie_breakers, drawn_day) {
+    expect list[missing.teacher].rank == shared
+    found.push("{list[missing.teacher].code} {missing.needed_by.name}")
+  }
+
+  expect found.sorted()
+    == by_service(teachers).flat_map(pile => wanted(pile, tie_breakers)).sorted()
 }
 
 test "nobody falls in rank because their record came last, or their number wasn't entered" (
