@@ -1,6 +1,9 @@
 import keys
 import server/scenarios
-import ./scene { add_district, add_staffed_district, admin, put_position, sign_up, with_server }
+import ./scene {
+  add_district, add_east, add_staffed_district, add_to_east, admin, put_position, sign_up,
+  with_server,
+}
 
 with scenarios
 with Keys, KeyChecks = scene.secrets()
@@ -66,5 +69,27 @@ test "a member may ask about a year either side of today, and their representati
       expect ann.get("/me/standing?as_of={day}").status() == 400
       expect rae.get("/districts/north/teachers/ann/standing?as_of={day}").text_at("as_of") == day
     }
+  })
+}
+
+test "a member can't find out that a colleague leaves tomorrow" {
+  with_server(() => {
+    add_east()
+    add_to_east("A", "P1")
+    add_to_east("B", "P2")
+    (member, rae) = (sign_up("A", :member, "east"), sign_up("rae", :representative, "east"))
+    before = member.get("/me/standing")
+    add_to_east("B", "P2", leaves_on: "2027-03-02")
+
+    expect before.status() == 200 and member.get("/me/standing").body == before.body
+    expect member.get("/me/standing?as_of=2027-03-01").body == before.body
+    for day in ["2027-03-02", "2027-02-28"] {
+      refusal = member.get("/me/standing?as_of={day}")
+      expect refusal.status() == 400
+        and refusal.text_at("error").contains("ask your representative")
+    }
+
+    tomorrow = rae.get("/districts/east/teachers/A/standing?as_of=2027-03-02")
+    expect tomorrow.status() == 200 and tomorrow.text_at("vacancies.0.code") == "P2"
   })
 }
