@@ -10,7 +10,7 @@ with Keys, KeyChecks = scene.secrets()
 
 fn save_bo(record: Str) -> Reply { admin().put("/districts/north/teachers/bo", record) }
 
-// Bo stays between Ann and Cy for years. But he was hired on another day, and is due to leave, so
+// Bo is still between Ann and Cy. But he was hired on another day, and is due to leave tomorrow, so
 // Cy's standing would differ on some earlier and later dates.
 test "a member can't tell what a colleague's record says, if it leaves them in the same order" {
   set_time_limit(5m)
@@ -21,11 +21,15 @@ test "a member can't tell what a colleague's record says, if it leaves them in t
       outsiders: [sign_up("cy", :member, "north")],
       () => save_bo(
         `{"name":"Bo Diaz","lottery_number":7,"credentials":[{"code":"esl"}],`
+          + `"leaves_on":"2027-03-02",`
           + `"appointments":[{"first_day":"2008-09-01","last_day":"2027-06-30"}]}`
       ),
     )
 
-    worlds.also_get(["/me/standing?as_of=2028-03-01", "/me/standing?as_of=9999-12-31"])
+    worlds.also_get([
+      "/me/standing?as_of=2027-03-02", "/me/standing?as_of=2028-03-01",
+      "/me/standing?as_of=9999-12-31",
+    ])
   })
 }
 

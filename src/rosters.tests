@@ -10,6 +10,7 @@ import ./rules/names { Code }
 import ./rules/proposal { Proposal, Reassignment }
 import ./rules/review
 import ./rules/service { Appointment }
+import ./rules/standing
 import ./rules/teacher { HeldCredential, Teacher }
 import ./scene { add_credentials, admin, put_position, sign_up, with_server }
 
@@ -149,4 +150,25 @@ test "the server's list, review and grievances are those of the records that wer
     received = rae.get("/districts/north/grievances").json_at("items")
     expect json.decode<List<Grievance>>(received) == expected.found
   })
+}
+
+// The record of a teacher who has no plan to leave, or to end an appointment that's still running.
+fn without_plans(take one: Teacher, today: Date) -> Teacher {
+  if one.leaves_on is some(last) and last > today { one.leaves_on = none }
+  for edit worked in one.appointments {
+    if worked.last_day is some(last) and last >= today { worked.last_day = none }
+  }
+
+  one
+}
+
+test "no standing depends on who plans to leave after its date" (seed: u64) {
+  var rng = random.new(seed)
+  (records, today) = (drawn_records("north", edit rng), drawn_day(edit rng))
+  staying = records.teachers.map(one => without_plans(one, today))
+  planned = Roster(records.terms, records.teachers, records.positions, today)
+  unplanned = Roster(records.terms, staying, records.positions, today)
+  for member in 0..codes.size {
+    expect standing.of(planned, member) == standing.of(unplanned, member)
+  }
 }

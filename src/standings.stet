@@ -47,8 +47,7 @@ const member_horizon_days = 366
 fn show_own_standing(member: Member, edit tx: Tx, when: When) -> DatedStanding {
   claim if succeeds { result.standing.value.teacher.code == member.teacher }
   claim before rosters.load(_, district, day) {
-    district.code == member.whole_district().code
-      and any today() returned now { -366 <= day.day_number() - now.day_number() <= 366 }
+    district.code == member.whole_district().code and any today() returned now { day == now }
   }
 
   as_of = when.date()
