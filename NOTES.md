@@ -3,12 +3,6 @@
 ## Open questions
 SPEC.md leaves these open. Each has the answer that the service uses today.
 
-- **How much may a member learn about colleagues?** Their own rank, how many teachers the district
-  has, how many share their rank, and whether a position is vacant or held by someone they could
-  displace, on any date within 366 days of today. By comparing dates they can find the day on which
-  they pass a colleague. If the two were hired together, about nine requests give that colleague's
-  planned last day and their position. Keeping members to today would stop that, but they'd have to
-  ask a representative about the date of a layoff.
 - **What may a teacher with no position claim?** In a review, nothing, since there are no recall
   rights, and a proposal that names them is refused. But they're on the seniority list, and their
   standing lists positions as though they had just lost one. The alternative is to list none.
@@ -24,6 +18,7 @@ SPEC.md leaves these open. Each has the answer that the service uses today.
    union staff change the records.
 8. A teacher who has left displaces nobody, takes no vacancy and gains no more seniority.
 9. If I'm laid off while a colleague of my own rank is kept, my representative is told.
+10. A member can't learn from the service when a colleague plans to leave.
 
 ## Other rules
 - A teacher displaces the least senior colleague whose position they're qualified for. That's so even
@@ -44,6 +39,9 @@ SPEC.md leaves these open. Each has the answer that the service uses today.
   elsewhere, though not where or about whom.
 - Representatives receive grievances by reading their district's list. No mail is sent.
 - "Today" is the date in UTC.
+- Of their colleagues, a member learns only how many there are, how many rank above or with them, and
+  whether a position is vacant or held by someone they could displace. So they see a colleague's
+  position become a vacancy on the leaving date itself, and not before.
 - A teacher holds at most one position, and a position has at most one teacher.
 - A teacher who lacks a credential for their own position keeps it. Only a move needs credentials.
 - A teacher can't be removed while a position names them as its holder, even if they've left.

@@ -40,20 +40,19 @@ fn show_standing(officer: Officer, edit tx: Tx, teacher: Code, when: When) -> Da
   find_standing(edit tx, officer.district, teacher, when.date())
 }
 
-// A member who could try every date would find, to the day, when each colleague was hired or is due
-// to leave. So they're kept to the dates that a layoff could be about.
-const member_horizon_days = 366
-
+// A member who could compare dates would find, to the day, when a colleague was hired or is due to
+// leave. So they're kept to today.
 fn show_own_standing(member: Member, edit tx: Tx, when: When) -> DatedStanding {
   claim if succeeds { result.standing.value.teacher.code == member.teacher }
   claim before rosters.load(_, district, day) {
     district.code == member.whole_district().code and any today() returned now { day == now }
   }
 
-  as_of = when.date()
+  // The clock is read once, or a request with no date could be refused at midnight.
+  as_of = today()
   error.check(
-    (as_of.day_number() - today().day_number()).abs() <= member_horizon_days,
-    "A member's standing is for a date within a year of today.",
+    (when.as_of else as_of) == as_of,
+    "A member's standing is for today. For another date, ask your representative.",
   )
   find_standing(edit tx, member.whole_district(), member.teacher, as_of)
 }

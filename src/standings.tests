@@ -57,15 +57,14 @@ test "a member's account goes with their record, so it can't pass to a new owner
   })
 }
 
-test "a member may ask about a year either side of today, and their representative about any date" {
+test "a member may ask about today alone, and their representative about any date" {
   with_server(() => {
     add_staffed_district("north")
     (ann, rae) = (sign_up("ann", :member, "north"), sign_up("rae", :representative, "north"))
-    for day in ["2026-02-28", "2028-03-01"] {
-      expect ann.get("/me/standing?as_of={day}").text_at("as_of") == day
-    }
-
-    for day in ["0000-01-01", "2026-02-27", "2028-03-02", "9999-12-31"] {
+    expect ann.get("/me/standing?as_of=2027-03-01").text_at("as_of") == "2027-03-01"
+    for day in [
+      "0000-01-01", "2026-02-27", "2026-02-28", "2028-03-01", "2028-03-02", "9999-12-31",
+    ] {
       expect ann.get("/me/standing?as_of={day}").status() == 400
       expect rae.get("/districts/north/teachers/ann/standing?as_of={day}").text_at("as_of") == day
     }
