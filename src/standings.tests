@@ -92,3 +92,30 @@ test "a member can't find out that a colleague leaves tomorrow" {
     expect tomorrow.status() == 200 and tomorrow.text_at("vacancies.0.code") == "P2"
   })
 }
+
+test "a teacher with no position is shown vacancies, and nobody to displace" {
+  has_retired = each(false, true)
+  with_server(() => {
+    add_east()
+    if has_retired {
+      add_to_east("A", "V1", since: 2000, leaves_on: "2027-03-01")
+    } else {
+      add_to_east("A", none, since: 2000)
+      expect put_position("east", "V1", ["math"], none).status() == 204
+    }
+
+    add_to_east("B", "P2")
+    add_to_east("C", none)
+    expect put_position("east", "P3", ["art"], "C").status() == 204
+    expect put_position("east", "V2", ["art"], none).status() == 204
+
+    own = sign_up("A", :member, "east").get("/me/standing")
+    expect own.int_at("teacher.rank") == 1
+    expect own.int_at("vacancies.size") == 1 and own.text_at("vacancies.0.code") == "V1"
+    expect own.json_at("held_by_juniors") == "[]"
+    for at, (code, is_claimable) in [("P3", "false"), ("V2", "true")] {
+      expect own.text_at("one_credential_short.{at}.position.code") == code
+      expect own.json_at("one_credential_short.{at}.would_be_claimable") == is_claimable
+    }
+  })
+}
