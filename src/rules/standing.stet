@@ -86,7 +86,12 @@ pub spec fn tenure(roster: Roster, teacher: Size, position: Int) -> Tenure {
   if colleague == teacher { return :own }
   is_junior = teacher < roster.teachers.size
     and roster.teachers[colleague].rank > roster.teachers[teacher].rank
-  if is_junior and roster.allows_displacement { :displaceable } else { :out_of_reach }
+  has_position = roster.staffing.position_of.get(teacher) is some(some(_))
+  if is_junior and has_position and roster.allows_displacement {
+    :displaceable
+  } else {
+    :out_of_reach
+  }
 }
 
 pub spec fn tie_size(roster: Roster, teacher: Size) -> Int {

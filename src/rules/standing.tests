@@ -1,3 +1,4 @@
+import random
 import ./displacement
 import ./sample { Drawn }
 
@@ -24,18 +25,28 @@ test "a standing has what a teacher could claim, and what they lack exactly one 
   ) == ["near-vacant esl true", "near-junior art true", "near-senior art false"]
 }
 
-test "a standing foretells what happens if only that teacher's position is cut" (
-  drawn: List<Drawn>,
-  allows_displacement: Bool,
-) {
-  district = sample.generated(drawn, allows_displacement).roster
+// Cuts only each teacher's own position, if they have one.
+fn expect_standings_to_come_true(district: Roster) {
   for teacher in 0..district.teachers.size {
     told = of(district, teacher)
     choices = if told.vacancies.is_empty() { told.held_by_juniors } else { told.vacancies }
     is_cut = district.staffing.holder_of.map(holder => holder == teacher)
     match displacement.follow_cuts(district, is_cut).position_of[teacher] {
       some(given) => expect choices.any(choice => choice.code == district.positions[given].code)
+      none if told.position is none => expect told.held_by_juniors.is_empty()
       none => expect choices.is_empty()
     }
   }
+}
+
+test "a standing foretells what happens if only that teacher's position is cut" (
+  drawn: List<Drawn>,
+  allows_displacement: Bool,
+) {
+  expect_standings_to_come_true(sample.generated(drawn, allows_displacement).roster)
+}
+
+test "a standing foretells it where some teachers have no position" (seed: u64) {
+  var rng = random.new(seed)
+  expect_standings_to_come_true(sample.busy(edit rng).roster)
 }
