@@ -1,11 +1,7 @@
 # Notes
 
 ## Open questions
-SPEC.md leaves these open. Each has the answer that the service uses today.
-
-- **What may a teacher with no position claim?** In a review, nothing, since there are no recall
-  rights, and a proposal that names them is refused. But they're on the seniority list, and their
-  standing lists positions as though they had just lost one. The alternative is to list none.
+None.
 
 ## Rules that must always hold
 1. My seniority is the number of whole days that I've served, and no day counts twice.

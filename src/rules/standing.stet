@@ -11,7 +11,7 @@ pub data Standing is Json {
   position: Post?,
 
   // What they could claim if theirs were the only position cut. They may only displace someone if
-  // `vacancies` is empty.
+  // `vacancies` is empty, and never if they have no position to lose.
   vacancies: List<Post>,
   held_by_juniors: List<Post>,
 
@@ -38,6 +38,7 @@ pub fn of(roster: Roster, teacher: Size) -> Standing {
   claim result.one_credential_short == near_misses(roster, teacher, roster.positions.size)
 
   entry = roster.teachers[teacher]
+  has_position = roster.staffing.position_of[teacher] is not none
   var standing = Standing {
     teacher: entry,
     teachers_in_district: roster.teachers.size,
@@ -55,7 +56,8 @@ pub fn of(roster: Roster, teacher: Size) -> Standing {
 
     holder = roster.staffing.holder_of[at]
     if holder == teacher { continue }
-    may_displace = holder is some(colleague) and roster.may_displace(teacher, colleague)
+    may_displace =
+      has_position and holder is some(colleague) and roster.may_displace(teacher, colleague)
     match roster.missing_credentials(teacher, at) {
       [] if holder is none => standing.vacancies.push(post(position))
       [] if may_displace => standing.held_by_juniors.push(post(position))
