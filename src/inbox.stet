@@ -17,14 +17,19 @@ pub fn add_routes(edit router: http.Router<Login>) {
 
 data NewGrievance is Row { district_code: Code, review_id: Int, grievance: Grievance }
 
+// A large review's rows wouldn't all fit in a request's memory at once.
+const rows_per_insert = 1000
+
 pub fn deliver(edit tx: Tx, editor: Editor, review_id: Int, found: [Grievance]) {
   // The inbox shows the newest first, so they're added last to first.
-  _ = tx.insert_all(
-    editor.grievances(),
-    found.reversed().map(grievance => {
-      NewGrievance { district_code: editor.district.code, review_id, grievance }
-    }),
-  )
+  for batch in reverse found.chunks(rows_per_insert).list() {
+    _ = tx.insert_all(
+      editor.grievances(),
+      batch.reversed().map(grievance => {
+        NewGrievance { district_code: editor.district.code, review_id, grievance }
+      }),
+    )
+  }
 }
 
 data Received is Json, Row { id: Int, review_id: Int, grievance: format.Flat<Grievance> }

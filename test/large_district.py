@@ -83,6 +83,17 @@ def review(**proposal):
     return summary["possible_grievances"], outcomes
 
 
+def latest_aggrieved():
+    """Returns the teacher of each of the latest review's grievances, in the inbox's order."""
+    latest = call("GET", f"{DISTRICT}/reviews")["items"][0]["id"]
+    teachers, after = [], ""
+    while after is not None:
+        page = call("GET", f"{DISTRICT}/grievances?review_id={latest}&limit=500&after={after}")
+        teachers += [one["teacher"] for one in page["items"]]
+        after = page.get("next")
+    return teachers
+
+
 def check():
     days, holds, positions = enter_district()
     listed = call("GET", f"{DISTRICT}/seniority?as_of={AS_OF}")["teachers"]
@@ -125,12 +136,22 @@ def check():
     # The largest proposals lay everyone off, with every position cut and with none.
     assert review(cuts=list(positions), layoffs=list(days), reassignments=[])[0] == 0
     assert review(cuts=[], layoffs=list(days), reassignments=[])[0] == 2 * TEACHERS
+    assert latest_aggrieved() == [one["code"] for one in listed for _ in range(2)]
 
     # This is about the longest history that fits in a request.
     starts = [{"first_day": AS_OF - timedelta(n)} for n in range(2200)]
     call("PUT", f"{DISTRICT}/teachers/t0", {"name": "A", "appointments": starts, "credentials": []})
     standing = call("GET", f"{DISTRICT}/teachers/t0/standing?as_of={AS_OF}")
     assert standing["teacher"]["service_days"] == 2200
+
+    # With no tie breakers, everyone is tied in 1990. A quarter have left, and one teacher is kept.
+    contract = {"allows_displacement": True, "tie_breakers": []}
+    call("PUT", DISTRICT, {"name": "City", "contract": contract})
+    leavers, layoffs = list(days)[:TEACHERS // 4], list(days)[TEACHERS // 4:-1]
+    for code in leavers:
+        record = {"name": "A", "leaves_on": "1990-01-01", "appointments": [], "credentials": []}
+        call("PUT", f"{DISTRICT}/teachers/{code}", record)
+    assert review(effective_on="1990-01-01", cuts=list(positions), layoffs=layoffs)[0] == len(layoffs)
 
 
 with open("server.log", "w") as log:
