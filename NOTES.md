@@ -29,7 +29,7 @@ None.
 - A tie stands, whatever tie breakers follow, if one of the teachers lacks the lottery number or hire
   date that would decide it. So one missing number ties everyone who was level with that teacher,
   even those who have numbers, and even if that teacher has no position.
- of an appointment counts in full, including part-time work, summers and leave.
+- Every calendar day of an appointment counts in full, including part-time work, summers and leave.
   To leave out unpaid leave, enter the appointments on either side of it.
 - Reviews and grievances are numbered across all districts, so a gap shows how many were made
   elsewhere, though not where or about whom.
