@@ -1,7 +1,9 @@
 # Notes
 
 ## Open questions
-None.
+- If a senior with a recall right is hired for a vacancy that they declined, or lack a credential
+  for, has a junior who can claim it been passed over? The ticket doesn't list that, so the junior
+  gets no grievance. The senior still gets `missing_credential` if they lack one.
 
 ## Rules that must always hold
 1. My seniority is the number of whole days that I've served, and no day counts twice.
@@ -14,7 +16,11 @@ None.
    union staff change the records.
 8. A teacher who has left displaces nobody, takes no vacancy and gains no more seniority.
 9. If I'm laid off while a colleague of my own rank is kept, my representative is told.
-10. A member can't learn from the service when a colleague plans to leave.
+10. A member can't learn from the service when a colleague plans to leave, or is due to be laid off.
+11. If I'm passed over while I have a recall right, my representative is told.
+12. A recall displaces nobody, and no junior is offered a vacancy that I can claim while I'm offered
+    none.
+13. I gain no seniority while laid off, and keep what I'd earned.
 
 ## Other rules
 - A teacher displaces the least senior colleague whose position they're qualified for. That's so even
@@ -29,19 +35,19 @@ None.
 - A tie stands, whatever tie breakers follow, if one of the teachers lacks the lottery number or hire
   date that would decide it. So one missing number ties everyone who was level with that teacher,
   even those who have numbers, and even if that teacher has no position.
-- Every calendar day of an appointment counts in full, including part-time work, summers and leave.
-  To leave out unpaid leave, enter the appointments on either side of it.
+- Every calendar day of an appointment counts in full, including part-time work, summers and leave,
+  unless it's a day of a layoff. To leave out unpaid leave, enter the appointments on either side of it.
 - Reviews and grievances are numbered across all districts, so a gap shows how many were made
   elsewhere, though not where or about whom.
 - Representatives receive grievances by reading their district's list. No mail is sent.
 - "Today" is the date in UTC.
 - Of their colleagues, a member learns only how many there are, how many rank above or with them, and
   whether a position is vacant or held by someone they could displace. So they see a colleague's
-  position become a vacancy on the leaving date itself, and not before.
+  position become a vacancy on the leaving date or a layoff's first day, and not before.
 - A teacher holds at most one position, and a position has at most one teacher.
 - A teacher who lacks a credential for their own position keeps it. Only a move needs credentials.
-- A teacher can't be removed while a position names them as its holder, even if they've left.
-  Removing them removes their account, and leaves earlier reviews and grievances as they were.
+- A teacher can't be removed while a position names them as its holder, even if they've left or are
+  laid off. Removing them removes their account, and leaves earlier reviews and grievances as they were.
 - A teacher who has left keeps their account.
 - A teacher has at most one account. An account for a district or a teacher that doesn't exist is
   refused with 409.
@@ -58,3 +64,12 @@ None.
   given to their junior, or would be theirs under the contract.
 - If it isn't known where a kept junior will work, a senior who is laid off gets `junior_kept` only if
   the contract would lay that junior off, and the senior has every credential that they have.
+- Layoffs may be entered in any order, and are shown earliest first. One may begin the day after
+  another ends, and then has its own `recall_until` and its own `declined`.
+- `recall_until` goes by the layoff's first day and the contract as it is now, even if a `last_day` or
+  `leaves_on` will end the right sooner. One that would fall after 9999-12-31 is shown as that day.
+- A declined vacancy stays in the teacher's standing, and they can still be hired for it.
+- A hire needs an explicit `"teacher": null` for an outsider. Without `teacher` it gets 400.
+- A position that only the proposal itself would empty isn't a vacancy for its hires.
+- A hire's position that's also cut or reassigned to is `position_listed_twice`, and its teacher who
+  is also laid off or reassigned is `teacher_listed_twice`.
