@@ -231,6 +231,11 @@ pub fn District.held_credentials(self) -> Rows<HeldCredentials> {
 
 pub fn Editor.held_credentials(self) -> Writable<HeldCredentials, Everyone> { @district.rows() }
 
+pub type Layoffs {}
+Layoffs is tables.Shared { name = "layoff" }
+pub fn District.layoffs(self) -> Rows<Layoffs> { @rows<Layoffs>().read_only() }
+pub fn Editor.layoffs(self) -> Writable<Layoffs, Everyone> { @district.rows() }
+
 pub type Positions {}
 Positions is tables.Shared { name = "school_position" }
 pub fn District.positions(self) -> Rows<Positions> { @rows<Positions>().read_only() }

@@ -12,6 +12,10 @@ with Keys, KeyChecks = scene.secrets()
 const full_proposal: Text = `{"effective_on":"2027-06-30","cuts":["math-1","art-1"],`
   + `"layoffs":["bo","cy"],"reassignments":[{"teacher":"ann","position":"math-2"}]}`
 
+const laid_off_twice: Text = `{"name":"Di Ruiz","appointments":[],"credentials":[],"layoffs":[`
+  + `{"first_day":"2025-07-01","last_day":"2025-08-31"},`
+  + `{"first_day":"2026-07-01","declined":["art-1","esl-1"]}]}`
+
 fn set_up_district(name: Str) -> Customer {
   add_staffed_district(name)
   add_teacher(name, "{name}-member", since: "2020-09-01", holds: ["math"])
@@ -21,6 +25,7 @@ fn set_up_district(name: Str) -> Customer {
   add_teacher(name, "0-{name}", since: "2020-09-01", holds: [])
   expect put_position(name, "0-{name}", [], "0-{name}").status() == 204
 
+  expect admin().put("/districts/{name}/teachers/di", laid_off_twice).status() == 204
   for body in [wrongful_layoff, full_proposal] {
     expect admin().post("/districts/{name}/reviews", body).status() == 201
   }

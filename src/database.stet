@@ -122,5 +122,18 @@ pub Migrations is db.Schema {
         """,
     ),
     db.step("add_leaving_date", "alter table teacher add column leaves_on date"),
+    db.step(
+      "create_layoff",
+      """
+        create table layoff (
+          district_code text not null,
+          teacher_code text not null,
+          first_day date not null,
+          last_day date check (first_day <= last_day),
+          declined text[],
+          primary key (district_code, teacher_code, first_day),
+          foreign key (district_code, teacher_code) references teacher on delete cascade)
+        """,
+    ),
   ]
 }

@@ -1,4 +1,4 @@
-// Staff enter each teacher's service history and credentials.
+// Staff enter each teacher's service history, credentials and layoffs.
 import error
 import json { Json }
 import sql { Row }
@@ -10,6 +10,7 @@ import ./access { District, Editor, Login, Officer }
 import ./api { Paging }
 import ./credentials as catalog
 import ./positions
+import ./rules/layoff { Layoff, SeparateLayoffs }
 import ./rules/names { Code, Name }
 import ./rules/service { Appointment }
 import ./rules/teacher { HeldCredential, Teacher }
@@ -24,11 +25,13 @@ pub fn add_routes(edit router: http.Router<Login>) {
 data TeacherRow is Json, Row { code: Code, name: Name, lottery_number: Int?, leaves_on: Date? }
 data AppointmentRow is Row { district_code: Code, teacher_code: Code, appointment: Appointment }
 data CredentialRow is Row { district_code: Code, teacher_code: Code, held: HeldCredential }
+data LayoffRow is Row { district_code: Code, teacher_code: Code, period: Layoff }
 
 fn TeacherRow.with_history(
   self,
   take appointments: List<Appointment>,
   take credentials: List<HeldCredential>,
+  take layoffs: List<Layoff>,
 ) -> Teacher {
   Teacher {
     code: @code,
@@ -37,6 +40,7 @@ fn TeacherRow.with_history(
     leaves_on: @leaves_on,
     appointments,
     credentials,
+    layoffs,
   }
 }
 
@@ -56,15 +60,18 @@ fn load(edit tx: Tx, district: District, code: Code) -> Teacher {
   credentials = tx.all<HeldCredential>(
     "select * from {district.held_credentials()} where teacher_code = {code} order by code, valid_from"
   )
+  layoffs = tx.all<Layoff>(
+    "select * from {district.layoffs()} where teacher_code = {code} order by first_day"
+  )
 
-  found.with_history(appointments, credentials)
+  found.with_history(appointments, credentials, layoffs)
 }
 
 // In the order of their codes' bytes, whatever the database's locale.
 pub fn load_all(edit tx: Tx, district: District) -> List<Teacher> {
   var by_code = Map<Code, Teacher>()
   for found in tx.all<TeacherRow>("select * from {district.teachers()}") {
-    by_code[found.code] = found.with_history([], [])
+    by_code[found.code] = found.with_history([], [], [])
   }
 
   for found in tx.all<AppointmentRow>("select * from {district.appointments()}") {
@@ -77,6 +84,11 @@ pub fn load_all(edit tx: Tx, district: District) -> List<Teacher> {
     owner.credentials.push(found.held)
   }
 
+  for found in tx.all<LayoffRow>("select * from {district.layoffs()}") {
+    edit owner = by_code.get(found.teacher_code) else panic("a layoff has a teacher")
+    owner.layoffs.push(found.period)
+  }
+
   by_code.values().sorted_by(one => one.code[..])
 }
 
@@ -86,6 +98,7 @@ data TeacherForm is Json {
   leaves_on: Date? = none,
   appointments: List<Appointment>,
   credentials: List<HeldCredential>,
+  layoffs: SeparateLayoffs? = none,
 }
 
 // Replaces the whole of the teacher's record.
@@ -111,6 +124,16 @@ fn save_teacher(editor: Editor, edit tx: Tx, teacher: Code, form: TeacherForm) {
   _ = tx.insert_all(
     editor.held_credentials(),
     form.credentials.map(held => { CredentialRow { district_code, teacher_code: teacher, held } }),
+  )
+
+  tx.execute("delete from {editor.layoffs()} where teacher_code = {teacher}")
+  _ = tx.insert_all(
+    editor.layoffs(),
+    (form.layoffs else []).map(period => LayoffRow {
+      district_code,
+      teacher_code: teacher,
+      period,
+    }),
   )
 }
 

@@ -16,6 +16,10 @@ fn record_leaving(day: Str) -> Text {
   record().replace(`"name"`, `"leaves_on":"` + day + `","name"`)
 }
 
+fn record_laid_off(layoffs: Str) -> Text {
+  record().replace(`"name"`, `"layoffs":[` + layoffs + `],"name"`)
+}
+
 fn with_district(steps: fn()) {
   with_server(() => {
     add_district("north")
@@ -51,6 +55,40 @@ test "a leaving date is shown with the record, until the record is saved without
     expect admin().put(path, record()).status() == 204
     expect admin().get(path).body
       == `{"code":"ann","name":"Ann","appointments":[],"credentials":[]}`
+  })
+}
+
+test "layoffs are shown with the record, earliest first, until it's saved without them" {
+  with_district(() => {
+    earlier = `{"first_day":"2027-07-01","last_day":"2027-08-31","declined":["V9","V1"]}`
+    later = `{"first_day":"2027-09-01"}`
+    with_null = record().replace(`"name"`, `"layoffs":null,"name"`)
+    for without in [record(), record_laid_off(""), with_null] {
+      expect admin().put(path, record_laid_off("{later},{earlier}")).status() == 204
+      expect admin().get(path).json_at("layoffs") == "[{earlier},{later}]"
+      expect admin().put(path, without).status() == 204
+      expect not admin().get(path).contains("layoffs")
+    }
+
+    expect admin().put(path, record_laid_off(later)).status() == 204
+    expect admin().delete(path).status() == 204
+  })
+}
+
+test "layoffs that overlap or run backwards are refused" {
+  with_district(() => {
+    for wrong in [
+      `{"first_day":"2027-07-01","last_day":"2027-06-30"}`,
+      `{"first_day":"2027-07-01","last_day":"2027-08-31"},{"first_day":"2027-08-31"}`,
+      `{"first_day":"2030-01-01","last_day":"2030-01-01"},{"first_day":"2027-07-01"}`,
+      `{"first_day":"2027-07-01"},{"first_day":"2027-07-01"}`,
+      `{"first_day":"0000-01-01"}`,
+      `{"first_day":"2027-07-01","declined":["not a code"]}`,
+    ] {
+      expect admin().put(path, record_laid_off(wrong)).status() == 400
+    }
+
+    expect admin().get(path).status() == 404
   })
 }
 

@@ -2,6 +2,7 @@
 import json { Json }
 import sql { Row }
 import time { Date, DayNumber }
+import ./layoff { Layoff }
 import ./names { Code, Name }
 import ./service { Appointment }
 
@@ -12,14 +13,17 @@ pub data HeldCredential is Json, Row {
   valid_until: Date? = none,
 } where service.is_in_order(valid_from, valid_until), "can't expire before it's valid"
 
-pub data Teacher is Json {
+pub data Teacher {
   code: Code,  // The district's employee number.
   name: Name,
   lottery_number: Int? = none,
   leaves_on: Date? = none,  // It may be a day of service, but their position is already vacant.
   appointments: List<Appointment>,
   credentials: List<HeldCredential>,
+  layoffs: List<Layoff> = [],
 }
+
+pub Teacher is Json { omits_defaults = true }
 
 pub fn Teacher.has_left(self, day: Date) -> Bool { day >= (@leaves_on else return false) }
 
