@@ -6,6 +6,7 @@ import random
 import server/scenarios
 import ./rules/contract { TieBreaker }
 import ./rules/grievances { Grievance }
+import ./rules/layoff { Layoff }
 import ./rules/names { Code }
 import ./rules/proposal { Proposal, Reassignment }
 import ./rules/review
@@ -37,6 +38,15 @@ fn drawn_teacher(code: Code, edit rng: random.Rng) -> Teacher {
     one.appointments.push(Appointment {
       first_day,
       last_day: [none, some(first_day)][rng.below(2)],
+    })
+  }
+
+  if rng.below(4) == 0 {
+    first_day = drawn_day(edit rng)
+    one.layoffs.push(Layoff {
+      first_day,
+      last_day: [none, none, some(first_day)][rng.below(3)],
+      declined: codes.filter(_ => rng.below(4) == 0),
     })
   }
 
@@ -90,6 +100,7 @@ fn enter(district: Str, records: Records) {
       .put("leaves_on", one.leaves_on)
       .put("appointments", one.appointments)
       .put("credentials", one.credentials)
+      .put("layoffs", one.layoffs)
     expect admin().put("/districts/{district}/teachers/{one.code}", form.finish()).status() == 204
   }
 
@@ -111,9 +122,9 @@ fn drawn_proposal(records: Records, edit rng: random.Rng) -> Proposal {
   }
 
   for teacher in records.positions.filter_map(one => one.holder) {
-    if records.teachers.any(one => one.code == teacher and one.has_left(proposed.effective_on)) {
-      continue
-    }
+    record =
+      records.teachers.first_where(one => one.code == teacher) else panic("they're on record")
+    if not record.can_hold_position(proposed.effective_on) { continue }
 
     match rng.below(3) {
       0 => proposed.layoffs.push(teacher)
@@ -152,17 +163,25 @@ test "the server's list, review and grievances are those of the records that wer
   })
 }
 
-// The record of a teacher who has no plan to leave, or to end an appointment that's still running.
+// The record of a teacher who isn't due to leave, to end an appointment that's still running, or to
+// begin or end a layoff.
 fn without_plans(take one: Teacher, today: Date) -> Teacher {
   if one.leaves_on is some(last) and last > today { one.leaves_on = none }
   for edit worked in one.appointments {
     if worked.last_day is some(last) and last >= today { worked.last_day = none }
   }
 
+  one.layoffs.retain(period => period.first_day <= today)
+  for edit period in one.layoffs {
+    if period.last_day is some(last) and last >= today { period.last_day = none }
+  }
+
   one
 }
 
-test "no standing depends on who plans to leave after its date" (seed: u64) {
+test "no standing depends on who is due to leave, be laid off or come back after its date" (
+  seed: u64,
+) {
   var rng = random.new(seed)
   (records, today) = (drawn_records("north", edit rng), drawn_day(edit rng))
   staying = records.teachers.map(one => without_plans(one, today))

@@ -9,6 +9,7 @@ import ./access { Role }
 import ./database
 import ./main
 import ./rules/grievances { Grievance }
+import ./rules/layoff { Layoff }
 
 const admin_token: Str = "the admin's token for tests"
 
@@ -97,11 +98,13 @@ pub fn add_to_east(
   since: Int = 2020,
   lottery_number: Int? = none,
   leaves_on: Str? = none,
+  layoffs: Str = "",  // The items of a JSON list.
 ) {
   body = json.object()
     .put("name", "Teacher {code}")
     .put("lottery_number", lottery_number)
     .put("leaves_on", leaves_on)
+    .put("layoffs", json.decode<List<Layoff>>("[{layoffs}]"))
     .put("appointments", [Since { first_day: "{since}-09-01" }])
     .put("credentials", [Held { code: "math" }])
   expect admin().put("/districts/east/teachers/{code}", body.finish()).status() == 204

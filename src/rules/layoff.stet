@@ -20,3 +20,17 @@ fn are_separate(layoffs: [Layoff]) -> Bool {
     in_order[at - 1].last_day is some(last) and last < in_order[at].first_day
   }
 }
+
+pub fn Layoff.includes(self, day: Date) -> Bool {
+  claim result == @covers(day.day_number())
+
+  @first_day <= day <= (@last_day else day)
+}
+
+pub spec fn Layoff.covers(self, day: Int) -> Bool {
+  @first_day.day_number() <= day and not (@last_day is some(last) and last.day_number() < day)
+}
+
+pub spec fn is_laid_off(layoffs: [Layoff], day: Int) -> Bool {
+  any one in layoffs { one.covers(day) }
+}

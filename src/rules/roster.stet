@@ -42,7 +42,8 @@ spec fn holders_are_on_record(
   }
 }
 
-// The positions are the stored ones, except that each is vacant if its holder has left.
+// The positions are the stored ones, except that each is vacant if its holder has left or is laid
+// off.
 spec fn are_as_of(
   teachers: [records.Teacher],
   stored: [Position],
@@ -50,7 +51,7 @@ spec fn are_as_of(
   positions: [Position],
 ) -> Bool {
   positions.size == stored.size and every at, position in stored {
-    is_vacated = any one in teachers { position.holder == some(one.code) and one.is_gone(day) }
+    is_vacated = any one in teachers { position.holder == some(one.code) and one.is_away(day) }
     positions[at]
       == Position { ..position, holder: if is_vacated { none } else { position.holder } }
   }
@@ -66,16 +67,17 @@ pub fn Roster.new(
   claim are_as_of(teachers, old positions, as_of, result.positions)
   claim result.allows_displacement == terms.allows_displacement
 
-  // A teacher who has left has no position, and so is never given one (guarantees.stet).
+  // A teacher who has left or is laid off has no position, and so the contract's outcome never
+  // gives them one (guarantees.stet).
   claim every one in teachers {
     every at, entry in result.teachers {
-      if entry.code == one.code and one.is_gone(as_of) { result.staffing.position_of[at] is none }
+      if entry.code == one.code and one.is_away(as_of) { result.staffing.position_of[at] is none }
     }
   }
 
   ranked = seniority.rank(teachers, terms.tie_breakers, as_of)
   missing_records = seniority.missing_records(ranked, teachers, terms.tie_breakers, as_of)
-  vacate_for_leavers(edit positions, teachers, as_of)
+  vacate_for_absentees(edit positions, teachers, as_of)
   staffing = staffing_on_record(ranked, positions)
   Roster {
     teachers: ranked,
@@ -86,13 +88,15 @@ pub fn Roster.new(
   }
 }
 
-fn vacate_for_leavers(edit positions: List<Position>, teachers: [records.Teacher], day: Date) {
+fn vacate_for_absentees(edit positions: List<Position>, teachers: [records.Teacher], day: Date) {
   claim are_as_of(teachers, old positions, day, positions)
 
-  leavers =
-    Set.of(teachers.filter_map(one => if one.has_left(day) { some(one.code) } else { none }))
+  absentees = Set.of(teachers.filter_map(one => {
+    if one.can_hold_position(day) { none } else { some(one.code) }
+  }))
+
   for edit position in positions {
-    if position.holder is some(code) and leavers.has(code) { position.holder = none }
+    if position.holder is some(code) and absentees.has(code) { position.holder = none }
   }
 }
 

@@ -2,6 +2,7 @@
 import json { Json }
 import sql { Row }
 import time { Date, DayNumber }
+import ./layoff { Layoff, is_laid_off }
 
 // Both days are included. An appointment that hasn't ended has no last day.
 pub data Appointment is Json, Row { first_day: Date, last_day: Date? }
@@ -20,25 +21,32 @@ spec fn is_employed(appointments: [Appointment], day: Int) -> Bool {
   }
 }
 
-// The days up to and including `as_of` on which the teacher had at least one appointment.
-pub spec fn served(appointments: [Appointment], as_of: Date) -> Int {
+// The days up to and including `as_of` on which the teacher had at least one appointment, and
+// wasn't laid off.
+pub spec fn served(appointments: [Appointment], layoffs: [Layoff], as_of: Date) -> Int {
   opaque
-  range_list(earliest_day, as_of.day_number() + 1).count(day => is_employed(appointments, day))
+  range_list(earliest_day, as_of.day_number() + 1).count(day => {
+    is_employed(appointments, day) and not is_laid_off(layoffs, day)
+  })
 }
 
-pub fn days_served(appointments: [Appointment], as_of: Date) -> Int {
-  claim result == served(appointments, as_of)
+pub fn days_served(appointments: [Appointment], layoffs: [Layoff], as_of: Date) -> Int {
+  claim result == served(appointments, layoffs, as_of)
 
-  spans = appointments.map(appointment => appointment.span(as_of)).sorted_by(span => span.start)
-  days_covered(spans, as_of.day_number() + 1)
+  appointed = appointments.map(one => span_of(one.first_day, one.last_day, as_of))
+  laid_off =
+    layoffs.map(one => span_of(one.first_day, one.last_day, as_of)).sorted_by(span => span.start)
+  either = (appointed + laid_off).sorted_by(span => span.start)
+  limit = as_of.day_number() + 1
+  days_covered(either, limit) - days_covered(laid_off, limit)
 }
 
 // The days in `start..end`, of which there may be none.
 data Span { start: DayNumber, end: Int }
 
-fn Appointment.span(self, as_of: Date) -> Span {
-  last_day = min((@last_day else as_of).day_number(), as_of.day_number())
-  Span { start: @first_day.day_number(), end: last_day + 1 }
+fn span_of(first: Date, last: Date?, as_of: Date) -> Span {
+  last_day = min((last else as_of).day_number(), as_of.day_number())
+  Span { start: first.day_number(), end: last_day + 1 }
 }
 
 spec fn covers(spans: [Span], day: Int) -> Bool {

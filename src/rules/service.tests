@@ -5,7 +5,7 @@ fn days(periods: [(Str, Str?)], as_of: Str = "2027-06-30") -> Int {
     Appointment { first_day: date(first), last_day: last.map(day => date(day)) }
   })
 
-  days_served(appointments, date(as_of))
+  days_served(appointments, [], date(as_of))
 }
 
 test "an appointment's first and last days both count" {
@@ -36,4 +36,36 @@ test "days that are still to come don't count" {
 
 test "the whole calendar can be counted" {
   expect days([("0000-01-01", none)], as_of: "9999-12-31") == 3_652_425
+}
+
+type Few = Int where 0 <= it <= 12
+
+// Each is a first day, and how many more there are if it has ended.
+type Periods = List<(Few, Few?)>
+
+test "a day counts just if it's in an appointment and in no layoff" (
+  worked: Periods,
+  off: Periods,
+  as_of: Few,
+) {
+  appointments = worked.map(((first, more)) => Appointment {
+    first_day: Date.from_day_number(first),
+    last_day: more.map(count => Date.from_day_number(first + count)),
+  })
+
+  layoffs = off.map(((first, more)) => Layoff {
+    first_day: Date.from_day_number(first),
+    last_day: more.map(count => Date.from_day_number(first + count)),
+  })
+
+  var counted = 0
+  for day in 0..=as_of {
+    if is_within(worked, day) and not is_within(off, day) { counted += 1 }
+  }
+
+  expect days_served(appointments, layoffs, Date.from_day_number(as_of)) == counted
+}
+
+fn is_within(periods: Periods, day: Int) -> Bool {
+  periods.any(((first, more)) => first <= day <= first + (more else 12))
 }

@@ -27,24 +27,44 @@ pub Teacher is Json { omits_defaults = true }
 
 pub fn Teacher.has_left(self, day: Date) -> Bool { day >= (@leaves_on else return false) }
 
+pub fn Teacher.can_hold_position(self, day: Date) -> Bool {
+  claim result == not @is_away(day)
+
+  not @has_left(day) and not @layoffs.any(one => one.includes(day))
+}
+
 pub fn Teacher.days_served(self, day: Date) -> Int {
   claim result == @served(day)
 
-  service.days_served(@appointments, min(day, @leaves_on else day))
+  service.days_served(@appointments, @layoffs, min(day, @leaves_on else day))
 }
 
 pub spec fn Teacher.is_gone(self, day: Date) -> Bool { @leaves_on is some(last) and last <= day }
 
+pub spec fn Teacher.is_away(self, day: Date) -> Bool {
+  @is_gone(day) or layoff.is_laid_off(@layoffs, day.day_number())
+}
+
 // Their days of service up to and including `day`.
 pub spec fn Teacher.served(self, day: Date) -> Int {
   match @leaves_on {
-    some(last) if last < day => service.served(@appointments, last)
-    else => service.served(@appointments, day)
+    some(last) if last < day => service.served(@appointments, @layoffs, last)
+    else => service.served(@appointments, @layoffs, day)
   }
 }
 
 pub proof fn service_ends_on_leaving(one: Teacher, day: Date, later: Date) {
   require one.is_gone(day) and day <= later
+  claim one.served(later) == one.served(day)
+}
+
+// A teacher neither gains nor loses a day while they're laid off.
+pub proof fn service_stands_still_in_layoff(one: Teacher, day: Date, later: Date) {
+  require day <= later
+  require every between in day.day_number() + 1..=later.day_number() {
+    layoff.is_laid_off(one.layoffs, between)
+  }
+
   claim one.served(later) == one.served(day)
 }
 

@@ -1,0 +1,68 @@
+// What a layoff on record does to the list, a review and a standing.
+import keys
+import server/scenarios { Reply }
+import ./scene {
+  add_east, add_to_east, admin, grounds_in_east, propose_in_east, sign_up, with_server,
+}
+
+with scenarios
+with Keys, KeyChecks = scene.secrets()
+
+fn with_summer_layoff(steps: fn()) {
+  with_server(() => {
+    add_east()
+    summer = `{"first_day":"2027-07-01","last_day":"2027-08-31"}`
+    add_to_east("A", "P1", since: 2010, layoffs: summer)
+    steps()
+  })
+}
+
+fn standing_of_a(day: Str) -> Reply {
+  admin().get("/districts/east/teachers/A/standing?as_of={day}")
+}
+
+test "a teacher gains no service while laid off, and keeps what they had" {
+  with_summer_layoff(() => {
+    for (day, days) in [("2027-06-30", 6147), ("2027-08-31", 6147), ("2027-09-01", 6148)] {
+      expect standing_of_a(day).int_at("teacher.service_days") == days
+    }
+  })
+}
+
+test "a position is a vacancy on just the days of its holder's layoff, but its record is kept" {
+  with_summer_layoff(() => {
+    for day in ["2027-07-01", "2027-08-31"] {
+      during = standing_of_a(day)
+      expect not during.contains(`"position"`) and during.text_at("vacancies.0.code") == "P1"
+    }
+
+    for day in ["2027-06-30", "2027-09-01"] {
+      outside = standing_of_a(day)
+      expect outside.text_at("position.code") == "P1" and outside.int_at("vacancies.size") == 0
+    }
+
+    expect admin().get("/districts/east/positions").text_at("items.0.holder") == "A"
+  })
+}
+
+test "a review gives a laid-off senior's position to a junior, and can't lay them off again" {
+  with_summer_layoff(() => {
+    add_to_east("B", "P2")
+    expect grounds_in_east(propose_in_east(["P2"], ["B"], effective_on: "2027-07-01"))
+      == ["B contract_keeps_teacher - P1"]
+    expect propose_in_east([], ["A"], effective_on: "2027-07-01").text_at("code")
+      == "holds_no_position"
+  })
+}
+
+test "a member can't find out that a colleague is laid off from tomorrow" {
+  with_server(() => {
+    add_east()
+    add_to_east("A", "P1", since: 2010)
+    add_to_east("B", "P2", since: 2015)
+    member = sign_up("A", :member, "east")
+    before = member.get("/me/standing")
+    add_to_east("B", "P2", since: 2015, layoffs: `{"first_day":"2027-03-02"}`)
+    expect before.status() == 200 and member.get("/me/standing").body == before.body
+  })
+}
