@@ -135,5 +135,6 @@ pub Migrations is db.Schema {
           foreign key (district_code, teacher_code) references teacher on delete cascade)
         """,
     ),
+    db.step("add_recall_months", "alter table district add column recall_months bigint"),
   ]
 }

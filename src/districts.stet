@@ -25,9 +25,12 @@ data DistrictForm is Json { name: Name, contract: Contract }
 fn save_district(clerk: Clerk, edit tx: Tx, district: Code, form: DistrictForm) {
   terms = form.contract
   tx.execute("""
-    insert into {access.districts(clerk)} (code, name, allows_displacement, tie_breakers)
-    values ({district}, {form.name}, {terms.allows_displacement}, {terms.tie_breakers}::text[])
+    insert into {access.districts(clerk)}
+      (code, name, allows_displacement, tie_breakers, recall_months)
+    values ({district}, {form.name}, {terms.allows_displacement}, {terms.tie_breakers}::text[],
+      {terms.recall_months})
     on conflict (code) do update set name = excluded.name,
-      allows_displacement = excluded.allows_displacement, tie_breakers = excluded.tie_breakers
+      allows_displacement = excluded.allows_displacement, tie_breakers = excluded.tie_breakers,
+      recall_months = excluded.recall_months
     """)
 }

@@ -23,6 +23,26 @@ test "a contract can't have an unknown or repeated tie breaker" {
   })
 }
 
+fn north_with_recall(months: Int) -> Text {
+  north.replace(`]}}`, `],"recall_months":` + "{months}}}")
+}
+
+test "a contract's recall months are from 1 to 120, and are shown while they're set" {
+  with_server(() => {
+    for months in [0, 121] {
+      expect admin().put("/districts/north", north_with_recall(months)).status() == 400
+    }
+
+    for months in [1, 120] {
+      expect admin().put("/districts/north", north_with_recall(months)).status() == 204
+      expect admin().get("/districts").int_at("items.0.contract.recall_months") == months
+    }
+
+    expect admin().put("/districts/north", north).status() == 204
+    expect not admin().get("/districts").contains("recall_months")
+  })
+}
+
 test "staff see every district, and a representative sees theirs as it was last entered" {
   with_server(() => {
     for code in ["north", "south"] { add_district(code) }

@@ -10,7 +10,7 @@ with Keys, KeyChecks = scene.secrets()
 
 fn with_summer_layoff(steps: fn()) {
   with_server(() => {
-    add_east()
+    add_east(recall_months: 24)
     summer = `{"first_day":"2027-07-01","last_day":"2027-08-31"}`
     add_to_east("A", "P1", since: 2010, layoffs: summer)
     steps()
@@ -45,6 +45,29 @@ test "a position is a vacancy on just the days of its holder's layoff, but its r
   })
 }
 
+test "a standing shows when a recall right ends, while the teacher has one" {
+  with_summer_layoff(() => {
+    expect standing_of_a("2027-07-01").text_at("recall_until") == "2029-06-30"
+    for day in ["2027-06-30", "2027-09-01"] {
+      expect not standing_of_a(day).contains("recall_until")
+    }
+
+    add_east(recall_months: none)
+    expect not standing_of_a("2027-07-01").contains("recall_until")
+  })
+}
+
+test "a laid-off member sees their recall right, but no offer and nobody to displace" {
+  with_server(() => {
+    add_east(recall_months: 24)
+    add_to_east("A", "P1", since: 2010, layoffs: `{"first_day":"2027-03-01","declined":["P1"]}`)
+    add_to_east("B", "P2")
+    own = sign_up("A", :member, "east").get("/me/standing")
+    expect own.text_at("recall_until") == "2029-02-28" and not own.contains("offer")
+    expect own.text_at("vacancies.0.code") == "P1" and own.json_at("held_by_juniors") == "[]"
+  })
+}
+
 test "a review gives a laid-off senior's position to a junior, and can't lay them off again" {
   with_summer_layoff(() => {
     add_to_east("B", "P2")
@@ -57,7 +80,7 @@ test "a review gives a laid-off senior's position to a junior, and can't lay the
 
 test "a member can't find out that a colleague is laid off from tomorrow" {
   with_server(() => {
-    add_east()
+    add_east(recall_months: 24)
     add_to_east("A", "P1", since: 2010)
     add_to_east("B", "P2", since: 2015)
     member = sign_up("A", :member, "east")

@@ -70,6 +70,7 @@ fn drawn_records(district: Str, edit rng: random.Rng) -> Records {
     terms: Contract {
       allows_displacement: rng.below(4) > 0,
       tie_breakers: copy tie_breakers[..rng.below(4)],
+      recall_months: if rng.below(4) > 0 { 24 } else { none },
     },
     teachers: [],
     positions: [],

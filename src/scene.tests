@@ -35,10 +35,17 @@ pub fn sign_up(name: Str, role: Role, district: Str? = none) -> TestClient {
   with_token(name, admin().post("/accounts/{id}/token", "").text_at("token"))
 }
 
-pub fn add_district(code: Str, allows_displacement: Bool = true, has_lottery: Bool = true) {
+pub fn add_district(
+  code: Str,
+  allows_displacement: Bool = true,
+  has_lottery: Bool = true,
+  recall_months: Int? = none,
+) {
   tie_breakers: List<Str> = if has_lottery { ["lower_lottery_number"] } else { [] }
-  contract =
-    json.object().put("allows_displacement", allows_displacement).put("tie_breakers", tie_breakers)
+  contract = json.object()
+    .put("allows_displacement", allows_displacement)
+    .put("tie_breakers", tie_breakers)
+    .put("recall_months", recall_months)
   body = json.object().put("name", code).object("contract", contract).finish()
   expect admin().put("/districts/{code}", body).status() == 204
 }
@@ -87,9 +94,9 @@ pub const wrongful_layoff: Str = `{"effective_on":"2027-06-30","cuts":["math-1"]
 
 // ## The district "east", where everyone teaches math
 
-pub fn add_east(has_lottery: Bool = false) {
+pub fn add_east(has_lottery: Bool = false, recall_months: Int? = none) {
   add_credentials()
-  add_district("east", has_lottery: has_lottery)
+  add_district("east", has_lottery: has_lottery, recall_months: recall_months)
 }
 
 pub fn add_to_east(

@@ -12,8 +12,13 @@ fn has_no_repeats(tie_breakers: [TieBreaker]) -> Bool {
   Set.of(tie_breakers).size == tie_breakers.size
 }
 
+pub type RecallMonths = Int where 1 <= it <= 120
+
 pub data Contract is Json, Row {
   // If it's false, a teacher whose position is cut can only take a vacancy.
   allows_displacement: Bool,
   tie_breakers: TieBreakers,  // In the order that they're applied.
+
+  // How long a recall right lasts. If it's none, nobody has one.
+  recall_months: RecallMonths? = none,
 }

@@ -3,6 +3,7 @@ import json { Json }
 import sql { Row }
 import time { Date }
 import ./contract { Contract }
+import ./layoff { RecallRight }
 import ./names { Code, Name }
 import ./seniority { MissingRecord, Ranked }
 import ./staffing { Staffing }
@@ -22,10 +23,14 @@ pub type Roster {
   pub readonly staffing: Staffing,
   pub readonly allows_displacement: Bool,
   pub readonly missing_records: Map<Int, MissingRecord>,  // By rank.
+  pub readonly recall_rights: List<RecallRight?>,         // Each teacher's.
 }
   claim seniority.is_most_senior_first(@teachers) and seniority.service_comes_first(@teachers)
   claim @staffing.position_of.size == @teachers.size and @staffing.holder_of.size == @positions.size
   claim holders_are_on_record(@teachers, @positions, @staffing)
+  claim @recall_rights.size == @teachers.size and every teacher, right in @recall_rights {
+    right is none or @staffing.position_of[teacher] is none
+  }
 
 // Each position is held by the teacher that its record names, and is vacant if that names nobody.
 spec fn holders_are_on_record(
@@ -75,17 +80,39 @@ pub fn Roster.new(
     }
   }
 
+  // Each teacher has the recall right that their own record and the contract give them.
+  claim every one in teachers {
+    every at, entry in result.teachers {
+      if entry.code == one.code {
+        one.is_due(result.recall_rights[at], terms.recall_months, as_of)
+      }
+    }
+  }
+
   ranked = seniority.rank(teachers, terms.tie_breakers, as_of)
   missing_records = seniority.missing_records(ranked, teachers, terms.tie_breakers, as_of)
   vacate_for_absentees(edit positions, teachers, as_of)
   staffing = staffing_on_record(ranked, positions)
+  record_of = find_records(ranked, teachers)
   Roster {
     teachers: ranked,
     positions,
     staffing,
     allows_displacement: terms.allows_displacement,
     missing_records,
+    recall_rights: record_of.map(at => teachers[at].recall_right(terms.recall_months, as_of)),
   }
+}
+
+// Where each entry's record is among the teachers.
+fn find_records(ranked: [Ranked], teachers: [records.Teacher]) -> List<Size> {
+  claim result.size == ranked.size and every at, place in result {
+    place < teachers.size
+      and every other, one in teachers { (one.code == ranked[at].code) == (other == place) }
+  }
+
+  index_of = indexes(teachers.map(one => one.code))
+  ranked.map(entry => index_of.get(entry.code) else panic("each entry is made from a record"))
 }
 
 fn vacate_for_absentees(edit positions: List<Position>, teachers: [records.Teacher], day: Date) {

@@ -1,5 +1,6 @@
 // Where one teacher stands. Members are shown this, so it names none of their colleagues.
 import json { Json }
+import time { Date }
 import ./names { Code, Name }
 import ./roster { Position, Roster }
 import ./seniority { Ranked }
@@ -9,6 +10,7 @@ pub data Standing is Json {
   teachers_in_district: Int,
   tied_with: Int,  // How many colleagues have the same rank.
   position: Post?,
+  recall_until: Date?,  // It's none unless they have a recall right.
 
   // What they could claim if theirs were the only position cut. They may only displace someone if
   // `vacancies` is empty, and never if they have no position to lose.
@@ -33,6 +35,7 @@ pub fn of(roster: Roster, teacher: Size) -> Standing {
   claim result.tied_with == tie_size(roster, teacher) - 1
   claim result.position
     == roster.staffing.position_of[teacher].map(own => post(roster.positions[own]))
+  claim result.recall_until == roster.recall_rights[teacher]?.until
   claim result.vacancies == claimable(roster, teacher, :vacant, roster.positions.size)
   claim result.held_by_juniors == claimable(roster, teacher, :displaceable, roster.positions.size)
   claim result.one_credential_short == near_misses(roster, teacher, roster.positions.size)
@@ -44,6 +47,7 @@ pub fn of(roster: Roster, teacher: Size) -> Standing {
     teachers_in_district: roster.teachers.size,
     tied_with: roster.teachers.count(other => other.rank == entry.rank) - 1,
     position: roster.staffing.position_of[teacher].map(own => post(roster.positions[own])),
+    recall_until: roster.recall_rights[teacher]?.until,
     vacancies: [],
     held_by_juniors: [],
     one_credential_short: [],
@@ -132,12 +136,13 @@ spec fn near_misses(roster: Roster, teacher: Size, count: Int) -> [NearMiss] {
 }
 
 // Two districts, or one on two dates, that a teacher mustn't be able to tell apart. Their
-// colleagues may have any names, numbers, service, credentials and order, and may hold other
-// positions.
+// colleagues may have any names, numbers, service, credentials, recall rights and order, and may
+// hold other positions.
 pub spec fn look_alike(a: Roster, in_a: Size, b: Roster, in_b: Size) -> Bool {
   in_a < a.teachers.size
     and in_b < b.teachers.size
     and a.teachers[in_a] == b.teachers[in_b]
+    and a.recall_rights[in_a]?.until == b.recall_rights[in_b]?.until
     and a.teachers.size == b.teachers.size
     and tie_size(a, in_a) == tie_size(b, in_b)
     and a.positions.size == b.positions.size

@@ -2,7 +2,8 @@
 import json { Json }
 import sql { Row }
 import time { Date, DayNumber }
-import ./layoff { Layoff }
+import ./contract { RecallMonths }
+import ./layoff { Layoff, RecallRight }
 import ./names { Code, Name }
 import ./service { Appointment }
 
@@ -66,6 +67,34 @@ pub proof fn service_stands_still_in_layoff(one: Teacher, day: Date, later: Date
   }
 
   claim one.served(later) == one.served(day)
+}
+
+pub fn Teacher.recall_right(self, recall_months: RecallMonths?, day: Date) -> RecallRight? {
+  claim @is_due(result, recall_months, day)
+
+  months = try recall_months
+  if @has_left(day) { return none }
+  current = try @layoffs.first_where(one => one.includes(day) and day <= one.recall_until(months))
+  current.recall_right(months)
+}
+
+// This is the recall right that the teacher has on the day, or they have none.
+pub spec fn Teacher.is_due(
+  self,
+  right: RecallRight?,
+  recall_months: RecallMonths?,
+  day: Date,
+) -> Bool {
+  months = recall_months else return right is none
+  if @is_gone(day) { return right is none }
+  match right {
+    some(held) => any one in @layoffs {
+      one.covers(day.day_number()) and one.is_recent(months, day) and one.gives(held, months)
+    }
+    none => every one in @layoffs {
+      not (one.covers(day.day_number()) and one.is_recent(months, day))
+    }
+  }
 }
 
 // In alphabetical order. One that has been renewed is listed once.
