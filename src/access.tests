@@ -18,6 +18,7 @@ const laid_off_twice: Text = `{"name":"Di Ruiz","appointments":[],"credentials":
 
 fn set_up_district(name: Str) -> Customer {
   add_staffed_district(name)
+  scene.add_district(name, recall_months: 24)
   add_teacher(name, "{name}-member", since: "2020-09-01", holds: ["math"])
 
   // These come first in their lists. Without them both districts' pages would have the same cursor,
@@ -25,7 +26,8 @@ fn set_up_district(name: Str) -> Customer {
   add_teacher(name, "0-{name}", since: "2020-09-01", holds: [])
   expect put_position(name, "0-{name}", [], "0-{name}").status() == 204
 
-  expect admin().put("/districts/{name}/teachers/di", laid_off_twice).status() == 204
+  di = laid_off_twice.replace("Ruiz", "of {name}")
+  expect admin().put("/districts/{name}/teachers/di", di).status() == 204
   for body in [wrongful_layoff, full_proposal] {
     expect admin().post("/districts/{name}/reviews", body).status() == 201
   }
@@ -62,7 +64,7 @@ test "a representative reads all of their own district, and can't tell that anot
     ann = sign_up("ann", :member, "north")
     for path in [
       "teachers", "teachers/ann", "teachers/ann/standing", "positions", "seniority", "reviews",
-      "reviews/1", "grievances",
+      "reviews/1", "grievances", "recall",
     ] {
       expect rae.get("/districts/north/{path}").status() == 200
       expect ann.get("/districts/north/{path}").status() == 403

@@ -9,6 +9,7 @@ import ./rules/grievances { Grievance }
 import ./rules/layoff { Layoff }
 import ./rules/names { Code }
 import ./rules/proposal { Proposal, Reassignment }
+import ./rules/recall
 import ./rules/review
 import ./rules/service { Appointment }
 import ./rules/standing
@@ -138,7 +139,7 @@ fn drawn_proposal(records: Records, edit rng: random.Rng) -> Proposal {
   proposed
 }
 
-test "the server's list, review and grievances are those of the records that were entered" (
+test "the server's lists, review and grievances are those of the records that were entered" (
   seed: u64,
 ) {
   set_time_limit(2m)
@@ -155,6 +156,8 @@ test "the server's list, review and grievances are those of the records that wer
     rae = sign_up("rae", :representative, "north")
     expect rae.get("/districts/north/seniority?as_of={proposed.effective_on}").json_at("teachers")
       == json.encode(roster.teachers)
+    expect rae.get("/districts/north/recall?as_of={proposed.effective_on}").json_at("teachers")
+      == json.encode(recall.list(roster))
 
     id = admin().post("/districts/north/reviews", json.encode(proposed)).int_at("id")
     expect rae.get("/districts/north/reviews/{id}").json_at("comparison")

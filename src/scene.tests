@@ -106,6 +106,7 @@ pub fn add_to_east(
   lottery_number: Int? = none,
   leaves_on: Str? = none,
   layoffs: Str = "",  // The items of a JSON list.
+  holds: [Str] = ["math"],
 ) {
   body = json.object()
     .put("name", "Teacher {code}")
@@ -113,11 +114,19 @@ pub fn add_to_east(
     .put("leaves_on", leaves_on)
     .put("layoffs", json.decode<List<Layoff>>("[{layoffs}]"))
     .put("appointments", [Since { first_day: "{since}-09-01" }])
-    .put("credentials", [Held { code: "math" }])
+    .put("credentials", holds.map(held => Held { code: held }))
   expect admin().put("/districts/east/teachers/{code}", body.finish()).status() == 204
   if position is some(held) {
     expect put_position("east", held, ["math"], code).status() == 204
   }
+}
+
+pub const on_layoff: Str = `{"first_day":"2027-07-01"}`
+pub const declined_v1: Str = `{"first_day":"2027-07-01","declined":["V1"]}`
+
+pub fn add_vacancies_to_east() {
+  expect put_position("east", "V1", ["math"], none).status() == 204
+  expect put_position("east", "V2", ["art"], none).status() == 204
 }
 
 pub fn propose_in_east(cuts: [Str], layoffs: [Str], effective_on: Str = "2027-09-01") -> Reply {

@@ -1,4 +1,4 @@
-// The seniority list, and each teacher's standing.
+// The seniority list, the recall list, and each teacher's standing.
 import error
 import format
 import json { Json }
@@ -10,12 +10,14 @@ import ./access { District, Login, Member, Officer }
 import ./api
 import ./rosters
 import ./rules/names { Code }
+import ./rules/recall
 import ./rules/seniority { Ranked }
 import ./rules/standing { Standing }
 
 pub fn add_routes(edit router: http.Router<Login>) {
   router.with(api.whole_district, group => {
     group.query("GET /districts/:district/seniority", show_list)
+    group.read("GET /districts/:district/recall", show_recall_list)
     group.query("GET /districts/:district/teachers/:teacher/standing", show_standing)
     group.query("GET /me/standing", show_own_standing)
   })
@@ -32,6 +34,16 @@ data SeniorityList is Json { as_of: Date, teachers: List<Ranked> }
 fn show_list(officer: Officer, edit tx: Tx, when: When) -> SeniorityList {
   as_of = when.date()
   SeniorityList { as_of, teachers: rosters.load(edit tx, officer.district, as_of).teachers }
+}
+
+data RecallList is Json { as_of: Date, teachers: List<recall.Entry> }
+
+// Sharing the vacancies takes seconds after the largest layoffs, so it holds neither a transaction
+// nor the core that serves requests.
+fn show_recall_list(officer: Officer, request: http.Request, when: When) -> RecallList {
+  as_of = when.date()
+  roster = db.snapshot(tx => rosters.load(edit tx, officer.district, as_of))
+  RecallList { as_of, teachers: request.compute(() => recall.list(roster)) }
 }
 
 data DatedStanding is Json { as_of: Date, standing: format.Flat<Standing> }

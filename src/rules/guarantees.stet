@@ -152,3 +152,26 @@ pub spec fn layoffs_are_a_last_resort(
     }
   }
 }
+
+// ## The recall list
+// In each, `offers` is who is offered what.
+
+pub spec fn only_claims_are_offered(roster: Roster, offers: Staffing) -> Bool {
+  offers.holder_of.size == roster.positions.size
+    and offers.position_of.size == roster.teachers.size
+    and every teacher, offer in offers.position_of {
+      if offer is some(vacancy) { roster.has_recall_claim(teacher, vacancy) }
+    }
+}
+
+// If one of the first `count` teachers is offered nothing, each vacancy that they can claim is
+// offered to someone higher on the list.
+pub spec fn offers_go_in_list_order(roster: Roster, offers: Staffing, count: Int) -> Bool {
+  every teacher, offer in offers.position_of {
+    every vacancy, holder in offers.holder_of {
+      if teacher < count and offer is none and roster.has_recall_claim(teacher, vacancy) {
+        holder is some(given) and given < teacher
+      }
+    }
+  }
+}

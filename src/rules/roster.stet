@@ -229,3 +229,23 @@ pub spec fn Roster.is_suitable_vacancy(
 pub fn Roster.has_lost_position(self, now: Staffing, teacher: Size) -> Bool {
   @staffing.position_of[teacher] is not none and now.position_of[teacher] is none
 }
+
+pub fn Roster.has_declined(self, teacher: Size, position: Size) -> Bool {
+  @recall_rights[teacher] is some(right) and right.declined.has(@positions[position].code)
+}
+
+pub fn Roster.can_claim_on_recall(self, teacher: Size, position: Size) -> Bool {
+  claim result == @has_recall_claim(teacher, position)
+
+  @recall_rights[teacher] is not none
+    and @staffing.holder_of[position] is none
+    and @is_qualified(teacher, position)
+    and not @has_declined(teacher, position)
+}
+
+pub spec fn Roster.has_recall_claim(self, teacher: Int, position: Int) -> Bool {
+  @has_every_credential(teacher, position)
+    and @staffing.holder_of[position] is none
+    and @recall_rights[teacher] is some(right)
+    and not right.declined.has(@positions[position].code)
+}

@@ -2,6 +2,7 @@
 import random
 import time { Date }
 import ./contract { Contract }
+import ./layoff { Layoff }
 import ./names { Code }
 import ./proposal { Proposal, Reassignment }
 import ./roster { Position, Roster }
@@ -12,7 +13,8 @@ pub data Sample { roster: Roster, is_cut: List<Bool> }
 
 // Each line is a position, with what it requires. After a colon comes its holder, with their days
 // of service and their credentials. So "cut p1 math: ann 90 math art" is a position that's cut, and
-// "p2 art" is a vacancy. ": zed 40 art" is a teacher who has no position.
+// "p2 art" is a vacancy. ": zed 40 art" is a teacher who has no position. ": zed 40 art laid-off
+// p2" has a recall right, and has declined p2.
 pub fn district(lines: [Str], allows_displacement: Bool = true) -> Sample {
   var teachers = List<Teacher>(), positions = List<Position>(), is_cut = List<Bool>()
   for line in lines {
@@ -32,7 +34,7 @@ pub fn district(lines: [Str], allows_displacement: Bool = true) -> Sample {
     })
   }
 
-  terms = Contract { allows_displacement, tie_breakers: [] }
+  terms = Contract { allows_displacement, tie_breakers: [], recall_months: 24 }
   Sample { roster: Roster(terms, teachers, positions, Date.from_day_number(0)), is_cut }
 }
 
@@ -41,13 +43,21 @@ pub fn codes(text: Str) -> List<Code> {
 }
 
 fn parse_teacher(text: Str) -> Teacher {
-  words = codes(text)
-  days = words[1].to_int() else panic("not a number of days")
+  (record, declined) = text.cut_text("laid-off")
+  layoffs: List<Layoff> = match declined {
+    some(listed) => [Layoff { first_day: Date.from_day_number(0), declined: codes(listed) }]
+    none => []
+  }
+
+  // A layoff has lasted one day, which isn't one of service.
+  words = codes(record)
+  days = layoffs.size + (words[1].to_int() else panic("not a number of days"))
   Teacher {
     code: words[0],
     name: words[0].upper_ascii(),
     appointments: [Appointment { first_day: Date.from_day_number(1 - days), last_day: none }],
     credentials: words[2..].map(code => HeldCredential { code }),
+    layoffs,
   }
 }
 
@@ -82,6 +92,39 @@ pub fn busy(edit rng: random.Rng) -> Sample {
   }
 
   district(lines.map(line => line[..]), allows_displacement: rng.below(4) > 0)
+}
+
+// A district where several teachers are laid off, and some have declined a vacancy. Its positions
+// aren't in the order of their codes, since p10 sorts before p7.
+pub fn after_layoffs(edit rng: random.Rng) -> Sample {
+  var lines = List<Text>()
+  for at in 7..14 {
+    position = "{if rng.below(6) == 0 { "cut " } else { "" }}p{at} {subject_names(rng.below(4))}"
+    var teacher = ": t{at} {1 + rng.below(4)} {subject_names(rng.below(4))}"
+    if rng.below(3) > 0 {
+      teacher.add(" laid-off")
+      for _ in 0..rng.below(4) { teacher.add(" p{7 + rng.below(7)}") }
+    }
+
+    lines.push(match rng.below(6) {
+      0 | 1 => teacher
+      2 => position
+      else => position + teacher
+    })
+  }
+
+  district(lines.map(line => line[..]))
+}
+
+// The vacancies that a teacher can claim by their recall right, if they have one.
+pub fn Sample.recall_claims(self, teacher: Code) -> List<Code> {
+  at = @roster.teachers.find_where(one => one.code == teacher) else panic("not a teacher")
+  right = @roster.recall_rights[at] else return []
+  held = Set.of(@roster.teachers[at].credentials)
+  @roster.positions
+    .filter(one => one.holder is none and held.has_all(Set.of(one.requires)))
+    .map(one => one.code)
+    .filter(code => not right.declined.has(code))
 }
 
 fn subject_names(subjects: Subjects) -> Str {

@@ -8,7 +8,8 @@ import ./staffing { Staffing }
 pub data Shift { teacher: Size, to: Size }
 
 // The fewest moves among the open positions that free one which suits `teacher`, in the order to
-// make them. It's empty if one is free already, or none can be freed.
+// make them. It's empty if one is free already, or none can be freed. A vacancy that a teacher on
+// recall has declined doesn't suit them.
 pub fn shifts_to_make_room(
   roster: Roster,
   is_open: [Bool],
@@ -23,11 +24,18 @@ pub fn shifts_to_make_room(
   var wanted_by = Map<Size, Size>(), movers = Deque<Size>(), tried = Set<List<Code>>()
   movers.push_back(teacher)
   while movers.pop_front() is some(mover) {
-    // A second teacher with the same credentials can't reach anything new.
-    if not tried.add(roster.teachers[mover].credentials) { continue }
+    // A second teacher with the same credentials can't reach anything new, unless the first had
+    // declined it.
+    credentials = roster.teachers[mover].credentials
+    if tried.has(credentials) { continue }
+    has_declined_any = roster.recall_rights[mover] is some(right) and not right.declined.is_empty()
+    if not has_declined_any { tried.add(credentials) }
 
     for position in unreached {
-      if not roster.is_qualified(mover, position) { continue }
+      if not roster.is_qualified(mover, position) or roster.has_declined(mover, position) {
+        continue
+      }
+
       wanted_by[position] = mover
       holder = now.holder_of[position] else return trace_back(now, wanted_by, position)
       movers.push_back(holder)
