@@ -1,6 +1,7 @@
 // What a district proposes to do.
 import json { Json }
 import time { Date }
+import ./hiring { Hire, PlannedHire }
 import ./names { Code }
 import ./roster { Roster, indexes }
 import ./staffing { Staffing }
@@ -12,6 +13,8 @@ pub data Proposal is Json {
 
   // It's none if the district hasn't said where the teachers that it keeps will go.
   reassignments: List<Reassignment>? = none,
+
+  hires: List<Hire>? = none,
 }
 
 pub data Reassignment { teacher: Code, position: Code }
@@ -20,7 +23,8 @@ pub data Reassignment { teacher: Code, position: Code }
 pub data Plan {
   is_cut: List<Bool>,
   is_laid_off: List<Bool>,
-  staffing: Staffing?,  // Who would hold what, if the district has said.
+  staffing: Staffing?,  // Who would hold what, if the district has said. It leaves out the hires.
+  hires: List<PlannedHire>,
 }
 
 // Why a proposal can't be carried out at all, and the teacher or the position at fault.
@@ -30,16 +34,22 @@ pub table Mistake       | complaint: Literal {
   unknown_position      | "isn't one of the district's positions"
   unknown_teacher       | "isn't one of the district's teachers"
   holds_no_position     | "holds no position"
-  teacher_listed_twice  | "is laid off or reassigned more than once"
+  holds_position        | "already holds a position"
+  has_left              | "has left the district"
+  not_vacant            | "isn't a vacancy"
+  teacher_listed_twice  | "is laid off, reassigned or hired more than once"
   position_listed_twice | "is cut or filled more than once"
 }
 
-// It names each position and each teacher at most once. They're all the district's, and each of the
-// teachers holds a position.
+// It names each position and each teacher at most once. They're all the district's, and each
+// teacher who is laid off or reassigned holds a position.
 pub spec fn Proposal.is_workable(self, roster: Roster) -> Bool {
   moves = @reassignments else []
-  names_positions(roster, @cuts + moves.map(move => move.position))
-    and names_holders(roster, @layoffs + moves.map(move => move.teacher))
+  positions = @cuts + moves.map(move => move.position)
+  teachers = @layoffs + moves.map(move => move.teacher)
+  names_positions(roster, positions)
+    and names_holders(roster, teachers)
+    and hiring.are_workable(roster, @hires else [], positions, teachers)
 }
 
 spec fn names_positions(roster: Roster, codes: [Code]) -> Bool {
@@ -56,10 +66,12 @@ spec fn names_holders(roster: Roster, codes: [Code]) -> Bool {
   }
 }
 
-// The plan has the cuts, the layoffs and the moves that are proposed, and no others.
+// The plan has the cuts, the layoffs, the moves and the hires that are proposed, and no others.
 pub spec fn Proposal.is_planned_as(self, roster: Roster, plan: Plan) -> Bool {
   plan.is_cut == roster.positions.map(position => @cuts.has(position.code))
     and plan.is_laid_off == roster.teachers.map(teacher => @layoffs.has(teacher.code))
+    and hiring.are_planned_as(roster, @hires else [], plan.hires)
+    and hiring.fit(roster, plan.hires)
     and match plan.staffing {
       some(after) =>
         @reassignments is some(moves) and is_left_by(roster, @cuts, @layoffs, moves, after)
@@ -100,15 +112,18 @@ pub fn Proposal.plan(self, roster: Roster) -> Plan {
   claim if succeeds { @is_planned_as(roster, result) }
 
   moves = @reassignments else []
-  positions = find_positions(roster, @cuts + moves.map(move => move.position))
-  teachers = find_holders(roster, @layoffs + moves.map(move => move.teacher))
+  position_codes = @cuts + moves.map(move => move.position)
+  teacher_codes = @layoffs + moves.map(move => move.teacher)
+  positions = find_positions(roster, position_codes)
+  teachers = find_holders(roster, teacher_codes)
+  hires = hiring.plan(roster, @hires else [], position_codes, teacher_codes)
   is_cut = marks(roster.positions.size, positions[..@cuts.size])
   is_laid_off = marks(roster.teachers.size, teachers[..@layoffs.size])
-  if @reassignments is none { return Plan { is_cut, is_laid_off, staffing: none } }
+  if @reassignments is none { return Plan { is_cut, is_laid_off, staffing: none, hires } }
 
   staffing =
     carry_out(roster, is_cut, is_laid_off, teachers[@layoffs.size..], positions[@cuts.size..])
-  Plan { is_cut, is_laid_off, staffing }
+  Plan { is_cut, is_laid_off, staffing, hires }
 }
 
 fn find_positions(roster: Roster, codes: [Code]) -> List<Size> {

@@ -10,6 +10,7 @@ test "a plan has the staffing that a proposal would leave, if it says" {
     is_cut: [true, false, false, false],
     is_laid_off: [false, false, true, false],
     staffing: none,
+    hires: [],
   }
 
   for moves in ["ann p1, bo p3", "bo p3, ann p1"] {

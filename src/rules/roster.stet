@@ -24,10 +24,12 @@ pub type Roster {
   pub readonly allows_displacement: Bool,
   pub readonly missing_records: Map<Int, MissingRecord>,  // By rank.
   pub readonly recall_rights: List<RecallRight?>,         // Each teacher's.
+  pub readonly has_left: List<Bool>,                      // Likewise.
 }
   claim seniority.is_most_senior_first(@teachers) and seniority.service_comes_first(@teachers)
   claim @staffing.position_of.size == @teachers.size and @staffing.holder_of.size == @positions.size
   claim holders_are_on_record(@teachers, @positions, @staffing)
+  claim @has_left.size == @teachers.size
   claim @recall_rights.size == @teachers.size and every teacher, right in @recall_rights {
     right is none or @staffing.position_of[teacher] is none
   }
@@ -80,11 +82,12 @@ pub fn Roster.new(
     }
   }
 
-  // Each teacher has the recall right that their own record and the contract give them.
+  // Each teacher's own record says whether they've left, and which recall right they have.
   claim every one in teachers {
     every at, entry in result.teachers {
       if entry.code == one.code {
-        one.is_due(result.recall_rights[at], terms.recall_months, as_of)
+        result.has_left[at] == one.is_gone(as_of)
+          and one.is_due(result.recall_rights[at], terms.recall_months, as_of)
       }
     }
   }
@@ -101,6 +104,7 @@ pub fn Roster.new(
     allows_displacement: terms.allows_displacement,
     missing_records,
     recall_rights: record_of.map(at => teachers[at].recall_right(terms.recall_months, as_of)),
+    has_left: record_of.map(at => teachers[at].has_left(as_of)),
   }
 }
 

@@ -1,0 +1,72 @@
+// What a review makes of a district's hires.
+import json
+import keys
+import server/scenarios { Reply }
+import ./scene { add_east, add_to_east, add_vacancies_to_east, admin, on_layoff, with_server }
+
+with scenarios
+with Keys, KeyChecks = scene.secrets()
+
+const reviews: Str = "/districts/east/reviews"
+
+fn with_vacancies(steps: fn()) {
+  with_server(() => {
+    add_east(recall_months: 24)
+    add_vacancies_to_east()
+    steps()
+  })
+}
+
+fn proposal(hires: [(Str?, Str)], rest: Str) -> Text {
+  listed = hires.map(((teacher, position)) => {
+    json.object().put("position", position).put("teacher", teacher).finish()
+  })
+
+  `{"effective_on":"2027-09-01",` + rest + `,"hires":[` + listed.join(",") + "]}"
+}
+
+const no_cuts: Str = `"cuts":[],"layoffs":[]`
+
+fn hire(hires: [(Str?, Str)], rest: Str = no_cuts) -> Reply {
+  admin().post(reviews, proposal(hires, rest))
+}
+
+test "a hire needs a vacancy, and a teacher who has no position and hasn't left" {
+  with_vacancies(() => {
+    add_to_east("A", none, since: 2010, layoffs: on_layoff)
+    add_to_east("B", "P2", since: 2015, leaves_on: "2027-06-30")
+    add_to_east("C", "P1", since: 2020)
+    moves_c = no_cuts + `,"reassignments":[{"teacher":"C","position":"V1"}]`
+    for (refusal, code) in [
+      (hire([("A", "P1")]), "not_vacant"),
+      (hire([(none, "P1")], `"cuts":[],"layoffs":["C"]`), "not_vacant"),
+      (hire([("C", "V1")]), "holds_position"),
+      (hire([("B", "V1")]), "has_left"),
+      (hire([("A", "V1"), ("A", "V2")]), "teacher_listed_twice"),
+      (hire([("C", "V1")], `"cuts":[],"layoffs":["C"]`), "teacher_listed_twice"),
+      (hire([("A", "V1")], `"cuts":["V1"],"layoffs":[]`), "position_listed_twice"),
+      (hire([("A", "V1")], moves_c), "position_listed_twice"),
+      (hire([("A", "V1"), (none, "V1")]), "position_listed_twice"),
+      (hire([("Z", "V1")]), "unknown_teacher"),
+      (hire([("A", "V9")]), "unknown_position"),
+    ] {
+      expect refusal.status() == 422 and refusal.text_at("code") == code
+    }
+
+    unsaid = proposal([(none, "V1")], no_cuts).replace(`,"teacher":null`, "")
+    expect admin().post(reviews, unsaid).status() == 400
+    expect admin().get(reviews).int_at("items.size") == 0
+  })
+}
+
+test "a review keeps its hires as they were sent, and changes no record" {
+  with_vacancies(() => {
+    add_to_east("A", "P1", since: 2010, layoffs: on_layoff)
+    paths = ["/districts/east/teachers/A", "/districts/east/positions"]
+    before = paths.map(path => admin().get(path).body)
+    sent = proposal([(none, "V2"), (none, "V1"), ("A", "P1")], no_cuts)
+    id = admin().post(reviews, sent).int_at("id")
+    expect admin().get("{reviews}/{id}").json_at("proposal") == sent
+    expect paths.map(path => admin().get(path).body) == before
+  })
+}
