@@ -10,7 +10,8 @@ with scenarios
 with Keys, KeyChecks = scene.secrets()
 
 const full_proposal: Text = `{"effective_on":"2027-06-30","cuts":["math-1","art-1"],`
-  + `"layoffs":["bo","cy"],"reassignments":[{"teacher":"ann","position":"math-2"}]}`
+  + `"layoffs":["bo","cy"],"reassignments":[{"teacher":"ann","position":"math-2"}],`
+  + `"hires":[{"position":"esl-1","teacher":"di"},{"position":"spare","teacher":null}]}`
 
 const laid_off_twice: Text = `{"name":"Di Ruiz","appointments":[],"credentials":[],"layoffs":[`
   + `{"first_day":"2025-07-01","last_day":"2025-08-31"},`
@@ -28,6 +29,7 @@ fn set_up_district(name: Str) -> Customer {
 
   di = laid_off_twice.replace("Ruiz", "of {name}")
   expect admin().put("/districts/{name}/teachers/di", di).status() == 204
+  expect put_position(name, "spare", [], none).status() == 204
   for body in [wrongful_layoff, full_proposal] {
     expect admin().post("/districts/{name}/reviews", body).status() == 201
   }

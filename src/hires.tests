@@ -2,7 +2,10 @@
 import json
 import keys
 import server/scenarios { Reply }
-import ./scene { add_east, add_to_east, add_vacancies_to_east, admin, on_layoff, with_server }
+import ./scene {
+  add_east, add_to_east, add_vacancies_to_east, admin, grievances_in_east, grounds_in_east,
+  on_layoff, with_server,
+}
 
 with scenarios
 with Keys, KeyChecks = scene.secrets()
@@ -68,5 +71,68 @@ test "a review keeps its hires as they were sent, and changes no record" {
     id = admin().post(reviews, sent).int_at("id")
     expect admin().get("{reviews}/{id}").json_at("proposal") == sent
     expect paths.map(path => admin().get(path).body) == before
+  })
+}
+
+test "a teacher is passed over for an outsider or a junior, unless they've declined the vacancy" {
+  rest = each(no_cuts, `"cuts":[],"layoffs":[],"reassignments":[]`)
+  with_vacancies(() => {
+    add_to_east("A", none, since: 2010, layoffs: on_layoff)
+    add_to_east("B", none, since: 2015, layoffs: on_layoff)
+    outsider = hire([(none, "V1")], rest)
+    expect grounds_in_east(outsider) == ["A recall_passed_over - V1", "B recall_passed_over - V1"]
+    expect grievances_in_east(outsider)[0].explanation
+      == "Teacher A (rank 1, 6,147 days) has a recall right, "
+        + "but position V1 (Teacher at east High) goes to an outsider."
+    expect grounds_in_east(hire([("B", "V1")], rest)) == ["A recall_passed_over B V1"]
+    expect grounds_in_east(hire([("A", "V1")], rest)).is_empty()
+    expect grounds_in_east(hire([], rest)).is_empty()
+
+    add_to_east("A", none, since: 2010, layoffs: scene.declined_v1)
+    expect grounds_in_east(hire([("B", "V1")], rest)).is_empty()
+  })
+}
+
+test "a teacher is passed over for a senior whose recall right has ended" {
+  with_vacancies(() => {
+    add_to_east("A", none, since: 2010, layoffs: `{"first_day":"2025-09-01"}`)
+    add_to_east("B", none, since: 2015, layoffs: on_layoff)
+    review = hire([("A", "V1")])
+    expect grounds_in_east(review) == ["B recall_passed_over A V1"]
+    expect grievances_in_east(review)[0].explanation.ends_with("days), who has none.")
+
+    add_east(recall_months: none)
+    expect grounds_in_east(hire([("A", "V1")])).is_empty()
+  })
+}
+
+test "a hire may leave a tie to settle, or lack a credential" {
+  with_vacancies(() => {
+    add_to_east("C", none, layoffs: on_layoff)
+    add_to_east("D", none, layoffs: on_layoff)
+    expect grounds_in_east(hire([("C", "V1")])) == ["D tie_unresolved C V1"]
+    expect grounds_in_east(hire([("C", "V2")])) == ["C missing_credential - V2"]
+
+    add_east(has_lottery: true, recall_months: 24)
+    expect grievances_in_east(hire([("C", "V1")]))[0].explanation
+      == "Teacher D (rank 1, 2,494 days) is laid off, while Teacher C (rank 1, 2,494 days) is recalled. "
+        + "The tie has to be settled. The lottery number of Teacher C (employee C) is missing."
+  })
+}
+
+test "a teacher in work comes before anyone on recall" {
+  with_vacancies(() => {
+    add_to_east("A", none, since: 2010, layoffs: on_layoff)
+    add_to_east("C", "P1")
+    moves_c = `"cuts":["P1"],"layoffs":[],"reassignments":[{"teacher":"C","position":"V1"}]`
+    expect grounds_in_east(hire([], moves_c)).is_empty()
+
+    review = hire([("A", "V1")], `"cuts":["P1"],"layoffs":["C"],"reassignments":[]`)
+    expect grounds_in_east(review)
+      == ["C contract_keeps_teacher - V1", "C vacancy_not_offered - V1"]
+    saved = admin().get("{reviews}/{review.int_at("id")}")
+    expect saved.int_at("comparison.outcomes.size") == 1
+    expect saved.json_at("comparison.outcomes.0.by_contract")
+      == `{"action":"takes_vacancy","position":"V1"}`
   })
 }

@@ -1,6 +1,7 @@
 // The ways in which a district's plan may wrong one teacher. `lawful` is who would hold what if the
 // contract were followed.
 import ./grounds
+import ./hiring { PlannedHire }
 import ./proposal { Plan }
 import ./roster { Roster }
 import ./seniority
@@ -15,6 +16,9 @@ pub type Breach =
   | missing_credential(position: Size)
   | left_without_position
   | tie_unresolved(colleague: Size, position: Size)
+  | recall_passed_over(PlannedHire)
+  | tied_on_recall(colleague: Size, position: Size)
+  | hired_without_credential(position: Size)
 
 // The first teacher of each rank whom the plan keeps. They're found once for a whole review, since
 // thousands of teachers may share a rank.
@@ -62,6 +66,7 @@ pub fn against(
     found.push(breach)
   }
 
+  if in_hiring(roster, plan.hires, teacher) is some(breach) { found.push(breach) }
   found
 }
 
@@ -114,6 +119,46 @@ fn in_tie(roster: Roster, first_kept: Map<Int, Size>, teacher: Size) -> Breach? 
   colleague = try first_kept.get(roster.teachers[teacher].rank)
   position = roster.staffing.position_of[colleague] else panic("whoever is kept has a position")
   :tie_unresolved(colleague, position)
+}
+
+fn in_hiring(roster: Roster, hires: [PlannedHire], teacher: Size) -> Breach? {
+  proved require hiring.fit(roster, hires) and teacher < roster.teachers.size
+  claim if result is some(found) { grounds.is_done_by_hires(found, roster, hires, teacher) }
+  claim every breach: Breach {
+    if grounds.is_done_by_hires(breach, roster, hires, teacher) {
+      result is some(found) and grounds.of(found) == grounds.of(breach)
+    }
+  }
+
+  if roster.staffing.position_of[teacher] is not none { return none }
+  if hires.any(hire => hire.teacher == teacher) {
+    unsuitable = try hires.first_where(hire => {
+      hire.teacher == teacher and not roster.is_qualified(teacher, hire.position)
+    })
+
+    return :hired_without_credential(unsuitable.position)
+  }
+
+  passed_over = hires.first_where(hire => {
+    comes_before(roster, teacher, hire) and roster.can_claim_on_recall(teacher, hire.position)
+  })
+
+  if passed_over is some(hire) { return :recall_passed_over(hire) }
+  for hire in hires {
+    if hire.teacher is some(colleague)
+        and roster.teachers[colleague].rank == roster.teachers[teacher].rank
+        and roster.can_claim_on_recall(teacher, hire.position) {
+      return :tied_on_recall(colleague, hire.position)
+    }
+  }
+
+  none
+}
+
+// Whether a teacher with a recall right has first call, ahead of whoever is hired.
+fn comes_before(roster: Roster, teacher: Size, hire: PlannedHire) -> Bool {
+  hired = hire.teacher else return true
+  roster.recall_rights[hired] is none or roster.outranks(teacher, hired)
 }
 
 fn unused_vacancy(roster: Roster, plan: Plan, teacher: Size) -> Size? {

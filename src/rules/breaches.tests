@@ -3,8 +3,11 @@
 import random
 import ./displacement
 import ./grievances { Ground }
+import ./hiring { Hire }
 import ./names { Code }
 import ./proposal { Proposal, Reassignment }
+import ./recall
+import ./review
 import ./roster { Position }
 import ./sample { Sample }
 import ./seniority { Ranked }
@@ -113,6 +116,7 @@ fn Model.has_ground(self, teacher: Ranked, ground: Ground) -> Bool {
         and @is_on_the_job(other.code)
         and not @proposed.layoffs.has(other.code)
     })
+    :recall_passed_over => false
   }
 }
 
@@ -135,7 +139,8 @@ fn drawn_proposal(given: Sample, edit rng: random.Rng) -> Proposal {
 }
 
 test "the grievances against a drawn proposal are the ones that its grounds call for" (seed: u64) {
-  var rng = random.new(seed), seen = Set<Ground>()
+  // These proposals hire nobody. The next test has hires.
+  var rng = random.new(seed), seen = Set.of([Ground.recall_passed_over])
   while seen.size < Ground.all.size {
     given = sample.busy(edit rng)
     proposed = drawn_proposal(given, edit rng)
@@ -153,5 +158,66 @@ test "the grievances against a drawn proposal are the ones that its grounds call
 
     found = grievances.find(given.roster, lawful, proposed.plan(given.roster))
     expect found.map(one => "{one.teacher} {one.ground.name}").sorted() == expected.sorted()
+  }
+}
+
+// Some of the vacancies that the proposal doesn't name go to outsiders, or to anyone who has no
+// position.
+fn drawn_hires(given: Sample, proposed: Proposal, edit rng: random.Rng) -> List<Hire> {
+  Roster { teachers, positions, .. } = given.roster
+  named = proposed.cuts + (proposed.reassignments else []).map(move => move.position)
+  var idle = teachers.map(one => one.code).filter(code => positions.all(one => one.holder != code))
+  rng.shuffle(edit idle)
+  var hires = List<Hire>()
+  for position in positions {
+    if position.holder is not none or named.has(position.code) or rng.below(4) == 0 { continue }
+    teacher = if rng.below(5) == 0 { none } else { idle.pop() }
+    hires.push(Hire { position: position.code, teacher: some(teacher) })
+  }
+
+  rng.shuffle(edit hires)
+  hires
+}
+
+// The ground, colleague and position of the one grievance that the hires give the teacher.
+fn owed_for_hires(given: Sample, hires: [Hire], teacher: Ranked) -> (Ground, Code?, Code?)? {
+  if hires.first_where(hire => hire.insider() == teacher.code) is some(own) {
+    is_qualified =
+      given.roster.positions.any(one => one.code == own.position and suits(one, teacher))
+    return if is_qualified { none } else { (:missing_credential, none, own.position) }
+  }
+
+  on_recall = recall.list(given.roster).map(entry => entry.teacher.value)
+  var tie: (Ground, Code?, Code?)? = none
+  for vacancy in given.recall_claims(teacher.code).sorted() {
+    hired = (hires.first_where(hire => hire.position == vacancy) else continue).insider()
+    rank = on_recall.first_where(one => one.code == hired)?.rank else Int.max_value()
+    if rank > teacher.rank { return (:recall_passed_over, hired, vacancy) }
+    if rank == teacher.rank and tie is none { tie = (:tie_unresolved, hired, vacancy) }
+  }
+
+  tie
+}
+
+test "drawn hires add the grievances that they call for, and change nothing else" (seed: u64) {
+  var rng = random.new(seed), seen = Set<Ground>()
+  while seen.size < 3 {
+    given = sample.after_layoffs(edit rng)
+    proposed = drawn_proposal(given, edit rng)
+    hires = drawn_hires(given, proposed, edit rng)
+    before = review.of(given.roster, proposed)
+    after = review.of(given.roster, Proposal { ..proposed, hires })
+    expect after.compared == before.compared
+    expect after.found.filter(one => before.found.has(one)) == before.found
+
+    var expected = List<(Code, (Ground, Code?, Code?))>()
+    for teacher in given.roster.teachers {
+      owed = owed_for_hires(given, hires, teacher) else continue
+      seen.add(owed.0)
+      expected.push((teacher.code, owed))
+    }
+
+    added = after.found.filter(one => not before.found.has(one))
+    expect added.map(one => (one.teacher, (one.ground, one.colleague, one.position))) == expected
   }
 }

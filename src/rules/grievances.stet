@@ -17,6 +17,7 @@ pub type Ground =
   | missing_credential
   | left_without_position
   | tie_unresolved
+  | recall_passed_over
 
 pub Ground is Json
 pub Ground is Row
@@ -129,7 +130,9 @@ spec fn states(one: Grievance, roster: Roster, at: Int, breach: Breach) -> Bool 
     :displaced_without_right(other, post) | :displaced_despite_vacancy(other, post) => (other, post)
     :junior_kept(other, post) => (other, post)
     :left_without_position => (none, none)
-    :tie_unresolved(other, post) => (other, post)
+    :tie_unresolved(other, post) | :tied_on_recall(other, post) => (other, post)
+    :recall_passed_over(hire) => (hire.teacher, hire.position)
+    :hired_without_credential(post) => (none, post)
   }
 
   one.ground == grounds.of(breach)
@@ -200,12 +203,41 @@ fn describe(roster: Roster, at: Size, breach: Breach) -> Grievance {
       explanation: "{who} is laid off, while {person(roster, colleague)} is kept. "
         + "The tie has to be settled.{what_is_missing(roster, at)}",
     }
+    :recall_passed_over(hire) => Grievance {
+      ground: :recall_passed_over,
+      teacher,
+      position: roster.positions[hire.position].code,
+      colleague: hire.teacher.map(hired => roster.teachers[hired].code),
+      explanation: "{who} has a recall right, but {post(roster, hire.position)} "
+        + "goes to {recruit(roster, hire.teacher)}.",
+    }
+    :tied_on_recall(colleague, position) => Grievance {
+      ground: :tie_unresolved,
+      teacher,
+      position: roster.positions[position].code,
+      colleague: roster.teachers[colleague].code,
+      explanation: "{who} is laid off, while {person(roster, colleague)} is recalled. "
+        + "The tie has to be settled.{what_is_missing(roster, at)}",
+    }
+    :hired_without_credential(position) => Grievance {
+      ground: :missing_credential,
+      teacher,
+      position: roster.positions[position].code,
+      explanation: "{who} is hired for {post(roster, position)}, "
+        + "but lacks {roster.missing_credentials(at, position).join(" and ")}.",
+    }
   }
 }
 
 fn person(roster: Roster, at: Size) -> Text {
   teacher = roster.teachers[at]
   "{teacher.name} (rank {teacher.rank}, {teacher.service_days.with_noun("day", "days")})"
+}
+
+fn recruit(roster: Roster, hired: Size?) -> Text {
+  at = hired else return "an outsider"
+  who = person(roster, at)
+  if roster.recall_rights[at] is none { "{who}, who has none" } else { who }
 }
 
 fn post(roster: Roster, at: Size) -> Text {

@@ -3,6 +3,7 @@
 import ./breaches { Breach }
 import ./grievances { Ground }
 import ./guarantees { fits }
+import ./hiring { PlannedHire }
 import ./proposal { Plan }
 import ./roster { Roster }
 import ./staffing { Staffing }
@@ -10,6 +11,7 @@ import ./staffing { Staffing }
 pub spec fn all_fit(roster: Roster, lawful: Staffing, plan: Plan) -> Bool {
   fits(roster, plan.is_cut, lawful)
     and plan.is_laid_off.size == roster.teachers.size
+    and hiring.fit(roster, plan.hires)
     and (if plan.staffing is some(proposed) { fits(roster, plan.is_cut, proposed) } else { true })
 }
 
@@ -52,6 +54,8 @@ pub spec fn is_real(
     :tie_unresolved(colleague, position) => is_laid_off
       and is_first_kept(roster, plan, roster.teachers[teacher].rank, colleague)
       and roster.staffing.position_of[colleague] == some(position)
+    :recall_passed_over(_) | :tied_on_recall(_, _) | :hired_without_credential(_) =>
+      is_done_by_hires(breach, roster, plan.hires, teacher)
   }
 }
 
@@ -62,9 +66,10 @@ pub spec fn of(breach: Breach) -> Ground {
     :junior_kept(_, _) => :junior_kept
     :displaced_without_right(_, _) => :displaced_without_right
     :displaced_despite_vacancy(_, _) => :displaced_despite_vacancy
-    :missing_credential(_) => :missing_credential
+    :missing_credential(_) | :hired_without_credential(_) => :missing_credential
     :left_without_position => :left_without_position
-    :tie_unresolved(_, _) => :tie_unresolved
+    :tie_unresolved(_, _) | :tied_on_recall(_, _) => :tie_unresolved
+    :recall_passed_over(_) => :recall_passed_over
   }
 }
 
@@ -160,4 +165,61 @@ spec fn workplace(roster: Roster, lawful: Staffing, plan: Plan, teacher: Int) ->
     and not plan.is_laid_off[newcomer]
     and lawful.position_of[teacher] is not none
   if plan.is_cut[own] or makes_way { none } else { own }
+}
+
+// ## Hires
+// These depend on nothing else in the plan, and no other ground depends on its hires.
+
+pub spec fn is_done_by_hires(
+  breach: Breach,
+  roster: Roster,
+  hires: [PlannedHire],
+  teacher: Int,
+) -> Bool {
+  is_hired = any hire in hires { hire.teacher is some(hired) and hired == teacher }
+  match breach {
+    :recall_passed_over(first) => not is_hired
+      and hires.has(first)
+      and passes_over(roster, first, teacher)
+      and every hire in hires {
+        if passes_over(roster, hire, teacher) { is_no_later(roster, first, hire) }
+      }
+    :tied_on_recall(colleague, position) => {
+      first = PlannedHire { position, teacher: colleague }
+      not is_hired
+        and hires.has(first)
+        and favors_equal(roster, first, teacher)
+        and (every hire in hires { not passes_over(roster, hire, teacher) })
+        and every hire in hires {
+          if favors_equal(roster, hire, teacher) { is_no_later(roster, first, hire) }
+        }
+    }
+    :hired_without_credential(position) => not roster.has_every_credential(teacher, position)
+      and any hire in hires {
+        hire.position == position and hire.teacher is some(hired) and hired == teacher
+      }
+    else => false
+  }
+}
+
+// A vacancy that the teacher can claim goes to an outsider, someone with no recall right or a
+// junior.
+pub spec fn passes_over(roster: Roster, hire: PlannedHire, teacher: Int) -> Bool {
+  roster.has_recall_claim(teacher, hire.position) and match hire.teacher {
+    some(hired) =>
+      roster.recall_rights.get(hired) is some(none) or is_senior(roster, teacher, hired)
+    none => true
+  }
+}
+
+pub spec fn favors_equal(roster: Roster, hire: PlannedHire, teacher: Int) -> Bool {
+  roster.has_recall_claim(teacher, hire.position)
+    and hire.teacher is some(hired)
+    and roster.teachers.get(hired)?.rank == roster.teachers.get(teacher)?.rank
+}
+
+spec fn is_no_later(roster: Roster, hire: PlannedHire, other: PlannedHire) -> Bool {
+  roster.positions.get(hire.position) is some(a)
+    and roster.positions.get(other.position) is some(b)
+    and a.code <= b.code
 }

@@ -6,6 +6,7 @@ import ./displacement
 import ./grievances { Grievance }
 import ./grounds
 import ./guarantees
+import ./hiring { Hire }
 import ./proposal { Plan, Proposal }
 import ./roster { Roster }
 import ./staffing { Staffing }
@@ -53,6 +54,16 @@ pub fn of(roster: Roster, proposed: Proposal) -> Findings {
     }
   }
 
+  // Nor does anyone who isn't hired while a vacancy that they can claim on recall is filled, unless
+  // it goes to a senior who has a recall right too.
+  claim if succeeds and proposed.hires is some(hires) {
+    every at, teacher in roster.teachers {
+      if is_left_waiting(roster, hires, at) {
+        any one in result.found { one.teacher == teacher.code }
+      }
+    }
+  }
+
   // A district can't break a rule unnoticed, if it says where everyone goes.
   claim if succeeds
       and result.found.is_empty()
@@ -61,8 +72,8 @@ pub fn of(roster: Roster, proposed: Proposal) -> Findings {
     wrongs_nobody(roster, plan.is_cut, after)
   }
 
-  // Nor is a district that follows the contract accused of anything. It may only have a tie to
-  // settle.
+  // Nor is a district that follows the contract, and hires nobody, accused of anything. It may only
+  // have a tie to settle.
   claim if succeeds
       and proposed.plan(roster) returns plan
       and displacement.follow_cuts(roster, plan.is_cut) returns lawful
@@ -81,6 +92,21 @@ pub fn of(roster: Roster, proposed: Proposal) -> Findings {
   Findings { proposed, compared: comparison.compare(roster, lawful, plan), found }
 }
 
+spec fn is_left_waiting(roster: Roster, hires: [Hire], at: Int) -> Bool {
+  teacher = roster.teachers.get(at) else return false
+  (every hire in hires { hire.teacher != some(some(teacher.code)) }) and any hire in hires {
+    can_claim = any vacancy, position in roster.positions {
+      position.code == hire.position and roster.has_recall_claim(at, vacancy)
+    }
+
+    can_claim and every other, colleague in roster.teachers {
+      if hire.teacher == some(some(colleague.code)) {
+        roster.recall_rights[other] is none or colleague.rank >= teacher.rank
+      }
+    }
+  }
+}
+
 spec fn wrongs_nobody(roster: Roster, is_cut: [Bool], after: Staffing) -> Bool {
   guarantees.newcomers_are_qualified(roster, is_cut, after)
     and guarantees.only_seniors_displace(roster, is_cut, after)
@@ -91,8 +117,10 @@ spec fn wrongs_nobody(roster: Roster, is_cut: [Bool], after: Staffing) -> Bool {
 }
 
 // The plan lays off just those whom the contract does, and moves teachers as it does if it says.
+// It hires nobody.
 spec fn follows(roster: Roster, plan: Plan, lawful: Staffing) -> Bool {
   grounds.all_fit(roster, lawful, plan)
+    and plan.hires.is_empty()
     and (plan.staffing is none or plan.staffing == some(lawful))
     and every teacher, own in roster.staffing.position_of {
       plan.is_laid_off[teacher] == (own is not none and lawful.position_of[teacher] is none)
