@@ -89,7 +89,11 @@ pub fn load_all(edit tx: Tx, district: District) -> List<Teacher> {
     owner.layoffs.push(found.period)
   }
 
-  by_code.values().sorted_by(one => one.code[..])
+  // They're moved and sorted in place, since a large district's copies wouldn't fit in a request.
+  var loaded = List<Teacher>()
+  for _, one in take by_code { loaded.push(one) }
+  loaded.sort_by(one => one.code[..])
+  loaded
 }
 
 data TeacherForm is Json {

@@ -15,6 +15,7 @@ SUBJECTS = [f"subject-{n}" for n in range(30)]
 DISTRICT = "/districts/city"
 
 rng = random.Random(1)
+records = {}
 connection = http.client.HTTPConnection("127.0.0.1", int(os.environ["PORT"]), timeout=60)
 
 
@@ -49,12 +50,13 @@ def enter_teacher(code):
         appointments.append({"first_day": first, "last_day": last})
         days.update(range(first.toordinal(), min(last, AS_OF).toordinal() + 1))
     held = rng.sample(SUBJECTS, rng.randint(1, 4))
-    call("PUT", f"{DISTRICT}/teachers/{code}", {
+    records[code] = {
         "name": f"Teacher {code}",
         "lottery_number": rng.randrange(1000),
         "appointments": appointments,
         "credentials": [{"code": subject} for subject in held],
-    })
+    }
+    call("PUT", f"{DISTRICT}/teachers/{code}", records[code])
     return len(days), held
 
 
@@ -62,7 +64,7 @@ def enter_district():
     for subject in SUBJECTS:
         call("PUT", f"/credentials/{subject}", {"name": subject})
     tie_breakers = ["earlier_hire", "more_credentials", "lower_lottery_number"]
-    contract = {"allows_displacement": True, "tie_breakers": tie_breakers}
+    contract = {"allows_displacement": True, "tie_breakers": tie_breakers, "recall_months": 24}
     call("PUT", DISTRICT, {"name": "City", "contract": contract})
 
     days, holds, positions = {}, {}, {}
@@ -92,6 +94,44 @@ def latest_aggrieved():
         teachers += [one["teacher"] for one in page["items"]]
         after = page.get("next")
     return teachers
+
+
+def check_recall(laid_off, holds, positions):
+    """Lays off those teachers, who are in the order of the seniority list, and recalls them."""
+    day, away = AS_OF + timedelta(1), {None, *laid_off}
+    vacancies = [code for code, one in positions.items() if one["holder"] in away]
+    declined = {teacher: rng.sample(vacancies, rng.randint(0, 2)) for teacher in laid_off}
+    for teacher in laid_off:
+        layoff = {"first_day": day, "declined": declined[teacher]}
+        call("PUT", f"{DISTRICT}/teachers/{teacher}", {**records[teacher], "layoffs": [layoff]})
+
+    def can_claim(teacher, code):
+        return holds[teacher].issuperset(positions[code]["requires"]) and code not in declined[teacher]
+
+    listed = call("GET", f"{DISTRICT}/recall?as_of={day}")["teachers"]
+    assert [one["code"] for one in listed] == laid_off
+    left = set(vacancies)
+    for one in listed:
+        if "offer" in one:
+            assert can_claim(one["code"], one["offer"])
+            left.remove(one["offer"])
+        else:
+            assert not any(can_claim(one["code"], code) for code in left)
+
+    # Following the list leaves only ties to settle, and hiring outsiders passes over everyone.
+    offers = {}
+    for one in listed:
+        if "offer" in one:
+            offers.setdefault(one["rank"], []).append({"position": one["offer"], "teacher": one["code"]})
+    hires = [hire for tied in offers.values() for hire in tied]
+    assert review(effective_on=day, cuts=[], layoffs=[], hires=hires)[0] == sum(
+        any(can_claim(one["code"], hire["position"]) for hire in offers.get(one["rank"], []))
+        for one in listed if "offer" not in one
+    )
+    outsiders = [{"position": code, "teacher": None} for code in vacancies]
+    assert review(effective_on=day, cuts=[], layoffs=[], hires=outsiders)[0] == sum(
+        any(can_claim(teacher, code) for code in vacancies) for teacher in laid_off
+    )
 
 
 def check():
@@ -138,11 +178,27 @@ def check():
     assert review(cuts=[], layoffs=list(days), reassignments=[])[0] == 2 * TEACHERS
     assert latest_aggrieved() == [one["code"] for one in listed for _ in range(2)]
 
+    # The least senior quarter are laid off, and then everyone.
+    for count in [TEACHERS // 4, TEACHERS]:
+        check_recall([one["code"] for one in listed[-count:]], holds, positions)
+
     # This is about the longest history that fits in a request.
     starts = [{"first_day": AS_OF - timedelta(n)} for n in range(2200)]
     call("PUT", f"{DISTRICT}/teachers/t0", {"name": "A", "appointments": starts, "credentials": []})
     standing = call("GET", f"{DISTRICT}/teachers/t0/standing?as_of={AS_OF}")
     assert standing["teacher"]["service_days"] == 2200
+
+    # And these are about the most layoffs, and the most declined vacancies.
+    every_other_day = [AS_OF - timedelta(2 * n) for n in range(1100)]
+    for layoffs in [
+        [{"first_day": day, "last_day": day} for day in every_other_day],
+        [{"first_day": AS_OF, "declined": [f"p{n}" for n in range(7000)]}],
+    ]:
+        record = {"name": "A", "appointments": starts[-1:], "credentials": [], "layoffs": layoffs}
+        call("PUT", f"{DISTRICT}/teachers/t0", record)
+        standing = call("GET", f"{DISTRICT}/teachers/t0/standing?as_of={AS_OF}")
+        assert standing["teacher"]["service_days"] == 2200 - len(layoffs)
+        assert standing["recall_until"] == "2029-06-29"
 
     # With no tie breakers, everyone is tied in 1990. A quarter have left, and one teacher is kept.
     contract = {"allows_displacement": True, "tie_breakers": []}

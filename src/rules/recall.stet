@@ -97,10 +97,14 @@ fn make_offer(roster: Roster, edit is_open: List<Bool>, edit offers: Staffing, t
   proved require teacher < roster.teachers.size and is_fair_so_far(roster, is_open, offers, teacher)
   claim is_fair_so_far(roster, is_open, offers, teacher + 1)
 
-  for shift in vacancies.shifts_to_make_room(roster, is_open, offers, teacher) {
-    invariant is_fair_so_far(roster, is_open, offers, teacher)
+  // The search goes through every offer so far, which is slow after a large layoff.
+  if first_free_claim(roster, offers, teacher) is none {
+    for shift in vacancies.shifts_to_make_room(roster, is_open, offers, teacher) {
+      invariant is_fair_so_far(roster, is_open, offers, teacher)
 
-    make_shift(roster, is_open, edit offers, shift)
+      // allow(slow-guard): the check only loops over one position's credentials.
+      make_shift(roster, is_open, edit offers, shift)
+    }
   }
 
   if first_free_claim(roster, offers, teacher) is some(vacancy) {

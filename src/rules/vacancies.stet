@@ -32,10 +32,8 @@ pub fn shifts_to_make_room(
     if not has_declined_any { tried.add(credentials) }
 
     for position in unreached {
-      if not roster.is_qualified(mover, position) or roster.has_declined(mover, position) {
-        continue
-      }
-
+      if not roster.is_qualified(mover, position) { continue }
+      if has_declined_any and roster.has_declined(mover, position) { continue }
       wanted_by[position] = mover
       holder = now.holder_of[position] else return trace_back(now, wanted_by, position)
       movers.push_back(holder)
