@@ -223,3 +223,21 @@ spec fn is_no_later(roster: Roster, hire: PlannedHire, other: PlannedHire) -> Bo
     and roster.positions.get(other.position) is some(b)
     and a.code <= b.code
 }
+
+// If any hire passes a teacher over or favors their equal, one is the first to.
+pub proof fn one_hire_is_first(roster: Roster, lawful: Staffing, plan: Plan, teacher: Int) {
+  require all_fit(roster, lawful, plan)
+  require every hire in plan.hires { not (hire.teacher is some(hired) and hired == teacher) }
+  require any hire in plan.hires {
+    passes_over(roster, hire, teacher) or favors_equal(roster, hire, teacher)
+  }
+
+  claim any breach: Breach { is_real(breach, roster, lawful, plan, teacher) }
+
+  if plan.hires.find_where(hire => passes_over(roster, hire, teacher)) is some(at) {
+    prove is_real(:recall_passed_over(plan.hires[at]), roster, lawful, plan, teacher)
+  } else if plan.hires.find_where(hire => favors_equal(roster, hire, teacher)) is some(at)
+      and plan.hires[at].teacher is some(equal) {
+    prove is_real(:tied_on_recall(equal, plan.hires[at].position), roster, lawful, plan, teacher)
+  }
+}

@@ -29,7 +29,19 @@ pub fn plan(
   teacher_at = indexes(roster.teachers.map(teacher => teacher.code))
   var named_positions = Set.of(positions), named_teachers = Set.of(teachers)
   var planned = List<PlannedHire>()
-  for hire in hires {
+  for at, hire in hires {
+    invariant are_workable(roster, hires[..at], positions, teachers)
+    invariant every code: Code {
+      named_positions.has(code)
+        == (positions.has(code) or any earlier in 0..at { hires[earlier].position == code })
+    }
+
+    invariant every code: Code {
+      named_teachers.has(code)
+        == (teachers.has(code)
+          or any earlier in 0..at { hires[earlier].teacher == some(some(code)) })
+    }
+
     position = find_vacancy(roster, position_at, edit named_positions, hire.position)
     teacher: Size? = match hire.insider() {
       some(code) => find_recruit(roster, teacher_at, edit named_teachers, code)
@@ -117,7 +129,11 @@ pub spec fn are_planned_as(roster: Roster, hires: [Hire], planned: [PlannedHire]
 }
 
 spec fn stands_for(one: PlannedHire, roster: Roster, hire: Hire) -> Bool {
-  roster.positions.get(one.position)?.code == some(hire.position) and match one.teacher {
+  is_same_position = every at, position in roster.positions {
+    (position.code == hire.position) == (at == one.position)
+  }
+
+  is_same_position and match one.teacher {
     some(at) => hire.teacher is some(some(code)) and roster.teachers.get(at)?.code == some(code)
     none => hire.teacher is not some(some(_))
   }

@@ -130,6 +130,14 @@ fn make_shift(roster: Roster, is_open: [Bool], edit offers: Staffing, shift: Shi
 }
 
 fn first_free_claim(roster: Roster, offers: Staffing, teacher: Size) -> Size? {
+  claim match result {
+    some(vacancy) =>
+      offers.holder_of.get(vacancy) is some(none) and roster.has_recall_claim(teacher, vacancy)
+    none => every vacancy, given in offers.holder_of {
+      given is not none or not roster.has_recall_claim(teacher, vacancy)
+    }
+  }
+
   for position, given in offers.holder_of {
     if given is none and roster.can_claim_on_recall(teacher, position) { return position }
   }

@@ -88,6 +88,14 @@ pub fn of(roster: Roster, proposed: Proposal) -> Findings {
     silence_is_earned(roster, lawful, plan, after)
   }
 
+  prove every at in 0..roster.teachers.size {
+    if is_left_waiting(roster, proposed.hires else [], at) {
+      any breach: Breach { grounds.is_real(breach, roster, lawful, plan, at) }
+    }
+  } by {
+    waiting_is_a_breach(roster, lawful, plan, proposed.hires else [], at)
+  }
+
   proof if follows(roster, plan, lawful) { following_is_blameless(roster, lawful, plan) }
   Findings { proposed, compared: comparison.compare(roster, lawful, plan), found }
 }
@@ -125,6 +133,15 @@ spec fn follows(roster: Roster, plan: Plan, lawful: Staffing) -> Bool {
     and every teacher, own in roster.staffing.position_of {
       plan.is_laid_off[teacher] == (own is not none and lawful.position_of[teacher] is none)
     }
+}
+
+proof fn waiting_is_a_breach(roster: Roster, lawful: Staffing, plan: Plan, hires: [Hire], at: Int) {
+  require grounds.all_fit(roster, lawful, plan) and hiring.are_planned_as(roster, hires, plan.hires)
+  claim if is_left_waiting(roster, hires, at) {
+    any breach: Breach { grounds.is_real(breach, roster, lawful, plan, at) }
+  }
+
+  if is_left_waiting(roster, hires, at) { grounds.one_hire_is_first(roster, lawful, plan, at) }
 }
 
 // Each way of breaking a guarantee is a breach.

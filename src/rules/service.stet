@@ -38,7 +38,33 @@ pub fn days_served(appointments: [Appointment], layoffs: [Layoff], as_of: Date) 
     layoffs.map(one => span_of(one.first_day, one.last_day, as_of)).sorted_by(span => span.start)
   either = (appointed + laid_off).sorted_by(span => span.start)
   limit = as_of.day_number() + 1
+  proof leaving_out(appointments, layoffs, either, laid_off, limit)
   days_covered(either, limit) - days_covered(laid_off, limit)
+}
+
+// The days of an appointment or a layoff, less those of a layoff, are the days of service.
+proof fn leaving_out(
+  appointments: [Appointment],
+  layoffs: [Layoff],
+  either: [Span],
+  laid_off: [Span],
+  limit: Int,
+) {
+  require every day in earliest_day..limit { covers(laid_off, day) == is_laid_off(layoffs, day) }
+  require every day in earliest_day..limit {
+    covers(either, day) == (is_employed(appointments, day) or covers(laid_off, day))
+  }
+
+  decreases limit - earliest_day
+  claim range_list(earliest_day, limit).count(day => {
+    is_employed(appointments, day) and not is_laid_off(layoffs, day)
+  })
+    == range_list(earliest_day, limit).count(day => covers(either, day))
+      - range_list(earliest_day, limit).count(day => covers(laid_off, day))
+
+  if limit > earliest_day {
+    leaving_out(appointments, layoffs, either, laid_off, limit - 1)
+  }
 }
 
 // The days in `start..end`, of which there may be none.
