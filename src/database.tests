@@ -36,6 +36,11 @@ test "a database from before leaving dates keeps its records, reviews and grieva
       expect admin().get("/districts/north/reviews/1").text_at("proposal.layoffs.0") == "ann"
       expect admin().get("/districts/north/grievances").text_at("items.0.explanation")
         == "As it was."
+
+      expect not admin().get("/districts/north/reviews/1").contains("hires")
+      expect not admin().get("/districts/north/teachers/ann").contains("layoffs")
+      expect not admin().get("/districts").contains("recall_months")
+      expect admin().get("/districts/north/recall").json_at("teachers") == "[]"
     },
   )
 }
