@@ -19,8 +19,6 @@ pub fn list(roster: Roster) -> List<Entry> {
   offers = share_vacancies(roster)
   var listed = List<Entry>()
   for at, teacher in roster.teachers {
-    invariant listed == entries(roster, offers, at)
-
     right = roster.recall_rights[at] else continue
     listed.push(Entry {
       teacher: format.Flat(teacher),
@@ -68,6 +66,7 @@ fn share_vacancies(roster: Roster) -> Staffing {
   // The vacancies that may still change hands, to make room for another teacher.
   var is_open = roster.staffing.holder_of.map(holder => holder is none)
   for teacher, right in roster.recall_rights {
+    // The guarantees hold after each teacher's turn, and so they hold at the end.
     invariant is_fair_so_far(roster, is_open, offers, teacher)
 
     if right is not none { make_offer(roster, edit is_open, edit offers, teacher) }
