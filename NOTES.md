@@ -1,9 +1,9 @@
 # Notes
 
 ## Open questions
-- If a senior with a recall right is hired for a vacancy that they declined, or lack a credential
-  for, has a junior who can claim it been passed over? The ticket doesn't list that, so the junior
-  gets no grievance. The senior still gets `missing_credential` if they lack one.
+- Under `own_school_first`, may a teacher keep a vacancy at their own school, if a colleague would then
+  have to displace someone or be laid off? The ticket doesn't mention making room, so they're still
+  moved, and to another school if there's no other way.
 
 ## Rules that must always hold
 1. My seniority is the number of whole days that I've served, and no day counts twice.
@@ -21,15 +21,24 @@
 12. A recall displaces nobody, and no junior is offered a vacancy that I can claim while I'm offered
     none.
 13. I gain no seniority while laid off, and keep what I'd earned.
+14. Under a contract with `own_school_first`, I'm not sent to displace someone at another school while
+    my own has a junior whose position I could claim.
+15. Under any other contract, schools make no difference to where I'm placed.
 
 ## Other rules
-- A teacher displaces the least senior colleague whose position they're qualified for. That's so even
-  if displacing someone else would end the chain at a vacancy and save a job, or would keep a senior
-  in work in place of a junior. Teachers' own preferences aren't recorded.
+- A teacher displaces the least senior colleague whose position they're qualified for, looking first at
+  their own school under `own_school_first`. That's so even if displacing someone else would end the
+  chain at a vacancy and save a job, or would keep a senior in work in place of a junior. Teachers' own
+  preferences aren't recorded.
 - A vacancy is suitable if the teacher holds every credential that it requires. Distance, hours and
   pay aren't considered.
-- A teacher gets the first suitable vacancy by its code, but is moved to another if that makes room
-  for a colleague. So seniority gives a right to a vacancy, and not to a particular one.
+- A teacher gets the first suitable vacancy by its code, looking first at their own school under
+  `own_school_first`. They're moved to another if that makes room for a colleague who would have none.
+  So seniority gives a right to a vacancy, and not to a particular one.
+- Under `own_school_first`, a vacancy at another school still comes before a junior at a teacher's own.
+- Under `own_school_first`, room is made without moving anyone out of their own school, if it can be.
+  After that the fewest moves decide, and then each teacher looks first at their own school. Nobody is
+  moved just so that a colleague can stay at theirs.
 - Teachers whom the tie breakers leave tied share a rank, and neither can displace the other. Where
   one has to go first, the employee number that sorts first as text is favored.
 - A tie stands, whatever tie breakers follow, if one of the teachers lacks the lottery number or hire
@@ -69,6 +78,8 @@
 - `recall_until` goes by the layoff's first day and the contract as it is now, even if a `last_day` or
   `leaves_on` will end the right sooner. One that would fall after 9999-12-31 is shown as that day.
 - A declined vacancy stays in the teacher's standing, and they can still be hired for it.
+- If a senior with a recall right is hired for a vacancy that they declined, or lack a credential for,
+  a junior who can claim it gets no grievance. The senior gets `missing_credential` if they lack one.
 - A hire needs an explicit `"teacher": null` for an outsider. Without `teacher` it gets 400.
 - A position that only the proposal itself would empty isn't a vacancy for its hires.
 - A hire's position that's also cut or reassigned to is `position_listed_twice`, and its teacher who
