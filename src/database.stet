@@ -136,5 +136,9 @@ pub Migrations is db.Schema {
         """,
     ),
     db.step("add_recall_months", "alter table district add column recall_months bigint"),
+    db.step(
+      "add_own_school_first",
+      "alter table district add column own_school_first boolean not null default false",
+    ),
   ]
 }

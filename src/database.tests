@@ -40,6 +40,7 @@ test "a database from before leaving dates keeps its records, reviews and grieva
       expect not admin().get("/districts/north/reviews/1").contains("hires")
       expect not admin().get("/districts/north/teachers/ann").contains("layoffs")
       expect not admin().get("/districts").contains("recall_months")
+      expect not admin().get("/districts").contains("own_school_first")
       expect admin().get("/districts/north/recall").json_at("teachers") == "[]"
     },
   )

@@ -26,11 +26,11 @@ fn save_district(clerk: Clerk, edit tx: Tx, district: Code, form: DistrictForm) 
   terms = form.contract
   tx.execute("""
     insert into {access.districts(clerk)}
-      (code, name, allows_displacement, tie_breakers, recall_months)
+      (code, name, allows_displacement, tie_breakers, recall_months, own_school_first)
     values ({district}, {form.name}, {terms.allows_displacement}, {terms.tie_breakers}::text[],
-      {terms.recall_months})
+      {terms.recall_months}, {terms.own_school_first})
     on conflict (code) do update set name = excluded.name,
       allows_displacement = excluded.allows_displacement, tie_breakers = excluded.tie_breakers,
-      recall_months = excluded.recall_months
+      recall_months = excluded.recall_months, own_school_first = excluded.own_school_first
     """)
 }

@@ -43,6 +43,24 @@ test "a contract's recall months are from 1 to 120, and are shown while they're 
   })
 }
 
+test "own_school_first is true or false, and is shown only while it's true" {
+  off = `{"allows_displacement":false,"tie_breakers":[]}`
+  on = `{"allows_displacement":false,"tie_breakers":[],"own_school_first":true}`
+  with_server(() => {
+    for (sent, status, shown) in [
+      (on, 204, on),
+      (`{"allows_displacement":false,"tie_breakers":[],"own_school_first":"yes"}`, 400, on),
+      (`{"allows_displacement":false,"tie_breakers":[],"own_school_first":false}`, 204, off),
+      (on, 204, on),
+      (off, 204, off),
+    ] {
+      body = `{"name":"North","contract":` + sent + "}"
+      expect admin().put("/districts/north", body).status() == status
+      expect admin().get("/districts").json_at("items.0.contract") == shown
+    }
+  })
+}
+
 test "staff see every district, and a representative sees theirs as it was last entered" {
   with_server(() => {
     for code in ["north", "south"] { add_district(code) }
