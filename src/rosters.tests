@@ -72,6 +72,7 @@ fn drawn_records(district: Str, edit rng: random.Rng) -> Records {
       allows_displacement: rng.below(4) > 0,
       tie_breakers: copy tie_breakers[..rng.below(4)],
       recall_months: if rng.below(4) > 0 { 24 } else { none },
+      own_school_first: rng.below(2) == 0,
     },
     teachers: [],
     positions: [],
@@ -81,7 +82,7 @@ fn drawn_records(district: Str, edit rng: random.Rng) -> Records {
     records.teachers.push(drawn_teacher(code, edit rng))
     records.positions.push(Position {
       code,
-      school: "{district} High",
+      school: "{district} {["High", "high"][rng.below(2)]}",
       title: "Teacher",
       requires: subjects.filter(_ => rng.below(3) == 0),
       holder: if rng.below(4) > 0 { holders[at] } else { none },
@@ -112,6 +113,7 @@ fn enter(district: Str, records: Records) {
       one.code,
       one.requires.map(code => code[..]),
       one.holder.map(code => code[..]),
+      one.school,
     ).status() == 204
   }
 }

@@ -40,12 +40,14 @@ pub fn add_district(
   allows_displacement: Bool = true,
   has_lottery: Bool = true,
   recall_months: Int? = none,
+  own_school_first: Bool = false,
 ) {
   tie_breakers: List<Str> = if has_lottery { ["lower_lottery_number"] } else { [] }
   contract = json.object()
     .put("allows_displacement", allows_displacement)
     .put("tie_breakers", tie_breakers)
     .put("recall_months", recall_months)
+    .put("own_school_first", own_school_first)
   body = json.object().put("name", code).object("contract", contract).finish()
   expect admin().put("/districts/{code}", body).status() == 204
 }
@@ -67,9 +69,15 @@ pub fn add_teacher(district: Str, code: Str, since: Str, holds: [Str]) {
 data Since is json.Json { first_day: Text }
 data Held is json.Json { code: Text }
 
-pub fn put_position(district: Str, code: Str, requires: [Str], holder: Str?) -> Reply {
+pub fn put_position(
+  district: Str,
+  code: Str,
+  requires: [Str],
+  holder: Str?,
+  school: Str? = none,
+) -> Reply {
   body = json.object()
-    .put("school", "{district} High")
+    .put("school", school else "{district} High")
     .put("title", "Teacher")
     .put("requires", requires)
     .put("holder", holder)
@@ -94,9 +102,18 @@ pub const wrongful_layoff: Str = `{"effective_on":"2027-06-30","cuts":["math-1"]
 
 // ## The district "east", where everyone teaches math
 
-pub fn add_east(has_lottery: Bool = false, recall_months: Int? = none) {
+pub fn add_east(
+  has_lottery: Bool = false,
+  recall_months: Int? = none,
+  own_school_first: Bool = false,
+) {
   add_credentials()
-  add_district("east", has_lottery: has_lottery, recall_months: recall_months)
+  add_district(
+    "east",
+    has_lottery: has_lottery,
+    recall_months: recall_months,
+    own_school_first: own_school_first,
+  )
 }
 
 pub fn add_to_east(

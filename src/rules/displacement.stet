@@ -3,6 +3,7 @@ import ./guarantees {
   fits, layoffs_are_a_last_resort, newcomers_are_qualified, only_cuts_are_emptied,
   only_seniors_displace, vacancies_come_first, vacancies_go_in_list_order,
   no_junior_gets_their_vacancy, only_the_displaced_move, the_least_senior_is_displaced,
+  own_school_comes_first,
 }
 import ./roster { Roster }
 import ./staffing { Staffing }
@@ -19,6 +20,7 @@ pub fn follow_cuts(roster: Roster, is_cut: [Bool]) -> Staffing {
   claim vacancies_go_in_list_order(roster, is_cut, result, roster.teachers.size)
   claim only_the_displaced_move(roster, is_cut, result)
   claim the_least_senior_is_displaced(roster, is_cut, result)
+  claim own_school_comes_first(roster, is_cut, result)
   claim layoffs_are_a_last_resort(roster, is_cut, result, roster.teachers.size)
 
   // Whatever the ranks and tie breakers say, nobody loses their job to someone who has served less.
@@ -69,6 +71,7 @@ spec fn is_fair_so_far(roster: Roster, is_cut: [Bool], now: Staffing, count: Int
   vacancies_go_in_list_order(roster, is_cut, now, count)
     and only_the_displaced_move(roster, is_cut, now)
     and the_least_senior_is_displaced(roster, is_cut, now)
+    and own_school_comes_first(roster, is_cut, now)
 }
 
 // Each open position was a vacancy, and suits none of the first `count` teachers who needed a
@@ -138,7 +141,9 @@ fn place(
     if is_open[position] and roster.is_qualified(teacher, position) { is_open[position] = false }
   }
 
-  if least_senior_claim(roster, now, teacher) is some(position) { now.assign(teacher, position) }
+  claimed = least_senior_claim(roster, now, teacher, :preferred)
+    else least_senior_claim(roster, now, teacher, :anywhere)
+  if claimed is some(position) { now.assign(teacher, position) }
 }
 
 // The search for shifts isn't proved, so each one is checked here.
@@ -150,21 +155,26 @@ fn make_shift(roster: Roster, is_open: [Bool], edit now: Staffing, shift: Shift)
   now.assign(shift.teacher, shift.to)
 }
 
-// The position of the least senior colleague whom the teacher may displace, and could replace.
-fn least_senior_claim(roster: Roster, now: Staffing, teacher: Size) -> Size? {
+type Scope = preferred | anywhere
+
+// The position of the least senior colleague in that scope whom the teacher may displace, and could
+// replace.
+fn least_senior_claim(roster: Roster, now: Staffing, teacher: Size, scope: Scope) -> Size? {
   proved require now.position_of.size == roster.teachers.size and teacher < roster.teachers.size
   claim if result is some(position) {
     now.holder_of.get(position) is some(some(junior))
-      and could_claim(roster, now, teacher, junior)
+      and could_claim(roster, now, teacher, junior, scope)
       and every lower in junior + 1..roster.teachers.size {
-        not could_claim(roster, now, teacher, lower)
+        not could_claim(roster, now, teacher, lower, scope)
       }
   } else {
-    every junior in 0..roster.teachers.size { not could_claim(roster, now, teacher, junior) }
+    every junior in 0..roster.teachers.size { not could_claim(roster, now, teacher, junior, scope) }
   }
 
+  if scope is :preferred and not roster.own_school_first { return none }
   for colleague in reverse teacher + 1..roster.teachers.size {
     position = now.position_of[colleague] else continue
+    if scope is :preferred and not roster.is_preferred(teacher, position) { continue }
     if roster.may_displace(teacher, colleague) and roster.is_qualified(teacher, position) {
       return position
     }
@@ -173,10 +183,18 @@ fn least_senior_claim(roster: Roster, now: Staffing, teacher: Size) -> Size? {
   none
 }
 
-spec fn could_claim(roster: Roster, now: Staffing, teacher: Size, junior: Int) -> Bool {
+spec fn could_claim(
+  roster: Roster,
+  now: Staffing,
+  teacher: Size,
+  junior: Int,
+  scope: Scope,
+) -> Bool {
   roster.allows_displacement
     and teacher < junior < roster.teachers.size
     and roster.teachers[teacher].rank < roster.teachers[junior].rank
     and now.position_of.get(junior) is some(some(position))
     and roster.has_every_credential(teacher, position)
+    and (scope is :anywhere
+      or (roster.own_school_first and roster.is_at_own_school(teacher, position)))
 }

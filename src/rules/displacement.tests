@@ -2,8 +2,8 @@ import random
 import ./sample { Drawn }
 
 // Where each teacher who doesn't stay in place ends up, most senior first.
-fn moves(lines: [Str], allows_displacement: Bool = true) -> Text {
-  given = sample.district(lines, allows_displacement)
+fn moves(lines: [Str], allows_displacement: Bool = true, own_school_first: Bool = false) -> Text {
+  given = sample.district(lines, allows_displacement, own_school_first)
   after = follow_cuts(given.roster, given.is_cut)
   var moved = List<Text>()
   for teacher, held in after.position_of {
@@ -118,4 +118,25 @@ test "a teacher gets a vacancy whenever any sharing of them with their seniors w
     expect got_vacancy == can_all_fit(given.roster, seated, free)
     if not got_vacancy { _ = seated.pop() }
   }
+}
+
+// ## A teacher's own school
+
+test "a vacancy at another school comes before a junior at a teacher's own" {
+  expect moves(["cut p0: ann 90", "p1: bo 10", "p2 @Oak"], own_school_first: true) == "ann p2"
+}
+
+test "a teacher goes elsewhere if their own school has only seniors, equals or other subjects" {
+  expect moves(
+    [
+      "cut p0: ann 50", "p1: bo 90", "p2: cy 50", "p3 art: di 10", "p4 @Oak: ed 30",
+      "p5 @Pine: flo 20",
+    ],
+    own_school_first: true,
+  ) == "ann p5, flo out"
+}
+
+test "own_school_first gives no right to displace where the contract has none" {
+  expect moves(["cut p0: ann 90", "p1: bo 10"], allows_displacement: false, own_school_first: true)
+    == "ann out"
 }

@@ -115,6 +115,7 @@ pub spec fn only_the_displaced_move(roster: Roster, is_cut: [Bool], now: Staffin
 }
 
 // Nobody is displaced while someone lower on the list stays in a position that would have done.
+// If the contract keeps the newcomer at their own school, only a position there would have.
 pub spec fn the_least_senior_is_displaced(roster: Roster, is_cut: [Bool], now: Staffing) -> Bool {
   fits(roster, is_cut, now) and every position, holder in now.holder_of {
     if holder is some(teacher)
@@ -124,8 +125,31 @@ pub spec fn the_least_senior_is_displaced(roster: Roster, is_cut: [Bool], now: S
         if junior is some(lower)
             and lower > was
             and not is_cut[other]
-            and roster.has_every_credential(teacher, other) {
+            and roster.has_every_credential(teacher, other)
+            and (roster.is_at_own_school(teacher, other)
+              or not (roster.own_school_first and roster.is_at_own_school(teacher, position))) {
           now.holder_of[other] is some(senior) and senior < teacher
+        }
+      }
+    }
+  }
+}
+
+// If the contract says so, a teacher displaces someone at another school only when each position
+// that suits them at their own ends up with a senior or an equal.
+pub spec fn own_school_comes_first(roster: Roster, is_cut: [Bool], now: Staffing) -> Bool {
+  fits(roster, is_cut, now) and every position, holder in now.holder_of {
+    if roster.own_school_first
+        and holder is some(teacher)
+        and roster.staffing.holder_of[position] is some(was)
+        and was != teacher
+        and not roster.is_at_own_school(teacher, position) {
+      every other in 0..is_cut.size {
+        if not is_cut[other]
+            and roster.is_at_own_school(teacher, other)
+            and roster.has_every_credential(teacher, other) {
+          now.holder_of[other] is some(kept)
+            and roster.teachers[kept].rank <= roster.teachers[teacher].rank
         }
       }
     }

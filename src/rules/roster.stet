@@ -22,6 +22,7 @@ pub type Roster {
   pub readonly positions: List<Position>,
   pub readonly staffing: Staffing,
   pub readonly allows_displacement: Bool,
+  pub readonly own_school_first: Bool,
   pub readonly missing_records: Map<Int, MissingRecord>,  // By rank.
   pub readonly recall_rights: List<RecallRight?>,         // Each teacher's.
   pub readonly has_left: List<Bool>,                      // Likewise.
@@ -73,6 +74,7 @@ pub fn Roster.new(
   claim result.teachers == seniority.rank(teachers, terms.tie_breakers, as_of)
   claim are_as_of(teachers, old positions, as_of, result.positions)
   claim result.allows_displacement == terms.allows_displacement
+  claim result.own_school_first == terms.own_school_first
 
   // A teacher who has left or is laid off has no position, and so the contract's outcome never
   // gives them one (guarantees.stet).
@@ -102,6 +104,7 @@ pub fn Roster.new(
     positions,
     staffing,
     allows_displacement: terms.allows_displacement,
+    own_school_first: terms.own_school_first,
     missing_records,
     recall_rights: record_of.map(at => teachers[at].recall_right(terms.recall_months, as_of)),
     has_left: record_of.map(at => teachers[at].has_left(as_of)),
@@ -196,6 +199,21 @@ pub fn Roster.outranks(self, teacher: Size, other: Size) -> Bool {
 
 pub fn Roster.may_displace(self, teacher: Size, other: Size) -> Bool {
   @allows_displacement and @outranks(teacher, other)
+}
+
+// Whether a review looks here first, once the teacher has lost their position.
+pub fn Roster.is_preferred(self, teacher: Size, position: Size) -> Bool {
+  claim result == (@own_school_first and @is_at_own_school(teacher, position))
+
+  @own_school_first
+    and @staffing.position_of[teacher] is some(own)
+    and @positions[own].school == @positions[position].school
+}
+
+pub spec fn Roster.is_at_own_school(self, teacher: Int, position: Int) -> Bool {
+  @staffing.position_of.get(teacher) is some(some(own))
+    and 0 <= position < @positions.size
+    and @positions[own].school == @positions[position].school
 }
 
 // The first position that's vacant in `now`, isn't cut, and suits the teacher.

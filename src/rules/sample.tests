@@ -3,7 +3,7 @@ import random
 import time { Date }
 import ./contract { Contract }
 import ./layoff { Layoff }
-import ./names { Code }
+import ./names { Code, Name }
 import ./proposal { Proposal, Reassignment }
 import ./roster { Position, Roster }
 import ./service { Appointment }
@@ -14,27 +14,33 @@ pub data Sample { roster: Roster, is_cut: List<Bool> }
 // Each line is a position, with what it requires. After a colon comes its holder, with their days
 // of service and their credentials. So "cut p1 math: ann 90 math art" is a position that's cut, and
 // "p2 art" is a vacancy. ": zed 40 art" is a teacher who has no position. ": zed 40 art laid-off
-// p2" has a recall right, and has declined p2.
-pub fn district(lines: [Str], allows_displacement: Bool = true) -> Sample {
+// p2" has a recall right, and has declined p2. A position is at Elm, unless it names a school, as
+// "p3 art @Oak" does.
+pub fn district(
+  lines: [Str],
+  allows_displacement: Bool = true,
+  own_school_first: Bool = false,
+) -> Sample {
   var teachers = List<Teacher>(), positions = List<Position>(), is_cut = List<Bool>()
   for line in lines {
     (about_position, about_holder) = line.trim_prefix("cut ").cut(':')
     holder = about_holder.map(text => parse_teacher(text))
     if holder is some(one) { teachers.push(one) }
-    words = codes(about_position)
+    (about_work, school) = about_position.cut('@')
+    words = codes(about_work)
     if words.is_empty() { continue }
 
     is_cut.push(line.starts_with("cut "))
     positions.push(Position {
       code: words[0],
-      school: "Elm",
+      school: Name.of(school else "Elm") else panic("not a name"),
       title: "Teacher",
       requires: copy words[1..],
       holder: holder?.code,
     })
   }
 
-  terms = Contract { allows_displacement, tie_breakers: [], recall_months: 24 }
+  terms = Contract { allows_displacement, tie_breakers: [], recall_months: 24, own_school_first }
   Sample { roster: Roster(terms, teachers, positions, Date.from_day_number(0)), is_cut }
 }
 
@@ -81,8 +87,8 @@ pub fn generated(drawn: [Drawn], allows_displacement: Bool) -> Sample {
 pub fn busy(edit rng: random.Rng) -> Sample {
   var lines = List<Text>()
   for at in 0..3 + rng.below(7) {
-    position =
-      "{["cut ", "", ""][rng.below(3)]}p{at} {subject_names([0, 1, 2, 4, 3][rng.below(5)])}"
+    requires = subject_names([0, 1, 2, 4, 3][rng.below(5)])
+    position = "{["cut ", "", ""][rng.below(3)]}p{at} {requires} @{["Elm", "Oak"][rng.below(2)]}"
     teacher = ": t{at} {1 + rng.below(6)} {subject_names(rng.below(8))}"
     lines.push(match rng.below(10) {
       0 => teacher
@@ -91,7 +97,11 @@ pub fn busy(edit rng: random.Rng) -> Sample {
     })
   }
 
-  district(lines.map(line => line[..]), allows_displacement: rng.below(4) > 0)
+  district(
+    lines.map(line => line[..]),
+    allows_displacement: rng.below(4) > 0,
+    own_school_first: rng.below(2) == 0,
+  )
 }
 
 // A district where several teachers are laid off, and some have declined a vacancy. Its positions

@@ -1,0 +1,123 @@
+// What a review does under a contract that keeps teachers at their own school.
+import json
+import keys
+import server/scenarios { Reply }
+import ./rules/comparison { Comparison, Outcome }
+import ./scene {
+  add_east, add_to_east, admin, grounds_in_east, propose_in_east, put_position, with_server,
+}
+
+with scenarios
+with Keys, KeyChecks = scene.secrets()
+
+fn add_position(code: Str, school: Str, holder: Str?, requires: Str = "math") {
+  expect put_position("east", code, [requires], holder, school).status() == 204
+}
+
+fn with_a_at_elm(steps: fn()) {
+  with_server(() => {
+    add_east(own_school_first: true)
+    add_to_east("A", none, since: 2010)
+    add_position("P1", "Elm", "A")
+    steps()
+  })
+}
+
+fn add_juniors_at_elm_and_oak() {
+  for (code, since, position, school) in [
+    ("B", 2015, "P2", "Elm"),
+    ("C", 2020, "P3", "Elm"),
+    ("D", 2022, "P4", "Oak"),
+  ] {
+    add_to_east(code, none, since)
+    add_position(position, school, code)
+  }
+}
+
+fn cut_p1(layoffs: [Str] = []) -> Reply { propose_in_east(["P1"], layoffs) }
+
+fn saved(review: Reply) -> Reply { admin().get("/districts/east/reviews/{review.int_at("id")}") }
+
+fn outcomes(review: Reply) -> List<Outcome> {
+  json.decode<Comparison>(saved(review).json_at("comparison")).outcomes
+}
+
+// A teacher who stays isn't listed, unless the district disagrees.
+fn by_contract(review: Reply) -> List<Text> {
+  outcomes(review).map(one => match one.by_contract {
+    :takes_vacancy(vacancy) => "{one.teacher.code} takes {vacancy.position}"
+    :displaces(displaced) => "{one.teacher.code} displaces {displaced.colleague}"
+    else => "{one.teacher.code} {one.by_contract}"
+  })
+}
+
+test "a teacher displaces the least senior junior at their own school, if the contract says so" {
+  with_a_at_elm(() => {
+    add_juniors_at_elm_and_oak()
+    expect by_contract(cut_p1()) == ["A displaces C", "C displaces D", "D laid_off"]
+    add_east(own_school_first: false)
+    expect by_contract(cut_p1()) == ["A displaces D", "D laid_off"]
+  })
+}
+
+test "of tied juniors at a teacher's own school, the first by employee number stays" {
+  with_a_at_elm(() => {
+    add_juniors_at_elm_and_oak()
+    add_to_east("E", none, since: 2020)
+    add_position("P0", "Elm", "E")
+    expect by_contract(cut_p1()) == ["A displaces E", "E displaces D", "D laid_off"]
+  })
+}
+
+test "sending a teacher to another school is a disagreement, and no grievance" {
+  with_a_at_elm(() => {
+    add_juniors_at_elm_and_oak()
+    review = admin().post(
+      "/districts/east/reviews",
+      `{"effective_on":"2027-09-01","cuts":["P1"],"layoffs":["D"],`
+        + `"reassignments":[{"teacher":"A","position":"P4"}]}`,
+    )
+    expect outcomes(review).map(one => "{one.teacher.code} {one.agrees}")
+      == ["A false", "C false", "D true"]
+    expect grounds_in_east(review).is_empty()
+  })
+}
+
+test "a displaced teacher looks first at their own school too" {
+  with_a_at_elm(() => {
+    add_to_east("B", none, since: 2015, holds: ["math", "art"])
+    add_to_east("C", none, since: 2020, holds: ["art"])
+    add_to_east("D", none, since: 2022, holds: ["art"])
+    add_position("P2", "Oak", "B")
+    add_position("P3", "Oak", "C", requires: "art")
+    add_position("P4", "Pine", "D", requires: "art")
+    expect by_contract(cut_p1())
+      == ["A displaces B", "B displaces C", "C displaces D", "D laid_off"]
+    add_east(own_school_first: false)
+    expect by_contract(cut_p1()) == ["A displaces B", "B displaces D", "D laid_off"]
+  })
+}
+
+test "staying at a school can change whom the contract lays off, and so who has a grievance" {
+  with_a_at_elm(() => {
+    add_to_east("A", none, since: 2010, holds: ["math", "art"])
+    add_to_east("C", none, since: 2020)
+    add_to_east("D", none, since: 2022, holds: ["art"])
+    add_position("P3", "Elm", "C")
+    add_position("P4", "Oak", "D", requires: "art")
+    expect by_contract(cut_p1()) == ["A displaces C", "C laid_off"]
+    expect grounds_in_east(cut_p1(layoffs: ["C"])).is_empty()
+    expect grounds_in_east(cut_p1(layoffs: ["D"])) == ["D contract_keeps_teacher - P4"]
+  })
+}
+
+test "a saved review reads the same after own_school_first is turned on" {
+  with_a_at_elm(() => {
+    add_juniors_at_elm_and_oak()
+    add_east(own_school_first: false)
+    review = cut_p1()
+    before = saved(review).body
+    add_east(own_school_first: true)
+    expect saved(review).body == before
+  })
+}
