@@ -51,6 +51,30 @@ fn by_contract(review: Reply) -> List<Text> {
   })
 }
 
+test "a teacher takes the first vacancy at their own school, if the contract says so" {
+  with_a_at_elm(() => {
+    for (code, school) in [("V3", "Elm"), ("V2", "Elm"), ("V1", "Oak")] {
+      add_position(code, school, none)
+    }
+
+    expect by_contract(cut_p1()) == ["A takes V2"]
+    left_out = `{"name":"East","contract":{"allows_displacement":true,"tie_breakers":[]}}`
+    expect admin().put("/districts/east", left_out).status() == 204
+    expect by_contract(cut_p1()) == ["A takes V1"]
+    add_east(own_school_first: false)
+    expect by_contract(cut_p1()) == ["A takes V1"]
+  })
+}
+
+test "a school's name has to match exactly" {
+  with_a_at_elm(() => {
+    add_position("V1", "Oak", none)
+    add_position("V2", "elm", none)
+    add_position("V3", "Elm ", none)
+    expect by_contract(cut_p1()) == ["A takes V1"]
+  })
+}
+
 test "a teacher displaces the least senior junior at their own school, if the contract says so" {
   with_a_at_elm(() => {
     add_juniors_at_elm_and_oak()
@@ -119,5 +143,17 @@ test "a saved review reads the same after own_school_first is turned on" {
     before = saved(review).body
     add_east(own_school_first: true)
     expect saved(review).body == before
+  })
+}
+
+test "the recall list ignores schools" {
+  with_a_at_elm(() => {
+    add_to_east("A", none, since: 2010, layoffs: scene.on_layoff)
+    add_position("P0", "Oak", none)
+    for own_school_first in [true, false] {
+      add_east(recall_months: 24, own_school_first: own_school_first)
+      expect admin().get("/districts/east/recall?as_of=2027-09-01").text_at("teachers.0.offer")
+        == "P0"
+    }
   })
 }

@@ -124,7 +124,7 @@ fn place(
     make_shift(roster, is_open, edit now, shift)
   }
 
-  if roster.suitable_vacancy(now, is_cut, teacher) is some(vacancy) {
+  if choose_vacancy(roster, is_cut, now, teacher) is some(vacancy) {
     now.assign(teacher, vacancy)
     return
   }
@@ -153,6 +153,36 @@ fn make_shift(roster: Roster, is_open: [Bool], edit now: Staffing, shift: Shift)
   require roster.is_qualified(shift.teacher, shift.to)
 
   now.assign(shift.teacher, shift.to)
+}
+
+// The first suitable vacancy that the contract prefers, or else the first of all.
+fn choose_vacancy(roster: Roster, is_cut: [Bool], now: Staffing, teacher: Size) -> Size? {
+  proved require fits(roster, is_cut, now)
+  claim if result is some(chosen) { roster.is_suitable_vacancy(now, is_cut, teacher, chosen) }
+  claim every other in 0..is_cut.size {
+    if roster.is_suitable_vacancy(now, is_cut, teacher, other) {
+      result is some(chosen) and is_as_good(roster, teacher, chosen, other)
+    }
+  }
+
+  first = try roster.suitable_vacancy(now, is_cut, teacher)
+  if not roster.own_school_first { return first }
+  for position in first..is_cut.size {
+    if now.holder_of[position] is none
+        and not is_cut[position]
+        and roster.is_preferred(teacher, position)
+        and roster.is_qualified(teacher, position) {
+      return position
+    }
+  }
+
+  first
+}
+
+spec fn is_as_good(roster: Roster, teacher: Size, vacancy: Int, other: Int) -> Bool {
+  is_own = roster.is_at_own_school(teacher, vacancy)
+  if roster.own_school_first and is_own != roster.is_at_own_school(teacher, other) { return is_own }
+  vacancy <= other
 }
 
 type Scope = preferred | anywhere

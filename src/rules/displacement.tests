@@ -140,3 +140,16 @@ test "own_school_first gives no right to displace where the contract has none" {
   expect moves(["cut p0: ann 90", "p1: bo 10"], allows_displacement: false, own_school_first: true)
     == "ann out"
 }
+
+test "a displaced teacher takes a vacancy at their own school, unless it's cut or doesn't suit" {
+  lines: List<Str> = [
+    "cut p0: ann 90", "p1 @Oak: bo 50 art", "p2 art", "cut p3 @Oak", "p4 esl @Oak",
+  ]
+  expect moves(lines, own_school_first: true) == "ann p1, bo p2"
+  expect moves(lines + ["p5 art @Oak"], own_school_first: true) == "ann p1, bo p5"
+}
+
+test "a vacancy isn't held back from a senior for a junior at its school" {
+  expect moves(["cut p0 @Oak: ann 90", "cut p1: bo 50", "p2", "p3 @Pine"], own_school_first: true)
+    == "ann p2, bo p3"
+}

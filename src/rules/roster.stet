@@ -220,6 +220,7 @@ pub spec fn Roster.is_at_own_school(self, teacher: Int, position: Int) -> Bool {
 pub fn Roster.suitable_vacancy(self, now: Staffing, is_cut: [Bool], teacher: Size) -> Size? {
   claim match result {
     some(position) => @is_suitable_vacancy(now, is_cut, teacher, position)
+      and every earlier in 0..position { not @is_suitable_vacancy(now, is_cut, teacher, earlier) }
     none => every position in 0..is_cut.size {
       not @is_suitable_vacancy(now, is_cut, teacher, position)
     }
