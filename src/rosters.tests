@@ -197,3 +197,13 @@ test "no standing depends on who is due to leave, be laid off or come back after
     expect standing.of(planned, member) == standing.of(unplanned, member)
   }
 }
+
+test "own_school_first changes no seniority list, recall list or standing" (seed: u64) {
+  var rng = random.new(seed)
+  (records, today) = (drawn_records("north", edit rng), drawn_day(edit rng))
+  Records { terms, teachers, positions } = records
+  on = Roster(Contract { ..terms, own_school_first: true }, teachers, positions, today)
+  off = Roster(Contract { ..terms, own_school_first: false }, teachers, positions, today)
+  expect on.teachers == off.teachers and recall.list(on) == recall.list(off)
+  for member in 0..codes.size { expect standing.of(on, member) == standing.of(off, member) }
+}

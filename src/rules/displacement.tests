@@ -1,5 +1,5 @@
 import random
-import ./sample { Drawn }
+import ./sample { Drawn, Sample }
 
 // Where each teacher who doesn't stay in place ends up, most senior first.
 fn moves(lines: [Str], allows_displacement: Bool = true, own_school_first: Bool = false) -> Text {
@@ -152,4 +152,103 @@ test "a displaced teacher takes a vacancy at their own school, unless it's cut o
 test "a vacancy isn't held back from a senior for a junior at its school" {
   expect moves(["cut p0 @Oak: ann 90", "cut p1: bo 50", "p2", "p3 @Pine"], own_school_first: true)
     == "ann p2, bo p3"
+}
+
+test "a teacher who makes room moves within their own school if they can, and else leaves it" {
+  lines: List<Str> = ["cut p0: ann 90 math art", "cut p1: bo 50 math", "p2 math", "p3 art @Oak"]
+  expect moves(lines, own_school_first: true) == "ann p3, bo p2"
+  expect moves(lines + ["p4 art", "p5 art"], own_school_first: true) == "ann p4, bo p2"
+  expect moves(lines + ["p4 art", "p5 art"]) == "ann p3, bo p2"
+}
+
+test "if room can be made at either of two schools, it's made at the teacher's own" {
+  lines = [
+    "cut p0 @Pine: ann 90 math art",
+    "cut p1 @Pine: bo 80 math art",
+    "cut p2: cy 70 math",
+    "p3 math @Oak",
+    "p4 math",
+    "p5 art @Oak",
+  ]
+  expect moves(lines, own_school_first: true) == "ann p3, bo p5, cy p4"
+  expect moves(lines) == "ann p5, bo p4, cy p3"
+}
+
+test "nobody leaves their own school to make room, if a colleague can move instead" {
+  lines = [
+    "cut p0: ann 90 math art",
+    "cut p1 @Pine: bo 80 math art",
+    "cut p2: cy 70 math",
+    "p3 math",
+    "p4 math @Oak",
+    "p5 art @Oak",
+  ]
+  expect moves(lines, own_school_first: true) == "ann p3, bo p5, cy p4"
+}
+
+// Five vacancies, and then five positions that are cut, whose teachers are in order of seniority.
+fn crowded(edit rng: random.Rng) -> List<Text> {
+  var lines = List<Text>()
+  for at in 0..10 {
+    school = ["Elm", "Oak", "Pine"][rng.below(3)]
+    lines.push(
+      if at < 5 {
+        "p{at} {sample.subject_names([1, 2, 4][rng.below(3)])} @{school}"
+      } else {
+        "cut p{at} @{school}: t{at} {20 - at} {sample.subject_names(1 + rng.below(7))}"
+      }
+    )
+  }
+
+  lines
+}
+
+// The last teacher's turn is seen by following the cuts with and without theirs.
+test "a turn fits a teacher in if it can, and sends nobody from their school if it needn't" (
+  seed: u64,
+) {
+  var rng = random.new(seed)
+  for _ in 0..20 {
+    lines = crowded(edit rng)
+    Sample { roster, is_cut } = sample.district(
+      lines.map(line => line[..]),
+      allows_displacement: false,
+      own_school_first: true,
+    )
+    (before, after) = (follow_cuts(roster, is_cut[..9] + [false]), follow_cuts(roster, is_cut))
+    var anywhere = List<List<Size>>(), staying = List<List<Size>>(), is_anyone_sent_away = false
+    for teacher in 0..5 {
+      if before.position_of[teacher] is none { continue }
+      free: List<Size> = [0, 1, 2, 3, 4]
+      suitable = free.filter(at => roster.missing_credentials(teacher, at).is_empty())
+      own = suitable.filter(
+        at => roster.positions[at].school == roster.positions[5 + teacher].school
+      )
+      was_at_own = own.any(at => before.holder_of[at] == teacher)
+      anywhere.push(suitable)
+      staying.push(if was_at_own { own } else { suitable })
+      if own.any(at => after.holder_of[at] == teacher) { continue }
+      expect own.all(at => after.holder_of[at] is not none)
+      if was_at_own { is_anyone_sent_away = true }
+    }
+
+    is_placed = after.position_of[4] is not none
+    expect is_placed == can_each_choose(anywhere, [])
+    expect is_anyone_sent_away == (is_placed and not can_each_choose(staying, []))
+  }
+}
+
+// Tries every way of giving each teacher a position from their own list.
+fn can_each_choose(choices: [List<Size>], taken: [Size]) -> Bool {
+  first = choices.first() else return true
+  first.any(
+    position => not taken.has(position) and can_each_choose(choices[1..], taken + [position])
+  )
+}
+
+test "under any other contract, schools make no difference" (seed: u64) {
+  var rng = random.new(seed)
+  lines = crowded(edit rng) + ["q0 art @Elm: u0 3", "q1 art @Oak: u1 2", "q2 art @Pine: u2 1"]
+  at_elm = lines.map(line => line.replace("Oak", "Elm").replace("Pine", "Elm"))
+  expect moves(lines.map(line => line[..])) == moves(at_elm.map(line => line[..]))
 }

@@ -137,7 +137,7 @@ pub fn Sample.recall_claims(self, teacher: Code) -> List<Code> {
     .filter(code => not right.declined.has(code))
 }
 
-fn subject_names(subjects: Subjects) -> Str {
+pub fn subject_names(subjects: Subjects) -> Str {
   ["", "art", "esl", "art esl", "math", "art math", "esl math", "art esl math"][subjects]
 }
 

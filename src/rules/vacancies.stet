@@ -9,12 +9,34 @@ pub data Shift { teacher: Size, to: Size }
 
 // The fewest moves among the open positions that free one which suits `teacher`, in the order to
 // make them. It's empty if one is free already, or none can be freed. A vacancy that a teacher on
-// recall has declined doesn't suit them.
+// recall has declined doesn't suit them. If the contract keeps teachers at their own school, more
+// moves are better than sending someone away from theirs.
 pub fn shifts_to_make_room(
   roster: Roster,
   is_open: [Bool],
   now: Staffing,
   teacher: Size,
+) -> List<Shift> {
+  fewest = search(roster, is_open, now, teacher, may_send_away: true)
+  sends_away = fewest.any(shift => {
+    holds_preferred(roster, now, shift.teacher) and not roster.is_preferred(shift.teacher, shift.to)
+  })
+
+  if not sends_away { return fewest }
+  gentler = search(roster, is_open, now, teacher, may_send_away: false)
+  if gentler.is_empty() { fewest } else { gentler }
+}
+
+fn holds_preferred(roster: Roster, now: Staffing, teacher: Size) -> Bool {
+  now.position_of[teacher] is some(position) and roster.is_preferred(teacher, position)
+}
+
+fn search(
+  roster: Roster,
+  is_open: [Bool],
+  now: Staffing,
+  teacher: Size,
+  may_send_away: Bool,
 ) -> List<Shift> {
   var unreached = List<Size>()
   for position in 0..is_open.size {
@@ -25,18 +47,25 @@ pub fn shifts_to_make_room(
   movers.push_back(teacher)
   while movers.pop_front() is some(mover) {
     // A second teacher with the same credentials can't reach anything new, unless the first had
-    // declined it.
+    // declined it or had to stay at their school.
     credentials = roster.teachers[mover].credentials
     if tried.has(credentials) { continue }
     has_declined_any = roster.recall_rights[mover] is some(right) and not right.declined.is_empty()
-    if not has_declined_any { tried.add(credentials) }
+    has_to_stay = not may_send_away and holds_preferred(roster, now, mover)
+    if not (has_declined_any or has_to_stay) { tried.add(credentials) }
 
-    for position in unreached {
-      if not roster.is_qualified(mover, position) { continue }
-      if has_declined_any and roster.has_declined(mover, position) { continue }
-      wanted_by[position] = mover
-      holder = now.holder_of[position] else return trace_back(now, wanted_by, position)
-      movers.push_back(holder)
+    for is_preferred in [true, false] {
+      if is_preferred and not roster.own_school_first { continue }
+      for position in unreached {
+        if roster.is_preferred(mover, position) != is_preferred { continue }
+        if not roster.is_qualified(mover, position) { continue }
+        if has_declined_any and roster.has_declined(mover, position) { continue }
+        wanted_by[position] = mover
+        holder = now.holder_of[position] else return trace_back(now, wanted_by, position)
+        movers.push_back(holder)
+      }
+
+      if has_to_stay { break }
     }
 
     unreached.retain(position => not wanted_by.has(position))
