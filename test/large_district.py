@@ -9,6 +9,7 @@ import time
 from datetime import date, timedelta
 
 TEACHERS = int(os.environ.get("TEACHERS", 2000))
+SCHOOLS = int(os.environ.get("SCHOOLS", 12))
 TOKEN = "the admin's token for this script"
 AS_OF = date(2027, 6, 30)
 SUBJECTS = [f"subject-{n}" for n in range(30)]
@@ -60,12 +61,16 @@ def enter_teacher(code):
     return len(days), held
 
 
+def enter_contract(**terms):
+    tie_breakers = ["earlier_hire", "more_credentials", "lower_lottery_number"]
+    contract = {"allows_displacement": True, "tie_breakers": tie_breakers, "recall_months": 24}
+    call("PUT", DISTRICT, {"name": "City", "contract": {**contract, **terms}})
+
+
 def enter_district():
     for subject in SUBJECTS:
         call("PUT", f"/credentials/{subject}", {"name": subject})
-    tie_breakers = ["earlier_hire", "more_credentials", "lower_lottery_number"]
-    contract = {"allows_displacement": True, "tie_breakers": tie_breakers, "recall_months": 24}
-    call("PUT", DISTRICT, {"name": "City", "contract": contract})
+    enter_contract()
 
     days, holds, positions = {}, {}, {}
     for n in range(TEACHERS):
@@ -74,8 +79,9 @@ def enter_district():
         positions[f"p{n}"] = {"requires": held[:rng.randint(1, 2)], "holder": f"t{n}"}
     for n in range(TEACHERS // 10):
         positions[f"v{n}"] = {"requires": rng.sample(SUBJECTS, rng.randint(1, 2)), "holder": None}
-    for code, position in positions.items():
-        call("PUT", f"{DISTRICT}/positions/{code}", {"school": "Elm", "title": "Teacher", **position})
+    for n, (code, position) in enumerate(positions.items()):
+        position["school"] = f"School {n % SCHOOLS}"
+        call("PUT", f"{DISTRICT}/positions/{code}", {"title": "Teacher", **position})
     return days, holds, positions
 
 
@@ -94,6 +100,53 @@ def latest_aggrieved():
         teachers += [one["teacher"] for one in page["items"]]
         after = page.get("next")
     return teachers
+
+
+def check_own_schools(moves, fates, rank, holds, positions):
+    """Nobody displaces at another school while a junior stays at theirs in a position that suits."""
+    school = {one["holder"]: one["school"] for one in positions.values()}
+    staying = {}
+    for one in positions.values():
+        if one["holder"] and one["holder"] not in fates:
+            staying.setdefault(one["school"], []).append(one)
+    for teacher, code in moves.items():
+        if positions[code]["holder"] and positions[code]["school"] != school[teacher]:
+            assert not any(
+                rank[teacher] < rank[one["holder"]] and holds[teacher].issuperset(one["requires"])
+                for one in staying.get(school[teacher], [])
+            )
+
+
+def check_cuts(rank, holds, positions, own_school_first):
+    """The district cuts a quarter of its positions, and lays off whoever holds them."""
+    cuts = [f"p{n}" for n in range(TEACHERS // 4)]
+    layoffs = [positions[code]["holder"] for code in cuts]
+    grievances, outcomes = review(cuts=cuts, layoffs=layoffs)
+    fates = {one["teacher"]["code"]: one["by_contract"] for one in outcomes}
+    moves = {teacher: fate["position"] for teacher, fate in fates.items() if "position" in fate}
+    taken = set(moves.values())
+    unused = [one for code, one in positions.items() if not one["holder"] and code not in taken]
+    assert grievances >= len(moves.keys() & layoffs) > 0
+    assert len(taken) == len(moves) and taken.isdisjoint(cuts)
+    for teacher, code in moves.items():
+        assert holds[teacher].issuperset(positions[code]["requires"])
+        if displaced := positions[code]["holder"]:
+            assert rank[teacher] < rank[displaced] and displaced in fates
+            assert not any(holds[teacher].issuperset(one["requires"]) for one in unused)
+
+    if own_school_first:
+        check_own_schools(moves, fates, rank, holds, positions)
+
+    # It then follows the contract, which leaves only the ties to settle.
+    layoffs = fates.keys() - moves.keys()
+    kept_ranks = {rank[teacher] for teacher in rank.keys() - layoffs}
+    grievances, outcomes = review(
+        cuts=cuts,
+        layoffs=sorted(layoffs),
+        reassignments=[{"teacher": teacher, "position": code} for teacher, code in moves.items()],
+    )
+    assert grievances == sum(rank[teacher] in kept_ranks for teacher in layoffs)
+    assert all(one["agrees"] for one in outcomes)
 
 
 def check_recall(laid_off, holds, positions):
@@ -146,32 +199,9 @@ def check():
         code for code, one in positions.items() if len(set(one["requires"]) - holds["t0"]) == 1
     }
 
-    # The district cuts a quarter of its positions, and lays off whoever holds them.
-    cuts = [f"p{n}" for n in range(TEACHERS // 4)]
-    layoffs = [positions[code]["holder"] for code in cuts]
-    grievances, outcomes = review(cuts=cuts, layoffs=layoffs)
-    fates = {one["teacher"]["code"]: one["by_contract"] for one in outcomes}
-    moves = {teacher: fate["position"] for teacher, fate in fates.items() if "position" in fate}
-    taken = set(moves.values())
-    unused = [one for code, one in positions.items() if not one["holder"] and code not in taken]
-    assert grievances >= len(moves.keys() & layoffs) > 0
-    assert len(taken) == len(moves) and taken.isdisjoint(cuts)
-    for teacher, code in moves.items():
-        assert holds[teacher].issuperset(positions[code]["requires"])
-        if displaced := positions[code]["holder"]:
-            assert rank[teacher] < rank[displaced] and displaced in fates
-            assert not any(holds[teacher].issuperset(one["requires"]) for one in unused)
-
-    # It then follows the contract, which leaves only the ties to settle.
-    layoffs = fates.keys() - moves.keys()
-    kept_ranks = {rank[teacher] for teacher in days.keys() - layoffs}
-    grievances, outcomes = review(
-        cuts=cuts,
-        layoffs=sorted(layoffs),
-        reassignments=[{"teacher": teacher, "position": code} for teacher, code in moves.items()],
-    )
-    assert grievances == sum(rank[teacher] in kept_ranks for teacher in layoffs)
-    assert all(one["agrees"] for one in outcomes)
+    for own_school_first in [False, True]:
+        enter_contract(own_school_first=own_school_first)
+        check_cuts(rank, holds, positions, own_school_first)
 
     # The largest proposals lay everyone off, with every position cut and with none.
     assert review(cuts=list(positions), layoffs=list(days), reassignments=[])[0] == 0
