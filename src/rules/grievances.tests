@@ -27,6 +27,20 @@ test "the contract lays off two, and the district spares only the junior" {
   expect grounds(given, "ann bo", none).is_empty()
 }
 
+test "a junior who is spared has a credential that their position didn't require" {
+  given = sample.district(["cut p1 math: ann 90 math", "cut p2 math: bo 50 math art"])
+  expect grounds(given, "ann", none) == ["ann junior_kept bo -"]
+  expect grounds(given, "ann bo", none).is_empty()
+
+  in_art = sample.district(["cut p1 math: ann 90 math", "cut p2 art: bo 50 math art"])
+  expect grounds(in_art, "ann", none).is_empty()
+}
+
+test "a senior who has all of a spared junior's credentials needn't suit their position" {
+  given = sample.district(["cut p1 math: ann 90 math", "cut p2 art: bo 50 math"])
+  expect grounds(given, "ann", none) == ["ann junior_kept bo -"]
+}
+
 test "a vacancy is left unused" {
   given = sample.district(["cut p0: ann 90 math", "p1: bo 50", "p2 math"])
   expect grounds(given, "bo", "ann p1")
