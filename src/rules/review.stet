@@ -54,6 +54,26 @@ pub fn of(roster: Roster, proposed: Proposal) -> Findings {
     }
   }
 
+  // Nor does anyone who is laid off ahead of a junior whose work they could have done, when the
+  // contract has no place for that junior and the district doesn't say where they'll go.
+  claim if succeeds
+      and proposed.plan(roster) returns plan
+      and displacement.follow_cuts(roster, plan.is_cut) returns lawful {
+    every at, teacher in roster.teachers {
+      every other, junior in roster.teachers {
+        if proposed.layoffs.has(teacher.code)
+            and teacher.rank < junior.rank
+            and not proposed.layoffs.has(junior.code)
+            and roster.staffing.position_of[other] is some(held)
+            and roster.has_every_credential(at, held)
+            and lawful.position_of[other] is none
+            and not (plan.staffing is some(after) and after.position_of[other] is not none) {
+          any one in result.found { one.teacher == teacher.code and one.ground is :junior_kept }
+        }
+      }
+    }
+  }
+
   // Nor does anyone who isn't hired while a vacancy that they can claim on recall is filled, unless
   // it goes to a senior who has a recall right too.
   claim if succeeds and proposed.hires is some(hires) {
@@ -94,6 +114,22 @@ pub fn of(roster: Roster, proposed: Proposal) -> Findings {
     }
   } by {
     waiting_is_a_breach(roster, lawful, plan, proposed.hires else [], at)
+  }
+
+  // A junior whom the contract lays off is taken to stay in their position, or has no known one.
+  prove every at in 0..roster.teachers.size {
+    every junior, held in roster.staffing.position_of {
+      if plan.is_laid_off[at]
+          and roster.teachers[at].rank < roster.teachers[junior].rank
+          and not plan.is_laid_off[junior]
+          and held is some(position)
+          and roster.has_every_credential(at, position)
+          and lawful.position_of[junior] is none
+          and not (plan.staffing is some(after) and after.position_of[junior] is not none) {
+        grounds.is_real(:junior_kept(junior, held), roster, lawful, plan, at)
+          or grounds.is_real(:junior_kept(junior, none), roster, lawful, plan, at)
+      }
+    }
   }
 
   proof if follows(roster, plan, lawful) { following_is_blameless(roster, lawful, plan) }
