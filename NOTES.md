@@ -72,7 +72,8 @@
 - A teacher who displaces someone "could have had a vacancy" if one that suits them is left unused, is
   given to their junior, or would be theirs under the contract.
 - If it isn't known where a kept junior will work, a senior who is laid off gets `junior_kept` only if
-  the contract would lay that junior off, and the senior has every credential that they have.
+  the contract would lay that junior off. The senior has to be qualified for the position that the
+  junior held, or have every credential that the junior has.
 - Layoffs may be entered in any order, and are shown earliest first. One may begin the day after
   another ends, and then has its own `recall_until` and its own `declined`.
 - `recall_until` goes by the layoff's first day and the contract as it is now, even if a `last_day` or

@@ -239,7 +239,12 @@ fn planned_position(roster: Roster, lawful: Staffing, plan: Plan, teacher: Size)
   if plan.is_cut[position] or is_moved { none } else { position }
 }
 
-// Whether the teacher is qualified for any position that the other is.
+// Whether the teacher is qualified for the position that the other held, or for any that the other
+// is.
 fn could_stand_in(roster: Roster, teacher: Size, other: Size) -> Bool {
+  if roster.staffing.position_of[other] is some(held) and roster.is_qualified(teacher, held) {
+    return true
+  }
+
   roster.teachers[other].credentials.all(code => roster.teachers[teacher].credentials.has(code))
 }

@@ -91,9 +91,9 @@ fn Model.could_replace(self, teacher: Ranked, junior: Ranked) -> Bool {
     return suits(position, teacher) and (@allows_displacement or position.holder != junior.code)
   }
 
-  @is_on_the_job(junior.code)
-    and not @contract_keeps(junior.code)
-    and Set.of(teacher.credentials).has_all(Set.of(junior.credentials))
+  held = @positions.first_where(position => position.holder == junior.code) else return false
+  not @contract_keeps(junior.code)
+    and (suits(held, teacher) or Set.of(teacher.credentials).has_all(Set.of(junior.credentials)))
 }
 
 fn Model.has_ground(self, teacher: Ranked, ground: Ground) -> Bool {

@@ -24,7 +24,7 @@ test "a senior is laid off in place of the junior whom they could displace" {
 test "the contract lays off two, and the district spares only the junior" {
   given = sample.district(["cut p0: ann 90 math art", "cut p1: bo 50 math", "cut p2: cy 30 esl"])
   expect grounds(given, "ann cy", none) == ["ann junior_kept bo -"]
-  expect grounds(given, "ann bo", none).is_empty()
+  expect grounds(given, "ann bo", none) == ["ann junior_kept cy -", "bo junior_kept cy -"]
 }
 
 test "a junior who is spared has a credential that their position didn't require" {

@@ -127,7 +127,8 @@ pub spec fn could_have_had(
 }
 
 // The junior is kept in a position that the teacher could claim. If their position isn't known, the
-// contract would lay them off, and the teacher has every credential that they have.
+// contract would lay them off, and the teacher is qualified for the position that they held, or has
+// every credential that they have.
 pub spec fn could_replace(
   roster: Roster,
   lawful: Staffing,
@@ -145,11 +146,12 @@ pub spec fn could_replace(
   match position {
     some(known) => roster.has_every_credential(teacher, known)
       and (roster.allows_displacement or own != position)
-    none => own is not none
+    none => own is some(held)
       and lawful.position_of[junior] is none
-      and every code in roster.teachers[junior].credentials {
-        roster.teachers[teacher].credentials.has(code)
-      }
+      and (roster.has_every_credential(teacher, held)
+        or every code in roster.teachers[junior].credentials {
+          roster.teachers[teacher].credentials.has(code)
+        })
   }
 }
 
