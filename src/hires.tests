@@ -4,7 +4,7 @@ import keys
 import server/scenarios { Reply }
 import ./scene {
   add_east, add_to_east, add_vacancies_to_east, admin, grievances_in_east, grounds_in_east,
-  on_layoff, with_server,
+  on_layoff, put_position, with_server,
 }
 
 with scenarios
@@ -103,6 +103,39 @@ test "a teacher is passed over for a senior whose recall right has ended" {
 
     add_east(recall_months: none)
     expect grounds_in_east(hire([("A", "V1")])).is_empty()
+  })
+}
+
+test "a teacher is passed over if a hired colleague could take an outsider's vacancy instead" {
+  with_vacancies(() => {
+    add_to_east("A", none, since: 2010, layoffs: on_layoff, holds: ["math", "art"])
+    add_to_east("B", none, since: 2015, layoffs: on_layoff)
+    review = hire([("A", "V1"), (none, "V2")])
+    expect grounds_in_east(review) == ["B recall_passed_over A V1"]
+    expect grievances_in_east(review)[0].explanation.contains("V2")
+    expect grounds_in_east(hire([("A", "V1")])).is_empty()
+    expect grounds_in_east(hire([("A", "V2"), ("B", "V1")])).is_empty()
+
+    declined_v2 = `{"first_day":"2027-07-01","declined":["V2"]}`
+    add_to_east("A", none, since: 2010, layoffs: declined_v2, holds: ["math", "art"])
+    expect grounds_in_east(hire([("A", "V1"), (none, "V2")])).is_empty()
+  })
+}
+
+test "a teacher is passed over if several moves would end at a junior's vacancy, but not a senior's" {
+  with_vacancies(() => {
+    expect admin().put("/credentials/music", `{"name":"Music"}`).status() == 204
+    expect put_position("east", "V3", ["music"], none).status() == 204
+    add_to_east("A", none, since: 2010, layoffs: on_layoff, holds: ["math", "art"])
+    add_to_east("B", none, since: 2015, layoffs: on_layoff, holds: ["art", "music"])
+    add_to_east("C", none, since: 2020, layoffs: on_layoff)
+    add_to_east("D", none, since: 2022, layoffs: on_layoff, holds: ["music"])
+    review = hire([("A", "V1"), ("B", "V2"), ("D", "V3")])
+    expect grounds_in_east(review) == ["C recall_passed_over A V1"]
+    expect grievances_in_east(review)[0].explanation.contains("V3")
+
+    add_to_east("D", none, since: 2018, layoffs: on_layoff, holds: ["music"])
+    expect grounds_in_east(hire([("A", "V1"), ("B", "V2"), ("D", "V3")])).is_empty()
   })
 }
 
