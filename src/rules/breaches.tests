@@ -179,6 +179,29 @@ fn drawn_hires(given: Sample, proposed: Proposal, edit rng: random.Rng) -> List<
   hires
 }
 
+// The rank by which a hire has a claim. Anyone with a recall right is ahead of those who have none.
+fn rank_on_recall(given: Sample, hire: Hire) -> Int {
+  on_recall = recall.list(given.roster).map(entry => entry.teacher.value)
+  on_recall.first_where(one => one.code == hire.insider())?.rank else Int.max_value()
+}
+
+// The positions of the hires whom the teacher is ahead of, and could replace by taking `vacancy`.
+// It follows no moves, and tries every way of fitting the other hires into the rest.
+fn could_give_way(given: Sample, hires: [Hire], teacher: Ranked, vacancy: Code) -> List<Code> {
+  filled = hires.map(hire => hire.position)
+  hires
+    .filter(dropped => rank_on_recall(given, dropped) > teacher.rank)
+    .map(dropped => dropped.position)
+    .filter(freed => {
+      choices = hires.filter(hire => hire.position != freed).map(hire => {
+        claims = hire.insider().map(code => given.recall_claims(code)) else []
+        filled.filter(code => code == hire.position or claims.has(code))
+      })
+
+      sample.can_all_fit(choices, [vacancy])
+    })
+}
+
 // The ground, colleague and position of the one grievance that the hires give the teacher.
 fn owed_for_hires(given: Sample, hires: [Hire], teacher: Ranked) -> (Ground, Code?, Code?)? {
   if hires.first_where(hire => hire.insider() == teacher.code) is some(own) {
@@ -187,16 +210,16 @@ fn owed_for_hires(given: Sample, hires: [Hire], teacher: Ranked) -> (Ground, Cod
     return if is_qualified { none } else { (:missing_credential, none, own.position) }
   }
 
-  on_recall = recall.list(given.roster).map(entry => entry.teacher.value)
-  var tie: (Ground, Code?, Code?)? = none
-  for vacancy in given.recall_claims(teacher.code).sorted() {
-    hired = (hires.first_where(hire => hire.position == vacancy) else continue).insider()
-    rank = on_recall.first_where(one => one.code == hired)?.rank else Int.max_value()
-    if rank > teacher.rank { return (:recall_passed_over, hired, vacancy) }
-    if rank == teacher.rank and tie is none { tie = (:tie_unresolved, hired, vacancy) }
-  }
+  claims = given.recall_claims(teacher.code)
+  wanted = hires.filter(hire => claims.has(hire.position)).sorted_by(hire => hire.position[..])
+  passed_over = wanted.first_where(hire => rank_on_recall(given, hire) > teacher.rank)
+    else wanted.first_where(hire => {
+      not could_give_way(given, hires, teacher, hire.position).is_empty()
+    })
 
-  tie
+  if passed_over is some(hire) { return (:recall_passed_over, hire.insider(), hire.position) }
+  tied = try wanted.first_where(hire => rank_on_recall(given, hire) == teacher.rank)
+  (:tie_unresolved, tied.insider(), tied.position)
 }
 
 test "drawn hires add the grievances that they call for, and change nothing else" (seed: u64) {
@@ -219,5 +242,27 @@ test "drawn hires add the grievances that they call for, and change nothing else
 
     added = after.found.filter(one => not before.found.has(one))
     expect added.map(one => (one.teacher, (one.ground, one.colleague, one.position))) == expected
+  }
+}
+
+test "a teacher is passed over just if the hires could be shared so that they replace a junior" (
+  seed: u64,
+) {
+  var rng = random.new(seed), needed_moves = 0
+  while needed_moves < 3 {
+    given = sample.after_mass_layoff(edit rng)
+    hires = drawn_hires(given, given.propose("", none), edit rng)
+    found = review.of(given.roster, Proposal { ..given.propose("", none), hires }).found
+    for teacher in given.roster.teachers {
+      own = found.filter(one => one.teacher == teacher.code)
+      owed = owed_for_hires(given, hires, teacher)
+      expect own.size <= 1
+      expect own.first().map(one => (one.ground, one.colleague, one.position)) == owed
+
+      (:recall_passed_over, _, some(vacancy)) = owed else continue
+      ends = could_give_way(given, hires, teacher, vacancy)
+      expect ends.any(code => own[0].explanation.contains("position {code} "))
+      if not ends.has(vacancy) { needed_moves += 1 }
+    }
   }
 }

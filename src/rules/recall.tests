@@ -25,12 +25,6 @@ test "nobody is moved to a vacancy that they declined" {
   expect offered([": ann 90 laid-off p1", ": bo 50 laid-off p1", "p0", "p1"]) == "ann p0, bo -"
 }
 
-// Tries every way of giving each teacher a vacancy from their own list.
-fn can_all_fit(choices: [List<Code>], taken: [Code]) -> Bool {
-  first = choices.first() else return true
-  first.any(code => not taken.has(code) and can_all_fit(choices[1..], taken + [code]))
-}
-
 test "a teacher gets an offer whenever any sharing with their seniors would allow it" (seed: u64) {
   var rng = random.new(seed)
   for _ in 0..10 {
@@ -38,7 +32,7 @@ test "a teacher gets an offer whenever any sharing with their seniors would allo
     var seated = List<List<Code>>(), taken = Set<Code>()
     for entry in list(given.roster) {
       choices = given.recall_claims(entry.teacher.value.code)
-      expect (entry.offer is not none) == can_all_fit(seated + [choices], [])
+      expect (entry.offer is not none) == sample.can_all_fit(seated + [choices], [])
       offer = entry.offer else continue
       expect choices.has(offer) and not taken.has(offer)
       taken.add(offer)

@@ -126,6 +126,30 @@ pub fn after_layoffs(edit rng: random.Rng) -> Sample {
   district(lines.map(line => line[..]))
 }
 
+// Six vacancies, and seven teachers who are nearly all laid off. Each suits few enough vacancies
+// that making room for one may take several moves.
+pub fn after_mass_layoff(edit rng: random.Rng) -> Sample {
+  var lines = List<Text>()
+  for at in 7..13 { lines.push("p{at} {subject_names([1, 2, 4][rng.below(3)])}") }
+  for at in 0..7 {
+    var teacher = ": t{at} {1 + rng.below(6)} {subject_names(1 + rng.below(6))}"
+    if rng.below(12) > 0 {
+      teacher.add(" laid-off")
+      for _ in 0..rng.below(3) { teacher.add(" p{7 + rng.below(6)}") }
+    }
+
+    lines.push(teacher)
+  }
+
+  district(lines.map(line => line[..]))
+}
+
+// Tries every way of giving each teacher a vacancy from their own list.
+pub fn can_all_fit(choices: [List<Code>], taken: [Code]) -> Bool {
+  first = choices.first() else return true
+  first.any(code => not taken.has(code) and can_all_fit(choices[1..], taken + [code]))
+}
+
 // The vacancies that a teacher can claim by their recall right, if they have one.
 pub fn Sample.recall_claims(self, teacher: Code) -> List<Code> {
   at = @roster.teachers.find_where(one => one.code == teacher) else panic("not a teacher")
