@@ -24,6 +24,8 @@
 14. Under a contract with `own_school_first`, I'm not sent to displace someone at another school while
     my own has a junior whose position I could claim.
 15. Under any other contract, schools make no difference to where I'm placed.
+16. If I'm left on layoff while hired colleagues could make room for me in place of an outsider or my
+    junior, my representative is told.
 
 ## Other rules
 - A teacher displaces the least senior colleague whose position they're qualified for, looking first at
@@ -80,7 +82,10 @@
   `leaves_on` will end the right sooner. One that would fall after 9999-12-31 is shown as that day.
 - A declined vacancy stays in the teacher's standing, and they can still be hired for it.
 - If a senior with a recall right is hired for a vacancy that they declined, or lack a credential for,
-  a junior who can claim it gets no grievance. The senior gets `missing_credential` if they lack one.
+  that alone gives a junior who can claim it no grievance. The senior gets `missing_credential` if they
+  lack one.
+- Each teacher for whom room could be made gets `recall_passed_over`, even if there's room for only one
+  of them.
 - A hire needs an explicit `"teacher": null` for an outsider. Without `teacher` it gets 400.
 - A position that only the proposal itself would empty isn't a vacancy for its hires.
 - A hire's position that's also cut or reassigned to is `position_listed_twice`, and its teacher who

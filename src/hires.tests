@@ -112,7 +112,10 @@ test "a teacher is passed over if a hired colleague could take an outsider's vac
     add_to_east("B", none, since: 2015, layoffs: on_layoff)
     review = hire([("A", "V1"), (none, "V2")])
     expect grounds_in_east(review) == ["B recall_passed_over A V1"]
-    expect grievances_in_east(review)[0].explanation.contains("V2")
+    expect grievances_in_east(review)[0].explanation
+      == "Teacher B (rank 2, 4,321 days) has a recall right, but position V1 (Teacher at east High) "
+        + "goes to Teacher A (rank 1, 6,147 days). Hired colleagues could free it by changing "
+        + "vacancies, until one takes position V2 (Teacher at east High), which goes to an outsider."
     expect grounds_in_east(hire([("A", "V1")])).is_empty()
     expect grounds_in_east(hire([("A", "V2"), ("B", "V1")])).is_empty()
 

@@ -3,6 +3,7 @@
 import ./grounds
 import ./hiring { PlannedHire }
 import ./proposal { Plan }
+import ./room { Way }
 import ./roster { Roster }
 import ./seniority
 import ./staffing { Staffing }
@@ -17,6 +18,7 @@ pub type Breach =
   | left_without_position
   | tie_unresolved(colleague: Size, position: Size)
   | recall_passed_over(PlannedHire)
+  | room_not_made(first: PlannedHire, end: PlannedHire)
   | tied_on_recall(colleague: Size, position: Size)
   | hired_without_credential(position: Size)
 
@@ -45,10 +47,12 @@ pub fn against(
   lawful: Staffing,
   plan: Plan,
   first_kept: Map<Int, Size>,
+  ways: [Way],
   teacher: Size,
 ) -> List<Breach> {
   proved require grounds.all_fit(roster, lawful, plan) and teacher < roster.teachers.size
   proved require are_first_kept(roster, plan, first_kept)
+  proved require room.are_ways(roster, plan.hires, ways)
 
   // Each breach that's found is real, and one is found on each ground that has a real one.
   claim every one in result { grounds.is_real(one, roster, lawful, plan, teacher) }
@@ -66,7 +70,7 @@ pub fn against(
     found.push(breach)
   }
 
-  if in_hiring(roster, plan.hires, teacher) is some(breach) { found.push(breach) }
+  if in_hiring(roster, plan.hires, ways, teacher) is some(breach) { found.push(breach) }
   found
 }
 
@@ -121,8 +125,9 @@ fn in_tie(roster: Roster, first_kept: Map<Int, Size>, teacher: Size) -> Breach? 
   :tie_unresolved(colleague, position)
 }
 
-fn in_hiring(roster: Roster, hires: [PlannedHire], teacher: Size) -> Breach? {
+fn in_hiring(roster: Roster, hires: [PlannedHire], ways: [Way], teacher: Size) -> Breach? {
   proved require hiring.fit(roster, hires) and teacher < roster.teachers.size
+  proved require room.are_ways(roster, hires, ways)
   claim if result is some(found) { grounds.is_done_by_hires(found, roster, hires, teacher) }
   claim every breach: Breach {
     if grounds.is_done_by_hires(breach, roster, hires, teacher) {
@@ -140,10 +145,14 @@ fn in_hiring(roster: Roster, hires: [PlannedHire], teacher: Size) -> Breach? {
   }
 
   passed_over = hires.first_where(hire => {
-    comes_before(roster, teacher, hire) and roster.can_claim_on_recall(teacher, hire.position)
+    room.comes_before(roster, teacher, hire) and roster.can_claim_on_recall(teacher, hire.position)
   })
 
   if passed_over is some(hire) { return :recall_passed_over(hire) }
+  if room.find_for(roster, hires, ways, teacher) is some((first, end)) {
+    return :room_not_made(first, end)
+  }
+
   for hire in hires {
     if hire.teacher is some(colleague)
         and roster.teachers[colleague].rank == roster.teachers[teacher].rank
@@ -153,12 +162,6 @@ fn in_hiring(roster: Roster, hires: [PlannedHire], teacher: Size) -> Breach? {
   }
 
   none
-}
-
-// Whether a teacher with a recall right has first call, ahead of whoever is hired.
-fn comes_before(roster: Roster, teacher: Size, hire: PlannedHire) -> Bool {
-  hired = hire.teacher else return true
-  roster.recall_rights[hired] is none or roster.outranks(teacher, hired)
 }
 
 fn unused_vacancy(roster: Roster, plan: Plan, teacher: Size) -> Size? {

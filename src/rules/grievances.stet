@@ -5,6 +5,7 @@ import ./breaches { Breach }
 import ./grounds
 import ./names { Code }
 import ./proposal { Plan }
+import ./room
 import ./roster { Roster }
 import ./staffing { Staffing }
 
@@ -39,13 +40,14 @@ pub fn find(roster: Roster, lawful: Staffing, plan: Plan) -> List<Grievance> {
   claim every one in result { is_well_founded(one, roster, lawful, plan) }
 
   first_kept = breaches.find_first_kept(roster, plan)
+  ways = room.find_ways(roster, plan.hires)
   var found = List<Grievance>()
   for teacher in 0..roster.teachers.size {
     invariant reports_wrongful_layoffs(roster, lawful, plan, found, teacher)
     invariant reports_every_ground(roster, lawful, plan, found, teacher)
     invariant every one in found { is_well_founded(one, roster, lawful, plan) }
 
-    wrongs = breaches.against(roster, lawful, plan, first_kept, teacher)
+    wrongs = breaches.against(roster, lawful, plan, first_kept, ways, teacher)
     found.append(wrongs.map(breach => describe(roster, teacher, breach)))
   }
 
@@ -131,7 +133,7 @@ spec fn states(one: Grievance, roster: Roster, at: Int, breach: Breach) -> Bool 
     :junior_kept(other, post) => (other, post)
     :left_without_position => (none, none)
     :tie_unresolved(other, post) | :tied_on_recall(other, post) => (other, post)
-    :recall_passed_over(hire) => (hire.teacher, hire.position)
+    :recall_passed_over(hire) | :room_not_made(hire, _) => (hire.teacher, hire.position)
     :hired_without_credential(post) => (none, post)
   }
 
@@ -210,6 +212,16 @@ fn describe(roster: Roster, at: Size, breach: Breach) -> Grievance {
       colleague: hire.teacher.map(hired => roster.teachers[hired].code),
       explanation: "{who} has a recall right, but {post(roster, hire.position)} "
         + "goes to {recruit(roster, hire.teacher)}.",
+    }
+    :room_not_made(hire, end) => Grievance {
+      ground: :recall_passed_over,
+      teacher,
+      position: roster.positions[hire.position].code,
+      colleague: hire.teacher.map(hired => roster.teachers[hired].code),
+      explanation: "{who} has a recall right, but {post(roster, hire.position)} "
+        + "goes to {recruit(roster, hire.teacher)}. Hired colleagues could free it by changing "
+        + "vacancies, until one takes {post(roster, end.position)}, "
+        + "which goes to {recruit(roster, end.teacher)}.",
     }
     :tied_on_recall(colleague, position) => Grievance {
       ground: :tie_unresolved,

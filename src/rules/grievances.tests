@@ -1,4 +1,7 @@
 import ./displacement
+import ./hiring { Hire }
+import ./proposal { Proposal }
+import ./review
 import ./sample { Drawn, Sample }
 
 fn raised(given: Sample, layoffs: Str, moves: Str?) -> List<Grievance> {
@@ -121,6 +124,28 @@ test "a tie names the first colleague who is kept, and the position that they ha
   expect raised(given, "ann 1", moves)[0].explanation
     == "ANN (rank 1, 50 days) is laid off, while 10 (rank 1, 50 days) is kept. "
       + "The tie has to be settled."
+}
+
+test "the moves that would make room end at the first hire who is behind the teacher" {
+  given = sample.district([
+    ": ann 90 math art laid-off",
+    ": bo 50 math laid-off",
+    ": cy 30 art esl laid-off",
+    "p0 math",
+    "p1 art",
+    "p2 esl",
+  ])
+  hires = [
+    Hire { position: "p0", teacher: some(some("ann")) },
+    Hire { position: "p1", teacher: some(some("cy")) },
+    Hire { position: "p2", teacher: some(none) },
+  ]
+
+  found = review.of(given.roster, Proposal { ..given.propose("", none), hires }).found
+  expect found.map(one => "{one.teacher} {one.ground.name}") == ["bo recall_passed_over"]
+  expect found[0].explanation.ends_with(
+    "takes position p1 (Teacher at Elm), which goes to CY (rank 3, 30 days)."
+  )
 }
 
 test "a district that follows the contract gets no grievances but for its ties" (

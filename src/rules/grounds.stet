@@ -54,8 +54,10 @@ pub spec fn is_real(
     :tie_unresolved(colleague, position) => is_laid_off
       and is_first_kept(roster, plan, roster.teachers[teacher].rank, colleague)
       and roster.staffing.position_of[colleague] == some(position)
-    :recall_passed_over(_) | :tied_on_recall(_, _) | :hired_without_credential(_) =>
-      is_done_by_hires(breach, roster, plan.hires, teacher)
+    :recall_passed_over(_)
+      | :room_not_made(_, _)
+      | :tied_on_recall(_, _)
+      | :hired_without_credential(_) => is_done_by_hires(breach, roster, plan.hires, teacher)
   }
 }
 
@@ -69,7 +71,7 @@ pub spec fn of(breach: Breach) -> Ground {
     :missing_credential(_) | :hired_without_credential(_) => :missing_credential
     :left_without_position => :left_without_position
     :tie_unresolved(_, _) | :tied_on_recall(_, _) => :tie_unresolved
-    :recall_passed_over(_) => :recall_passed_over
+    :recall_passed_over(_) | :room_not_made(_, _) => :recall_passed_over
   }
 }
 
@@ -186,12 +188,16 @@ pub spec fn is_done_by_hires(
       and every hire in hires {
         if passes_over(roster, hire, teacher) { is_no_later(roster, first, hire) }
       }
+    :room_not_made(first, end) => not is_hired
+      and (every hire in hires { not passes_over(roster, hire, teacher) })
+      and is_first_to_make_room(roster, hires, first, end, teacher)
     :tied_on_recall(colleague, position) => {
       first = PlannedHire { position, teacher: colleague }
       not is_hired
         and hires.has(first)
         and favors_equal(roster, first, teacher)
         and (every hire in hires { not passes_over(roster, hire, teacher) })
+        and not has_room(roster, hires, teacher)
         and every hire in hires {
           if favors_equal(roster, hire, teacher) { is_no_later(roster, first, hire) }
         }
@@ -204,14 +210,80 @@ pub spec fn is_done_by_hires(
   }
 }
 
-// A vacancy that the teacher can claim goes to an outsider, someone with no recall right or a
-// junior.
 pub spec fn passes_over(roster: Roster, hire: PlannedHire, teacher: Int) -> Bool {
-  roster.has_recall_claim(teacher, hire.position) and match hire.teacher {
-    some(hired) =>
-      roster.recall_rights.get(hired) is some(none) or is_senior(roster, teacher, hired)
-    none => true
+  roster.has_recall_claim(teacher, hire.position) and is_behind(roster, hire, teacher)
+}
+
+// The vacancy goes to an outsider, someone with no recall right or the teacher's junior.
+pub spec fn is_behind(roster: Roster, hire: PlannedHire, teacher: Int) -> Bool {
+  hired = hire.teacher else return true
+  roster.recall_rights.get(hired) is some(none) or is_senior(roster, teacher, hired)
+}
+
+// Whoever is hired for the one vacancy can claim the other on recall.
+pub spec fn could_move(roster: Roster, from: PlannedHire, to: PlannedHire) -> Bool {
+  from.teacher is some(hired) and roster.has_recall_claim(hired, to.position)
+}
+
+pub spec data Moves { count: Int }
+
+// Starting with `from`, each hire moves to the vacancy of another, until one takes that of someone
+// who is behind the teacher. That's `end`.
+pub spec fn moves_end_at(
+  roster: Roster,
+  hires: [PlannedHire],
+  from: PlannedHire,
+  end: PlannedHire,
+  teacher: Int,
+  count: Int,
+) -> Bool {
+  decreases count
+
+  if is_behind(roster, from, teacher) { return from == end }
+  count > 0 and any next in hires {
+    could_move(roster, from, next) and moves_end_at(roster, hires, next, end, teacher, count - 1)
   }
+}
+
+pub spec fn could_end_at(
+  roster: Roster,
+  hires: [PlannedHire],
+  from: PlannedHire,
+  end: PlannedHire,
+  teacher: Int,
+) -> Bool {
+  any moves: Moves { moves_end_at(roster, hires, from, end, teacher, moves.count) }
+}
+
+// The teacher can claim the hire's vacancy, and some number of moves would free it for them.
+pub spec fn could_make_room(
+  roster: Roster,
+  hires: [PlannedHire],
+  hire: PlannedHire,
+  teacher: Int,
+) -> Bool {
+  roster.has_recall_claim(teacher, hire.position)
+    and any end in hires { could_end_at(roster, hires, hire, end, teacher) }
+}
+
+pub spec fn has_room(roster: Roster, hires: [PlannedHire], teacher: Int) -> Bool {
+  any hire in hires { could_make_room(roster, hires, hire, teacher) }
+}
+
+pub spec fn is_first_to_make_room(
+  roster: Roster,
+  hires: [PlannedHire],
+  first: PlannedHire,
+  end: PlannedHire,
+  teacher: Int,
+) -> Bool {
+  hires.has(first)
+    and hires.has(end)
+    and roster.has_recall_claim(teacher, first.position)
+    and could_end_at(roster, hires, first, end, teacher)
+    and every hire in hires {
+      if could_make_room(roster, hires, hire, teacher) { is_no_later(roster, first, hire) }
+    }
 }
 
 pub spec fn favors_equal(roster: Roster, hire: PlannedHire, teacher: Int) -> Bool {
@@ -226,6 +298,29 @@ spec fn is_no_later(roster: Roster, hire: PlannedHire, other: PlannedHire) -> Bo
     and a.code <= b.code
 }
 
+// The teacher isn't hired, though those who are could make room for them.
+pub spec fn is_left_out(roster: Roster, hires: [PlannedHire], teacher: Int) -> Bool {
+  has_room(roster, hires, teacher)
+    and every hire in hires { not (hire.teacher is some(hired) and hired == teacher) }
+}
+
+// Whoever is left out is passed over, in one way or the other.
+pub proof fn room_is_a_breach(roster: Roster, lawful: Staffing, plan: Plan, teacher: Int) {
+  require all_fit(roster, lawful, plan) and is_left_out(roster, plan.hires, teacher)
+  claim any breach: Breach {
+    is_real(breach, roster, lawful, plan, teacher) and of(breach) is :recall_passed_over
+  }
+
+  hires = plan.hires
+  if hires.find_where(hire => passes_over(roster, hire, teacher)) is some(at) {
+    prove is_real(:recall_passed_over(hires[at]), roster, lawful, plan, teacher)
+  } else if hires.find_where(hire => could_make_room(roster, hires, hire, teacher)) is some(at)
+      and hires.find_where(hire => could_end_at(roster, hires, hires[at], hire, teacher))
+        is some(end) {
+    prove is_real(:room_not_made(hires[at], hires[end]), roster, lawful, plan, teacher)
+  }
+}
+
 // If any hire passes a teacher over or favors their equal, one is the first to.
 pub proof fn one_hire_is_first(roster: Roster, lawful: Staffing, plan: Plan, teacher: Int) {
   require all_fit(roster, lawful, plan)
@@ -238,6 +333,8 @@ pub proof fn one_hire_is_first(roster: Roster, lawful: Staffing, plan: Plan, tea
 
   if plan.hires.find_where(hire => passes_over(roster, hire, teacher)) is some(at) {
     prove is_real(:recall_passed_over(plan.hires[at]), roster, lawful, plan, teacher)
+  } else if has_room(roster, plan.hires, teacher) {
+    room_is_a_breach(roster, lawful, plan, teacher)
   } else if plan.hires.find_where(hire => favors_equal(roster, hire, teacher)) is some(at)
       and plan.hires[at].teacher is some(equal) {
     prove is_real(:tied_on_recall(equal, plan.hires[at].position), roster, lawful, plan, teacher)

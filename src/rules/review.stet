@@ -84,6 +84,17 @@ pub fn of(roster: Roster, proposed: Proposal) -> Findings {
     }
   }
 
+  // Nor does anyone who isn't hired while those who are could make room for them.
+  claim if succeeds and proposed.plan(roster) returns plan {
+    every at, teacher in roster.teachers {
+      if grounds.is_left_out(roster, plan.hires, at) {
+        any one in result.found {
+          one.teacher == teacher.code and one.ground is :recall_passed_over
+        }
+      }
+    }
+  }
+
   // A district can't break a rule unnoticed, if it says where everyone goes.
   claim if succeeds
       and result.found.is_empty()
@@ -114,6 +125,17 @@ pub fn of(roster: Roster, proposed: Proposal) -> Findings {
     }
   } by {
     waiting_is_a_breach(roster, lawful, plan, proposed.hires else [], at)
+  }
+
+  prove every at in 0..roster.teachers.size {
+    if grounds.is_left_out(roster, plan.hires, at) {
+      any breach: Breach {
+        grounds.is_real(breach, roster, lawful, plan, at)
+          and grounds.of(breach) is :recall_passed_over
+      }
+    }
+  } by {
+    grounds.room_is_a_breach(roster, lawful, plan, at)
   }
 
   // A junior whom the contract lays off is taken to stay in their position, or has no known one.
