@@ -138,3 +138,33 @@ test "records that are saved at the same time aren't mixed" {
     })
   })
 }
+
+// She left in 2005, and came back in 2010.
+fn record_returned(field: Str) -> Text {
+  history = `{"first_day":"2000-09-01","last_day":"2005-06-30"},{"first_day":"2010-09-01"}`
+  record(history).replace(`"name"`, field + `,"name"`)
+}
+
+fn days_served() -> Int {
+  admin().get("{path}/standing?as_of=2027-09-01").int_at("teacher.service_days")
+}
+
+test "a return is refused while an old leaving date or an open layoff would hide it" {
+  with_district(() => {
+    ended = `"layoffs":[{"first_day":"2005-07-01","last_day":"2010-08-31"}]`
+    expect admin().put(path, record_returned(ended)).status() == 204 and days_served() == 7974
+
+    stored = admin().get(path).body
+    for (field, words) in [
+      (`"leaves_on":"2005-06-30"`, ["2010-09-01", "2005-06-30", "remove leaves_on"]),
+      (`"layoffs":[{"first_day":"2005-07-01"}]`, ["2010-09-01", "2005-07-01", "a last_day"]),
+    ] {
+      refusal = admin().put(path, record_returned(field))
+      expect refusal.status() == 400 and words.all(one => refusal.text_at("error").contains(one))
+      expect admin().get(path).body == stored
+    }
+
+    expect admin().put(path, record_returned(`"leaves_on":"2010-09-01"`)).status() == 204
+    expect days_served() == 1765
+  })
+}
