@@ -105,8 +105,20 @@ data TeacherForm is Json {
   layoffs: SeparateLayoffs? = none,
 }
 
+// By the record, the teacher was already away for good when one of their appointments began. So no
+// day of it would ever count, and a position that they hold would pass for a vacancy.
+spec fn TeacherForm.hides_return(self) -> Bool {
+  any appointment in @appointments {
+    eve = appointment.first_day.day_number() - 1
+    (@leaves_on is some(last) and last.day_number() <= eve)
+      or any period in (@layoffs else []) { period.last_day is none and period.covers(eve) }
+  }
+}
+
 // Replaces the whole of the teacher's record.
 fn save_teacher(editor: Editor, edit tx: Tx, teacher: Code, form: TeacherForm) {
+  claim if succeeds { not form.hides_return() }
+
   catalog.refuse_unknown(edit tx, form.credentials.map(held => held.code))
   district_code = editor.district.code
   tx.execute("""
