@@ -60,6 +60,8 @@
 - A teacher can't be removed while a position names them as its holder, even if they've left or are
   laid off. Removing them removes their account, and leaves earlier reviews and grievances as they were.
 - A teacher who has left keeps their account.
+- If a record has several appointments that begin after `leaves_on` or during an open layoff, the refusal
+  names the first that was sent. An appointment during a layoff that has a `last_day` is accepted.
 - A teacher has at most one account. An account for a district or a teacher that doesn't exist is
   refused with 409.
 - Once a token is replaced or its account removed, it's refused even for a request that's still

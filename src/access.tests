@@ -13,7 +13,8 @@ const full_proposal: Text = `{"effective_on":"2027-06-30","cuts":["math-1","art-
   + `"layoffs":["bo","cy"],"reassignments":[{"teacher":"ann","position":"math-2"}],`
   + `"hires":[{"position":"esl-1","teacher":"di"},{"position":"spare","teacher":null}]}`
 
-const laid_off_twice: Text = `{"name":"Di Ruiz","appointments":[],"credentials":[],"layoffs":[`
+const laid_off_twice: Text = `{"name":"Di Ruiz","appointments":[],"credentials":[],`
+  + `"leaves_on":"2030-06-30","layoffs":[`
   + `{"first_day":"2025-07-01","last_day":"2025-08-31"},`
   + `{"first_day":"2026-07-01","declined":["art-1","esl-1"]}]}`
 

@@ -1,4 +1,5 @@
 import keys
+import sql { Sql }
 import server/scenarios
 import server/test_db
 import ./main
@@ -42,6 +43,31 @@ test "a database from before leaving dates keeps its records, reviews and grieva
       expect not admin().get("/districts").contains("recall_months")
       expect not admin().get("/districts").contains("own_school_first")
       expect admin().get("/districts/north/recall").json_at("teachers") == "[]"
+    },
+  )
+}
+
+test "a return that was saved under an old leaving date or an open layoff is answered as it was" {
+  absence: Sql = each(
+    "update teacher set leaves_on = '2005-06-30'",
+    "insert into layoff (district_code, teacher_code, first_day) values ('north', 'ann', '2005-07-01')",
+  )
+  test_db.run(
+    main.main,
+    Migrations.steps,
+    inserts: [
+      "insert into district values ('north', 'North', true, array[]::text[])",
+      "insert into teacher values ('north', 'ann', 'Ann', 7)",
+      "insert into appointment values ('north', 'ann', '2000-09-01', '2005-06-30')",
+      "insert into appointment values ('north', 'ann', '2010-09-01', null)",
+      "insert into school_position values ('north', 'p1', 'Elm', 'Art', array[]::text[], 'ann')",
+      absence,
+    ],
+    () => {
+      expect admin().get("/districts/north/teachers/ann").int_at("appointments.size") == 2
+      standing = admin().get("/districts/north/teachers/ann/standing?as_of=2027-09-01")
+      expect standing.int_at("teacher.service_days") == 1764
+      expect standing.text_at("vacancies.0.code") == "p1"
     },
   )
 }

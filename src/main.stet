@@ -11,6 +11,7 @@ import server/db { Db, Tx }
 import server/http
 import ./access { Login, Role }
 import ./accounts
+import ./api
 import ./credentials
 import ./database
 import ./districts
@@ -70,7 +71,7 @@ pub fn main() {
         port,
         http_config,
         request => access.sign_in(request, admin_token),
-        http.json_errors,
+        api.errors,
         add_routes,
       )
     }

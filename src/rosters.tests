@@ -92,6 +92,17 @@ fn drawn_records(district: Str, edit rng: random.Rng) -> Records {
   records
 }
 
+// The server refuses an appointment that begins after a leaving date, or during an endless layoff.
+fn fit_to_save(take records: Records) -> Records {
+  for edit one in records.teachers {
+    var ends = one.layoffs.filter(period => period.last_day is none).map(period => period.first_day)
+    if one.leaves_on is some(last) { ends.push(last) }
+    one.appointments.retain(worked => ends.all(end => worked.first_day <= end))
+  }
+
+  records
+}
+
 // They're sent last to first, so that the database doesn't happen to keep them in order.
 fn enter(district: Str, records: Records) {
   body = json.object().put("name", district).put("contract", records.terms).finish()
@@ -146,7 +157,8 @@ test "the server's lists, review and grievances are those of the records that we
 ) {
   set_time_limit(2m)
   var rng = random.new(seed)
-  (records, others) = (drawn_records("north", edit rng), drawn_records("south", edit rng))
+  records = fit_to_save(drawn_records("north", edit rng))
+  others = fit_to_save(drawn_records("south", edit rng))
   proposed = drawn_proposal(records, edit rng)
   roster = Roster(records.terms, records.teachers, records.positions, proposed.effective_on)
   expected = review.of(roster, proposed)

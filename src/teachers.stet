@@ -115,10 +115,37 @@ spec fn TeacherForm.hides_return(self) -> Bool {
   }
 }
 
+// This is a rule of the form and not of `Teacher`, so that older records can still be loaded.
+fn TeacherForm.refuse_hidden_return(self) {
+  claim succeeds == not @hides_return()
+
+  for appointment in @appointments {
+    begins = appointment.first_day
+    if @leaves_on is some(left) and begins > left {
+      fail api.conflicting_dates(
+        "An appointment begins on {begins}, but leaves_on is {left}. If the teacher came back, "
+          + "remove leaves_on, and end their earlier appointment by that day. "
+          + "Otherwise correct the wrong date."
+      )
+    }
+
+    for period in (@layoffs else []) {
+      if period.last_day is none and begins > period.first_day {
+        fail api.conflicting_dates(
+          "An appointment begins on {begins}, but the layoff from {period.first_day} has no end. "
+            + "If the teacher came back, give the layoff a last_day, the day before their return. "
+            + "Otherwise correct the wrong date."
+        )
+      }
+    }
+  }
+}
+
 // Replaces the whole of the teacher's record.
 fn save_teacher(editor: Editor, edit tx: Tx, teacher: Code, form: TeacherForm) {
   claim if succeeds { not form.hides_return() }
 
+  form.refuse_hidden_return()
   catalog.refuse_unknown(edit tx, form.credentials.map(held => held.code))
   district_code = editor.district.code
   tx.execute("""

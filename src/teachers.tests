@@ -166,5 +166,8 @@ test "a return is refused while an old leaving date or an open layoff would hide
 
     expect admin().put(path, record_returned(`"leaves_on":"2010-09-01"`)).status() == 204
     expect days_served() == 1765
+    expect admin().put(path, record_returned(`"layoffs":[{"first_day":"2010-09-01"}]`)).status()
+      == 204
+    expect days_served() == 1764
   })
 }

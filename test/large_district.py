@@ -156,6 +156,8 @@ def check_recall(laid_off, holds, positions):
     declined = {teacher: rng.sample(vacancies, rng.randint(0, 2)) for teacher in laid_off}
     for teacher in laid_off:
         layoff = {"first_day": day, "declined": declined[teacher]}
+        if any(one["first_day"] > day for one in records[teacher]["appointments"]):
+            layoff["last_day"] = date(2027, 8, 31)  # They're due back in September.
         call("PUT", f"{DISTRICT}/teachers/{teacher}", {**records[teacher], "layoffs": [layoff]})
 
     def can_claim(teacher, code):
