@@ -135,6 +135,41 @@ test "staying at a school can change whom the contract lays off, and so who has 
   })
 }
 
+test "a teacher leaves a vacancy to a junior of its school, if another serves them as well" {
+  with_a_at_elm(() => {
+    add_to_east("B", none, since: 2015)
+    add_position("P1", "Pine", "A")
+    add_position("P2", "Elm", "B")
+    add_position("V1", "Elm", none)
+    add_position("V2", "Oak", none)
+    expect by_contract(propose_in_east(["P1", "P2"], [])) == ["A takes V2", "B takes V1"]
+    add_east(own_school_first: false)
+    expect by_contract(propose_in_east(["P1", "P2"], [])) == ["A takes V1", "B takes V2"]
+  })
+}
+
+test "two teachers aren't sent to each other's schools" {
+  with_a_at_elm(() => {
+    add_to_east("A", none, since: 2010, holds: ["math", "art"])
+    add_to_east("B", none, since: 2015)
+    add_to_east("C", none, since: 2020)
+    add_position("P1", "Pine", "A")
+    add_position("P2", "Elm", "B")
+    add_position("P3", "Oak", "C")
+    add_position("V1", "Elm", none)
+    add_position("V2", "Oak", none)
+    add_position("V3", "Oak", none, requires: "art")
+    review = admin().post(
+      "/districts/east/reviews",
+      `{"effective_on":"2027-09-01","cuts":["P1","P2","P3"],"layoffs":[],"reassignments":[`
+        + `{"teacher":"A","position":"V3"},{"teacher":"B","position":"V1"},`
+        + `{"teacher":"C","position":"V2"}]}`,
+    )
+    expect by_contract(review) == ["A takes V3", "B takes V1", "C takes V2"]
+    expect outcomes(review).all(one => one.agrees) and grounds_in_east(review).is_empty()
+  })
+}
+
 test "a saved review reads the same after own_school_first is turned on" {
   with_a_at_elm(() => {
     add_juniors_at_elm_and_oak()

@@ -154,6 +154,22 @@ test "a vacancy isn't held back from a senior for a junior at its school" {
     == "ann p2, bo p3"
 }
 
+test "the senior of two stays at their school, if it has a vacancy for only one" {
+  lines = ["cut p1: ann 90", "cut p2: bo 50", "v1 @Oak", "v2"]
+  expect moves(lines, own_school_first: true) == "ann v2, bo v1"
+}
+
+test "nobody keeps their school at the cost of a colleague's vacancy" {
+  lines = [
+    "cut p1 math: ann 90 math art",
+    "cut p2 math @Oak: bo 50 math",
+    "p3 math @Oak: cy 30 math",
+    "v1 math",
+    "v2 art @Pine",
+  ]
+  expect moves(lines, own_school_first: true) == "ann v2, bo v1"
+}
+
 test "a teacher who makes room moves within their own school if they can, and else leaves it" {
   lines: List<Str> = ["cut p0: ann 90 math art", "cut p1: bo 50 math", "p2 math", "p3 art @Oak"]
   expect moves(lines, own_school_first: true) == "ann p3, bo p2"
