@@ -262,6 +262,53 @@ fn can_each_choose(choices: [List<Size>], taken: [Size]) -> Bool {
   )
 }
 
+// What each teacher would have if they took the first free choice in turn, with their own school's
+// before the others, and nobody made way. It's none if that leaves someone out.
+fn first_come(own: [List<Size>], anywhere: [List<Size>]) -> List<Size>? {
+  var taken = List<Size>()
+  for at, choices in anywhere {
+    taken.push(try (own[at] + choices).first_where(position => not taken.has(position)))
+  }
+
+  taken
+}
+
+test "each in turn stays at their school, unless it costs anyone a vacancy or a senior their school" (
+  seed: u64,
+) {
+  var rng = random.new(seed)
+  for _ in 0..20 {
+    // The last three positions aren't cut, so that some who take vacancies have been displaced.
+    lines =
+      crowded(edit rng) + ["q0 art @Elm: u0 3 esl", "q1 esl @Oak: u1 2 math", "q2 @Pine: u2 1 art"]
+    Sample { roster, is_cut } =
+      sample.district(lines.map(line => line[..]), rng.below(2) == 0, own_school_first: true)
+    free: List<Size> = [0, 1, 2, 3, 4]
+    var given = List<Size>(), own = List<List<Size>>(), anywhere = List<List<Size>>()
+    for teacher, held in follow_cuts(roster, is_cut).position_of {
+      if not (held is some(position) and free.has(position)) { continue }
+      suitable = free.filter(at => roster.missing_credentials(teacher, at).is_empty())
+      given.push(held else panic("they have a vacancy"))
+      own.push(
+        suitable.filter(at => roster.positions[at].school == roster.positions[5 + teacher].school)
+      )
+      anywhere.push(suitable)
+    }
+
+    var choices = copy anywhere
+    for at, position in given {
+      choices[at] = own[at]
+      if not can_each_choose(choices, []) { choices[at] = anywhere[at] }
+      expect choices[at].has(position)
+    }
+
+    if first_come(own, anywhere) is some(plain)
+        and every at, position in plain { choices[at].has(position) } {
+      expect given == plain
+    }
+  }
+}
+
 test "under any other contract, schools make no difference" (seed: u64) {
   var rng = random.new(seed)
   lines = crowded(edit rng) + ["q0 art @Elm: u0 3", "q1 art @Oak: u1 2", "q2 art @Pine: u2 1"]
