@@ -1,9 +1,7 @@
 # Notes
 
 ## Open questions
-- Under `own_school_first`, may a teacher keep a vacancy at their own school, if a colleague would then
-  have to displace someone or be laid off? The ticket doesn't mention making room, so they're still
-  moved, and to another school if there's no other way.
+None.
 
 ## Rules that must always hold
 1. My seniority is the number of whole days that I've served, and no day counts twice.
@@ -26,6 +24,8 @@
 15. Under any other contract, schools make no difference to where I'm placed.
 16. If I'm left on layoff while hired colleagues could make room for me in place of an outsider or my
     junior, my representative is told.
+17. Under `own_school_first`, I'm not sent to a vacancy at another school if I could have one at mine
+    without costing anyone a vacancy, or anyone above me their school.
 
 ## Other rules
 - A teacher displaces the least senior colleague whose position they're qualified for, looking first at
@@ -35,12 +35,13 @@
 - A vacancy is suitable if the teacher holds every credential that it requires. Distance, hours and
   pay aren't considered.
 - A teacher gets the first suitable vacancy by its code, looking first at their own school under
-  `own_school_first`. They're moved to another if that makes room for a colleague who would have none.
-  So seniority gives a right to a vacancy, and not to a particular one.
+  `own_school_first`. They're moved to another if that makes room for a colleague who would have none,
+  or under `own_school_first`, lets one stay at their school. So seniority gives a right to a vacancy,
+  and not to a particular one.
 - Under `own_school_first`, a vacancy at another school still comes before a junior at a teacher's own.
-- Under `own_school_first`, room is made without moving anyone out of their own school, if it can be.
-  After that the fewest moves decide, and then each teacher looks first at their own school. Nobody is
-  moved just so that a colleague can stay at theirs.
+- Under `own_school_first`, one senior stays at their school even if that sends several juniors from
+  theirs. Once anyone has to make way, a teacher's vacancy needn't be the first by code, but the same
+  records always give the same answer.
 - Teachers whom the tie breakers leave tied share a rank, and neither can displace the other. Where
   one has to go first, the employee number that sorts first as text is favored.
 - A tie stands, whatever tie breakers follow, if one of the teachers lacks the lottery number or hire

@@ -149,9 +149,10 @@ test "a displaced teacher takes a vacancy at their own school, unless it's cut o
   expect moves(lines + ["p5 art @Oak"], own_school_first: true) == "ann p1, bo p5"
 }
 
-test "a vacancy isn't held back from a senior for a junior at its school" {
-  expect moves(["cut p0 @Oak: ann 90", "cut p1: bo 50", "p2", "p3 @Pine"], own_school_first: true)
-    == "ann p2, bo p3"
+test "a vacancy goes to a junior at its school only if their senior can have another" {
+  lines: List<Str> = ["cut p0 @Oak: ann 90", "cut p1: bo 50", "p2"]
+  expect moves(lines + ["p3 @Pine"], own_school_first: true) == "ann p3, bo p2"
+  expect moves(lines, own_school_first: true) == "ann p2, bo out"
 }
 
 test "the senior of two stays at their school, if it has a vacancy for only one" {

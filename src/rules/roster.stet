@@ -253,6 +253,10 @@ pub fn Roster.has_lost_position(self, now: Staffing, teacher: Size) -> Bool {
   @staffing.position_of[teacher] is not none and now.position_of[teacher] is none
 }
 
+pub fn Roster.has_taken_vacancy(self, now: Staffing, teacher: Size) -> Bool {
+  now.position_of[teacher] is some(position) and @staffing.holder_of[position] is none
+}
+
 pub fn Roster.has_declined(self, teacher: Size, position: Size) -> Bool {
   @recall_rights[teacher] is some(right) and right.declined.has(@positions[position].code)
 }
