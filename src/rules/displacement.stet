@@ -206,17 +206,23 @@ fn place(
   claim is_fair_so_far(roster, is_cut, now, teacher + 1)
   claim none_is_owed(roster, is_cut, is_open, now, teacher + 1)
 
-  for shift in vacancies.shifts_to_make_room(roster, is_open, now, teacher) {
-    invariant is_lawful_so_far(roster, is_cut, now, teacher)
-    invariant none_is_owed(roster, is_cut, is_open, now, teacher)
-    invariant is_fair_so_far(roster, is_cut, now, teacher)
-    invariant now.position_of[teacher] is none
+  // The search goes through every vacancy that's been taken, which is slow after large cuts.
+  var chosen = choose_vacancy(roster, is_cut, now, teacher)
+  if chosen is none {
+    for shift in vacancies.shifts_to_make_room(roster, is_open, now, teacher) {
+      invariant is_lawful_so_far(roster, is_cut, now, teacher)
+      invariant none_is_owed(roster, is_cut, is_open, now, teacher)
+      invariant is_fair_so_far(roster, is_cut, now, teacher)
+      invariant now.position_of[teacher] is none
 
-    // allow(slow-guard): the check only loops over one position's credentials.
-    make_shift(roster, is_open, edit now, shift)
+      // allow(slow-guard): the check only loops over one position's credentials.
+      make_shift(roster, is_open, edit now, shift)
+    }
+
+    chosen = choose_vacancy(roster, is_cut, now, teacher)
   }
 
-  if choose_vacancy(roster, is_cut, now, teacher) is some(vacancy) {
+  if chosen is some(vacancy) {
     now.assign(teacher, vacancy)
     return
   }

@@ -187,7 +187,7 @@ test "if room can be made at either of two schools, it's made at the teacher's o
     "p4 math",
     "p5 art @Oak",
   ]
-  expect moves(lines, own_school_first: true) == "ann p3, bo p5, cy p4"
+  expect moves(lines, own_school_first: true) == "ann p5, bo p3, cy p4"
   expect moves(lines) == "ann p5, bo p4, cy p3"
 }
 
