@@ -43,10 +43,12 @@ pub fn find_ways(roster: Roster, hires: [PlannedHire]) -> List<Way> {
   })
 
   // The last in line is taken first, so that no way is changed twice.
-  var pending = List.filled_by(hires.size, at => Size(at)).sorted_by(at => ways[at].furthest)
+  everyone = List.filled_by(hires.size, at => Size(at))
+  var pending = everyone.sorted_by(at => ways[at].furthest)
 
   // Many vacancies require the same credentials, and one look through the hires does for them all.
   var offered = Map<List<Code>, Size>()
+  holders = by_credential(roster, hires)
   while pending.pop() is some(next) {
     invariant can_be_followed(roster, hires, ways) and miss_no_move(roster, hires, ways, pending)
     invariant every at in pending { at < hires.size }
@@ -59,23 +61,80 @@ pub fn find_ways(roster: Roster, hires: [PlannedHire]) -> List<Way> {
     way = Way { next, furthest: ways[next].furthest }
     requires = roster.positions[hires[next].position].requires
     if offered.get(requires) is some(place) and place >= way.furthest { continue }
-    if offer(roster, hires, way, edit ways, edit pending) { offered[requires] = way.furthest }
+    candidates = match requires.min_by(code => holders.get(code)?.size else 0) {
+      some(rarest) => (holders.get(rarest) else continue)[..]
+      none => everyone[..]
+    }
+
+    if offer(roster, hires, candidates, way, edit ways, edit pending) {
+      offered[requires] = way.furthest
+    }
   }
 
   ways
 }
 
-// Gives the way to each hire who could take it, and would get further by it. Returns false if one
-// of those who are qualified has declined its vacancy.
+// The hires who hold each credential.
+fn by_credential(roster: Roster, hires: [PlannedHire]) -> Map<Code, List<Size>> {
+  proved require hiring.fit(roster, hires)
+  claim are_holders(roster, hires, result, hires.size)
+
+  var holders = Map<Code, List<Size>>()
+  for at, hire in hires {
+    invariant are_holders(roster, hires, holders, at)
+
+    colleague = hire.teacher else continue
+    credentials = roster.teachers[colleague].credentials
+    for done, code in credentials {
+      invariant are_holders(roster, hires, holders, at)
+      invariant every earlier in credentials[..done] {
+        holders.get(earlier) is some(listed) and listed.has(at)
+      }
+
+      holders.get_or_insert(code, []).push(at)
+    }
+  }
+
+  holders
+}
+
+// Each of the first `count` hires is listed under every credential that they hold.
+spec fn are_holders(
+  roster: Roster,
+  hires: [PlannedHire],
+  holders: Map<Code, List<Size>>,
+  count: Int,
+) -> Bool {
+  (every _, listed in holders {
+    every at in listed { at < hires.size }
+  })
+    and every at, hire in hires {
+      if at < count and hire.teacher is some(hired) and roster.teachers.get(hired) is some(one) {
+        every code in one.credentials { holders.get(code) is some(listed) and listed.has(at) }
+      }
+    }
+}
+
+// Gives the way to each candidate who could take it, and would get further by it. Returns false if
+// one of those who are qualified has declined its vacancy.
 fn offer(
   roster: Roster,
   hires: [PlannedHire],
+  candidates: [Size],
   way: Way,
   edit ways: List<Way>,
   edit pending: List<Size>,
 ) -> Bool {
   proved require hiring.fit(roster, hires) and can_be_followed(roster, hires, ways)
   proved require way.next < hires.size and ways[way.next].furthest == way.furthest
+  proved require every at in candidates { at < hires.size }
+  proved require every at, hire in hires {
+    if hire.teacher is some(colleague)
+        and roster.has_every_credential(colleague, hires[way.next].position) {
+      candidates.has(at)
+    }
+  }
+
   claim can_be_followed(roster, hires, ways)
   claim only_get_further(old ways, old pending, ways, pending)
   claim every at, hire in hires {
@@ -88,10 +147,10 @@ fn offer(
 
   vacancy = hires[way.next].position
   var is_declined = false
-  for at, hire in hires {
+  for count, at in candidates {
     invariant can_be_followed(roster, hires, ways) and ways[way.next].furthest == way.furthest
     invariant only_get_further(old ways, old pending, ways, pending)
-    invariant every done in 0..at {
+    invariant every done in candidates[..count] {
       if hires[done].teacher is some(colleague)
           and roster.has_every_credential(colleague, vacancy)
           and (not is_declined or roster.has_recall_claim(colleague, vacancy)) {
@@ -100,7 +159,7 @@ fn offer(
     }
 
     if ways[at].furthest >= way.furthest { continue }
-    colleague = hire.teacher else continue
+    colleague = hires[at].teacher else continue
     if not roster.is_qualified(colleague, vacancy) { continue }
     if roster.can_claim_on_recall(colleague, vacancy) {
       ways[at] = way
