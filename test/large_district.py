@@ -117,6 +117,28 @@ def check_own_schools(moves, fates, rank, holds, positions):
             )
 
 
+def check_own_vacancies(moves, holds, positions):
+    """No chain of moves would bring anyone back to their school, and leave their seniors at theirs."""
+    school = {one["holder"]: one["school"] for one in positions.values()}
+    vacancies = [code for code, one in positions.items() if not one["holder"]]
+    taker = {code: teacher for teacher, code in moves.items() if not positions[code]["holder"]}
+    choices = {
+        teacher: {code for code in vacancies if holds[teacher].issuperset(positions[code]["requires"])}
+        for teacher in taker.values()
+    }
+    for held, teacher in taker.items():  # They're in the order of the seniority list.
+        own = {code for code in choices[teacher] if positions[code]["school"] == school[teacher]}
+        if held in own:
+            choices[teacher] = own
+            continue
+        reached, pending = set(own), list(own)
+        while pending:
+            code = pending.pop()
+            assert code in taker and code != held, (teacher, code)
+            pending += choices[taker[code]] - reached
+            reached |= choices[taker[code]]
+
+
 def check_cuts(rank, holds, positions, own_school_first):
     """The district cuts a quarter of its positions, and lays off whoever holds them."""
     cuts = [f"p{n}" for n in range(TEACHERS // 4)]
@@ -136,6 +158,7 @@ def check_cuts(rank, holds, positions, own_school_first):
 
     if own_school_first:
         check_own_schools(moves, fates, rank, holds, positions)
+        check_own_vacancies(moves, holds, positions)
 
     # It then follows the contract, which leaves only the ties to settle.
     layoffs = fates.keys() - moves.keys()
@@ -186,6 +209,19 @@ def check_recall(laid_off, holds, positions):
     outsiders = [{"position": code, "teacher": None} for code in vacancies]
     assert review(effective_on=day, cuts=[], layoffs=[], hires=outsiders)[0] == sum(
         any(can_claim(teacher, code) for code in vacancies) for teacher in laid_off
+    )
+
+    # It recalls the senior half, and hires one outsider, whose place they could pass on to others.
+    hires, outsider = hires[:len(hires) // 2], hires[-1]["position"]
+    unmoved = {hire["teacher"]: hire["position"] for hire in hires}
+    waiting, freed = [one for one in listed if one["code"] not in unmoved], [outsider]
+    for code in freed:
+        freed += [unmoved.pop(teacher) for teacher in list(unmoved) if can_claim(teacher, code)]
+    hired = {hire["position"] for hire in hires}
+    tied = {rank: [one["position"] for one in given if one["position"] in hired] for rank, given in offers.items()}
+    hires.append({"position": outsider, "teacher": None})
+    assert len(freed) > 1 and review(effective_on=day, cuts=[], layoffs=[], hires=hires)[0] == sum(
+        any(can_claim(one["code"], code) for code in freed + tied.get(one["rank"], [])) for one in waiting
     )
 
 
