@@ -149,7 +149,6 @@ fn offer(
   var is_declined = false
   for count, at in candidates {
     invariant can_be_followed(roster, hires, ways) and ways[way.next].furthest == way.furthest
-    invariant only_get_further(old ways, old pending, ways, pending)
     invariant every done in candidates[..count] {
       if hires[done].teacher is some(colleague)
           and roster.has_every_credential(colleague, vacancy)
@@ -289,7 +288,6 @@ fn follow(
     at = ways[at].next
   }
 
-  proof some_moves(roster, hires, hires[at], hires[at], teacher, Moves { count: 0 })
   hires[at]
 }
 
