@@ -263,6 +263,7 @@ pub fn find_for(
   none
 }
 
+// Follows a hire's way as far as the first who is behind the teacher.
 fn follow(
   roster: Roster,
   hires: [PlannedHire],
