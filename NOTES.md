@@ -4,28 +4,25 @@
 None.
 
 ## Rules that must always hold
-1. My seniority is the number of whole days that I've served, and no day counts twice.
+1. My seniority is the number of whole days that I've served, and no day counts twice. I gain none
+   while I'm laid off or once I've left, and I keep what I'd earned.
 2. No teacher displaces a colleague, or is laid off, while a vacancy that suits them goes unused.
 3. Only someone who has lost their own position, and has more seniority than I have, can displace me.
 4. Nobody is moved to a position without holding every credential that it requires.
 5. I'm not laid off while someone less senior has a position that I could claim.
-6. If the district lays me off and the contract would keep me, my representative is told.
-7. A member sees only their own standing, a representative sees only their own district, and only
-   union staff change the records.
-8. A teacher who has left displaces nobody, takes no vacancy and gains no more seniority.
-9. If I'm laid off while a colleague of my own rank is kept, my representative is told.
-10. A member can't learn from the service when a colleague plans to leave, or is due to be laid off.
-11. If I'm passed over while I have a recall right, my representative is told.
-12. A recall displaces nobody, and no junior is offered a vacancy that I can claim while I'm offered
-    none.
-13. I gain no seniority while laid off, and keep what I'd earned.
-14. Under a contract with `own_school_first`, I'm not sent to displace someone at another school while
-    my own has a junior whose position I could claim.
-15. Under any other contract, schools make no difference to where I'm placed.
-16. If I'm left on layoff while hired colleagues could make room for me in place of an outsider or my
-    junior, my representative is told.
-17. Under `own_school_first`, I'm not sent to a vacancy at another school if I could have one at mine
-    without costing anyone a vacancy, or anyone above me their school.
+6. A teacher who has left displaces nobody, and takes no vacancy.
+7. Under a contract with `own_school_first`, I'm not sent to displace someone at another school while
+   my own has a junior whose position I could claim. Nor am I sent to a vacancy at another school if I
+   could have one at mine without costing anyone a vacancy, or anyone above me their school.
+8. If the district lays me off, and either the contract would keep me or a colleague of my own rank is
+   kept, my representative is told.
+9. A recall displaces nobody, and no junior is offered a vacancy that I can claim while I'm offered
+   none.
+10. If I'm passed over while I have a recall right, my representative is told. That includes being left
+    on layoff while hired colleagues could make room for me in place of an outsider or my junior.
+11. A member sees only their own standing, and can't learn from the service when a colleague plans to
+    leave or is due to be laid off. A representative sees only their own district, and only union staff
+    change the records.
 
 ## Other rules
 - A teacher displaces the least senior colleague whose position they're qualified for, looking first at
