@@ -3,7 +3,7 @@ import json
 import keys
 import server/scenarios { Reply }
 import ./scene {
-  add_east, add_to_east, add_vacancies_to_east, admin, grievances_in_east, grounds_in_east,
+  add_east, add_teacher, add_vacancies_to_east, admin, grievances_in_east, grounds_in_east,
   on_layoff, put_position, with_server,
 }
 
@@ -36,9 +36,9 @@ fn hire(hires: [(Str?, Str)], rest: Str = no_cuts) -> Reply {
 
 test "a hire needs a vacancy, and a teacher who has no position and hasn't left" {
   with_vacancies(() => {
-    add_to_east("A", none, since: 2010, layoffs: on_layoff)
-    add_to_east("B", "P2", since: 2015, leaves_on: "2027-06-30")
-    add_to_east("C", "P1", since: 2020)
+    add_teacher("east", "A", since: "2010-09-01", layoffs: on_layoff)
+    add_teacher("east", "B", since: "2015-09-01", position: "P2", leaves_on: "2027-06-30")
+    add_teacher("east", "C", since: "2020-09-01", position: "P1")
     moves_c = no_cuts + `,"reassignments":[{"teacher":"C","position":"V1"}]`
     for (refusal, code) in [
       (hire([("A", "P1")]), "not_vacant"),
@@ -64,7 +64,7 @@ test "a hire needs a vacancy, and a teacher who has no position and hasn't left"
 
 test "a review keeps its hires as they were sent, and changes no record" {
   with_vacancies(() => {
-    add_to_east("A", "P1", since: 2010, layoffs: on_layoff)
+    add_teacher("east", "A", since: "2010-09-01", position: "P1", layoffs: on_layoff)
     paths = ["/districts/east/teachers/A", "/districts/east/positions"]
     before = paths.map(path => admin().get(path).body)
     sent = proposal([(none, "V2"), (none, "V1"), ("A", "P1")], no_cuts)
@@ -77,26 +77,26 @@ test "a review keeps its hires as they were sent, and changes no record" {
 test "a teacher is passed over for an outsider or a junior, unless they've declined the vacancy" {
   rest = each(no_cuts, `"cuts":[],"layoffs":[],"reassignments":[]`)
   with_vacancies(() => {
-    add_to_east("A", none, since: 2010, layoffs: on_layoff)
-    add_to_east("B", none, since: 2015, layoffs: on_layoff)
+    add_teacher("east", "A", since: "2010-09-01", layoffs: on_layoff)
+    add_teacher("east", "B", since: "2015-09-01", layoffs: on_layoff)
     outsider = hire([(none, "V1")], rest)
     expect grounds_in_east(outsider) == ["A recall_passed_over - V1", "B recall_passed_over - V1"]
     expect grievances_in_east(outsider)[0].explanation
-      == "Teacher A (rank 1, 6,147 days) has a recall right, "
+      == "A of east (rank 1, 6,147 days) has a recall right, "
         + "but position V1 (Teacher at east High) goes to an outsider."
     expect grounds_in_east(hire([("B", "V1")], rest)) == ["A recall_passed_over B V1"]
     expect grounds_in_east(hire([("A", "V1")], rest)).is_empty()
     expect grounds_in_east(hire([], rest)).is_empty()
 
-    add_to_east("A", none, since: 2010, layoffs: scene.declined_v1)
+    add_teacher("east", "A", since: "2010-09-01", layoffs: scene.declined_v1)
     expect grounds_in_east(hire([("B", "V1")], rest)).is_empty()
   })
 }
 
 test "a teacher is passed over for a senior whose recall right has ended" {
   with_vacancies(() => {
-    add_to_east("A", none, since: 2010, layoffs: `{"first_day":"2025-09-01"}`)
-    add_to_east("B", none, since: 2015, layoffs: on_layoff)
+    add_teacher("east", "A", since: "2010-09-01", layoffs: `{"first_day":"2025-09-01"}`)
+    add_teacher("east", "B", since: "2015-09-01", layoffs: on_layoff)
     review = hire([("A", "V1")])
     expect grounds_in_east(review) == ["B recall_passed_over A V1"]
     expect grievances_in_east(review)[0].explanation.ends_with("days), who has none.")
@@ -108,19 +108,19 @@ test "a teacher is passed over for a senior whose recall right has ended" {
 
 test "a teacher is passed over if a hired colleague could take an outsider's vacancy instead" {
   with_vacancies(() => {
-    add_to_east("A", none, since: 2010, layoffs: on_layoff, holds: ["math", "art"])
-    add_to_east("B", none, since: 2015, layoffs: on_layoff)
+    add_teacher("east", "A", since: "2010-09-01", holds: ["math", "art"], layoffs: on_layoff)
+    add_teacher("east", "B", since: "2015-09-01", layoffs: on_layoff)
     review = hire([("A", "V1"), (none, "V2")])
     expect grounds_in_east(review) == ["B recall_passed_over A V1"]
     expect grievances_in_east(review)[0].explanation
-      == "Teacher B (rank 2, 4,321 days) has a recall right, but position V1 (Teacher at east High) "
-        + "goes to Teacher A (rank 1, 6,147 days). Hired colleagues could free it by changing "
+      == "B of east (rank 2, 4,321 days) has a recall right, but position V1 (Teacher at east High) "
+        + "goes to A of east (rank 1, 6,147 days). Hired colleagues could free it by changing "
         + "vacancies, until one takes position V2 (Teacher at east High), which goes to an outsider."
     expect grounds_in_east(hire([("A", "V1")])).is_empty()
     expect grounds_in_east(hire([("A", "V2"), ("B", "V1")])).is_empty()
 
     declined_v2 = `{"first_day":"2027-07-01","declined":["V2"]}`
-    add_to_east("A", none, since: 2010, layoffs: declined_v2, holds: ["math", "art"])
+    add_teacher("east", "A", since: "2010-09-01", holds: ["math", "art"], layoffs: declined_v2)
     expect grounds_in_east(hire([("A", "V1"), (none, "V2")])).is_empty()
   })
 }
@@ -129,37 +129,37 @@ test "a teacher is passed over if several moves would end at a junior's vacancy,
   with_vacancies(() => {
     expect admin().put("/credentials/music", `{"name":"Music"}`).status() == 204
     expect put_position("east", "V3", ["music"], none).status() == 204
-    add_to_east("A", none, since: 2010, layoffs: on_layoff, holds: ["math", "art"])
-    add_to_east("B", none, since: 2015, layoffs: on_layoff, holds: ["art", "music"])
-    add_to_east("C", none, since: 2020, layoffs: on_layoff)
-    add_to_east("D", none, since: 2022, layoffs: on_layoff, holds: ["music"])
+    add_teacher("east", "A", since: "2010-09-01", holds: ["math", "art"], layoffs: on_layoff)
+    add_teacher("east", "B", since: "2015-09-01", holds: ["art", "music"], layoffs: on_layoff)
+    add_teacher("east", "C", since: "2020-09-01", layoffs: on_layoff)
+    add_teacher("east", "D", since: "2022-09-01", holds: ["music"], layoffs: on_layoff)
     review = hire([("A", "V1"), ("B", "V2"), ("D", "V3")])
     expect grounds_in_east(review) == ["C recall_passed_over A V1"]
     expect grievances_in_east(review)[0].explanation.contains("V3")
 
-    add_to_east("D", none, since: 2018, layoffs: on_layoff, holds: ["music"])
+    add_teacher("east", "D", since: "2018-09-01", holds: ["music"], layoffs: on_layoff)
     expect grounds_in_east(hire([("A", "V1"), ("B", "V2"), ("D", "V3")])).is_empty()
   })
 }
 
 test "a hire may leave a tie to settle, or lack a credential" {
   with_vacancies(() => {
-    add_to_east("C", none, layoffs: on_layoff)
-    add_to_east("D", none, layoffs: on_layoff)
+    add_teacher("east", "C", layoffs: on_layoff)
+    add_teacher("east", "D", layoffs: on_layoff)
     expect grounds_in_east(hire([("C", "V1")])) == ["D tie_unresolved C V1"]
     expect grounds_in_east(hire([("C", "V2")])) == ["C missing_credential - V2"]
 
     add_east(has_lottery: true, recall_months: 24)
     expect grievances_in_east(hire([("C", "V1")]))[0].explanation
-      == "Teacher D (rank 1, 2,494 days) is laid off, while Teacher C (rank 1, 2,494 days) is recalled. "
-        + "The tie has to be settled. The lottery number of Teacher C (employee C) is missing."
+      == "D of east (rank 1, 2,494 days) is laid off, while C of east (rank 1, 2,494 days) is recalled. "
+        + "The tie has to be settled. The lottery number of C of east (employee C) is missing."
   })
 }
 
 test "a teacher in work comes before anyone on recall" {
   with_vacancies(() => {
-    add_to_east("A", none, since: 2010, layoffs: on_layoff)
-    add_to_east("C", "P1")
+    add_teacher("east", "A", since: "2010-09-01", layoffs: on_layoff)
+    add_teacher("east", "C", position: "P1")
     moves_c = `"cuts":["P1"],"layoffs":[],"reassignments":[{"teacher":"C","position":"V1"}]`
     expect grounds_in_east(hire([], moves_c)).is_empty()
 

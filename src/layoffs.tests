@@ -2,7 +2,7 @@
 import keys
 import server/scenarios { Reply }
 import ./scene {
-  add_east, add_to_east, admin, grounds_in_east, propose_in_east, sign_up, with_server,
+  add_east, add_teacher, admin, grounds_in_east, propose_in_east, sign_up, with_server,
 }
 
 with scenarios
@@ -12,7 +12,7 @@ fn with_summer_layoff(steps: fn()) {
   with_server(() => {
     add_east(recall_months: 24)
     summer = `{"first_day":"2027-07-01","last_day":"2027-08-31"}`
-    add_to_east("A", "P1", since: 2010, layoffs: summer)
+    add_teacher("east", "A", since: "2010-09-01", position: "P1", layoffs: summer)
     steps()
   })
 }
@@ -60,8 +60,14 @@ test "a standing shows when a recall right ends, while the teacher has one" {
 test "a laid-off member sees their recall right, but no offer and nobody to displace" {
   with_server(() => {
     add_east(recall_months: 24)
-    add_to_east("A", "P1", since: 2010, layoffs: `{"first_day":"2027-03-01","declined":["P1"]}`)
-    add_to_east("B", "P2")
+    add_teacher(
+      "east",
+      "A",
+      since: "2010-09-01",
+      position: "P1",
+      layoffs: `{"first_day":"2027-03-01","declined":["P1"]}`,
+    )
+    add_teacher("east", "B", position: "P2")
     own = sign_up("A", :member, "east").get("/me/standing")
     expect own.text_at("recall_until") == "2029-02-28" and not own.contains("offer")
     expect own.text_at("vacancies.0.code") == "P1" and own.json_at("held_by_juniors") == "[]"
@@ -70,7 +76,7 @@ test "a laid-off member sees their recall right, but no offer and nobody to disp
 
 test "a review gives a laid-off senior's position to a junior, and can't lay them off again" {
   with_summer_layoff(() => {
-    add_to_east("B", "P2")
+    add_teacher("east", "B", position: "P2")
     expect grounds_in_east(propose_in_east(["P2"], ["B"], effective_on: "2027-07-01"))
       == ["B contract_keeps_teacher - P1"]
     expect propose_in_east([], ["A"], effective_on: "2027-07-01").text_at("code")
@@ -81,11 +87,17 @@ test "a review gives a laid-off senior's position to a junior, and can't lay the
 test "a member can't find out that a colleague is laid off from tomorrow" {
   with_server(() => {
     add_east(recall_months: 24)
-    add_to_east("A", "P1", since: 2010)
-    add_to_east("B", "P2", since: 2015)
+    add_teacher("east", "A", since: "2010-09-01", position: "P1")
+    add_teacher("east", "B", since: "2015-09-01", position: "P2")
     member = sign_up("A", :member, "east")
     before = member.get("/me/standing")
-    add_to_east("B", "P2", since: 2015, layoffs: `{"first_day":"2027-03-02"}`)
+    add_teacher(
+      "east",
+      "B",
+      since: "2015-09-01",
+      position: "P2",
+      layoffs: `{"first_day":"2027-03-02"}`,
+    )
     expect before.status() == 200 and member.get("/me/standing").body == before.body
   })
 }

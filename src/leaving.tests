@@ -1,7 +1,7 @@
 // What a teacher's leaving date does to the list, a review and a standing.
 import keys
 import server/scenarios { Reply }
-import ./scene { add_east, add_to_east, admin, grounds_in_east, propose_in_east, with_server }
+import ./scene { add_east, add_teacher, admin, grounds_in_east, propose_in_east, with_server }
 
 with scenarios
 with Keys, KeyChecks = scene.secrets()
@@ -9,8 +9,8 @@ with Keys, KeyChecks = scene.secrets()
 fn with_retiree(steps: fn()) {
   with_server(() => {
     add_east()
-    add_to_east("A", "P1", since: 2000, leaves_on: "2027-06-30")
-    add_to_east("B", "P2")
+    add_teacher("east", "A", since: "2000-09-01", position: "P1", leaves_on: "2027-06-30")
+    add_teacher("east", "B", position: "P2")
     steps()
   })
 }

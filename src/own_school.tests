@@ -4,7 +4,7 @@ import keys
 import server/scenarios { Reply }
 import ./rules/comparison { Comparison, Outcome }
 import ./scene {
-  add_east, add_to_east, admin, grounds_in_east, propose_in_east, put_position, with_server,
+  add_east, add_teacher, admin, grounds_in_east, propose_in_east, put_position, with_server,
 }
 
 with scenarios
@@ -17,7 +17,7 @@ fn add_position(code: Str, school: Str, holder: Str?, requires: Str = "math") {
 fn with_a_at_elm(steps: fn()) {
   with_server(() => {
     add_east(own_school_first: true)
-    add_to_east("A", none, since: 2010)
+    add_teacher("east", "A", since: "2010-09-01")
     add_position("P1", "Elm", "A")
     steps()
   })
@@ -25,11 +25,11 @@ fn with_a_at_elm(steps: fn()) {
 
 fn add_juniors_at_elm_and_oak() {
   for (code, since, position, school) in [
-    ("B", 2015, "P2", "Elm"),
-    ("C", 2020, "P3", "Elm"),
-    ("D", 2022, "P4", "Oak"),
+    ("B", "2015-09-01", "P2", "Elm"),
+    ("C", "2020-09-01", "P3", "Elm"),
+    ("D", "2022-09-01", "P4", "Oak"),
   ] {
-    add_to_east(code, none, since)
+    add_teacher("east", code, since)
     add_position(position, school, code)
   }
 }
@@ -87,7 +87,7 @@ test "a teacher displaces the least senior junior at their own school, if the co
 test "of tied juniors at a teacher's own school, the first by employee number stays" {
   with_a_at_elm(() => {
     add_juniors_at_elm_and_oak()
-    add_to_east("E", none, since: 2020)
+    add_teacher("east", "E", since: "2020-09-01")
     add_position("P0", "Elm", "E")
     expect by_contract(cut_p1()) == ["A displaces E", "E displaces D", "D laid_off"]
   })
@@ -109,9 +109,9 @@ test "sending a teacher to another school is a disagreement, and no grievance" {
 
 test "a displaced teacher looks first at their own school too" {
   with_a_at_elm(() => {
-    add_to_east("B", none, since: 2015, holds: ["math", "art"])
-    add_to_east("C", none, since: 2020, holds: ["art"])
-    add_to_east("D", none, since: 2022, holds: ["art"])
+    add_teacher("east", "B", since: "2015-09-01", holds: ["math", "art"])
+    add_teacher("east", "C", since: "2020-09-01", holds: ["art"])
+    add_teacher("east", "D", since: "2022-09-01", holds: ["art"])
     add_position("P2", "Oak", "B")
     add_position("P3", "Oak", "C", requires: "art")
     add_position("P4", "Pine", "D", requires: "art")
@@ -124,9 +124,9 @@ test "a displaced teacher looks first at their own school too" {
 
 test "staying at a school can change whom the contract lays off, and so who has a grievance" {
   with_a_at_elm(() => {
-    add_to_east("A", none, since: 2010, holds: ["math", "art"])
-    add_to_east("C", none, since: 2020)
-    add_to_east("D", none, since: 2022, holds: ["art"])
+    add_teacher("east", "A", since: "2010-09-01", holds: ["math", "art"])
+    add_teacher("east", "C", since: "2020-09-01")
+    add_teacher("east", "D", since: "2022-09-01", holds: ["art"])
     add_position("P3", "Elm", "C")
     add_position("P4", "Oak", "D", requires: "art")
     expect by_contract(cut_p1()) == ["A displaces C", "C laid_off"]
@@ -137,7 +137,7 @@ test "staying at a school can change whom the contract lays off, and so who has 
 
 test "a teacher leaves a vacancy to a junior of its school, if another serves them as well" {
   with_a_at_elm(() => {
-    add_to_east("B", none, since: 2015)
+    add_teacher("east", "B", since: "2015-09-01")
     add_position("P1", "Pine", "A")
     add_position("P2", "Elm", "B")
     add_position("V1", "Elm", none)
@@ -150,9 +150,9 @@ test "a teacher leaves a vacancy to a junior of its school, if another serves th
 
 test "two teachers aren't sent to each other's schools" {
   with_a_at_elm(() => {
-    add_to_east("A", none, since: 2010, holds: ["math", "art"])
-    add_to_east("B", none, since: 2015)
-    add_to_east("C", none, since: 2020)
+    add_teacher("east", "A", since: "2010-09-01", holds: ["math", "art"])
+    add_teacher("east", "B", since: "2015-09-01")
+    add_teacher("east", "C", since: "2020-09-01")
     add_position("P1", "Pine", "A")
     add_position("P2", "Elm", "B")
     add_position("P3", "Oak", "C")
@@ -183,7 +183,7 @@ test "a saved review reads the same after own_school_first is turned on" {
 
 test "the recall list ignores schools" {
   with_a_at_elm(() => {
-    add_to_east("A", none, since: 2010, layoffs: scene.on_layoff)
+    add_teacher("east", "A", since: "2010-09-01", layoffs: scene.on_layoff)
     add_position("P0", "Oak", none)
     for own_school_first in [true, false] {
       add_east(recall_months: 24, own_school_first: own_school_first)

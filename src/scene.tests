@@ -58,16 +58,47 @@ pub fn add_credentials() {
   }
 }
 
-pub fn add_teacher(district: Str, code: Str, since: Str, holds: [Str]) {
-  body = json.object()
-    .put("name", "{code} of {district}")
-    .put("appointments", [Since { first_day: since }])
-    .put("credentials", holds.map(held => Held { code: held }))
-  expect admin().put("/districts/{district}/teachers/{code}", body.finish()).status() == 204
+// The teacher has one open appointment. If they're given a position, it requires math.
+pub fn add_teacher(
+  district: Str,
+  code: Str,
+  since: Str = "2020-09-01",
+  holds: [Str] = ["math"],
+  position: Str? = none,
+  lottery_number: Int? = none,
+  leaves_on: Str? = none,
+  layoffs: Str? = none,  // The items of a JSON list.
+) {
+  form = TeacherForm {
+    name: "{code} of {district}",
+    lottery_number,
+    leaves_on,
+    appointments: [Since { first_day: since }],
+    credentials: holds.map(held => Held { code: held }),
+    layoffs: layoffs.map(items => {
+      json.try_decode<List<Layoff>>("[{items}]") else panic("not a list of layoffs")
+    }),
+  }
+
+  expect admin().put("/districts/{district}/teachers/{code}", json.encode(form)).status() == 204
+  if position is some(held) {
+    expect put_position(district, held, ["math"], code).status() == 204
+  }
 }
 
-data Since is json.Json { first_day: Text }
-data Held is json.Json { code: Text }
+// A none is left out, and not sent as null. Otherwise the access test would copy this request in
+// place of a fuller one.
+data TeacherForm is json.Json {
+  name: Text,
+  lottery_number: Int?,
+  leaves_on: Text?,
+  appointments: List<Since>,
+  credentials: List<Held>,
+  layoffs: List<Layoff>?,
+}
+
+data Since { first_day: Text }
+data Held { code: Text }
 
 pub fn put_position(
   district: Str,
@@ -114,28 +145,6 @@ pub fn add_east(
     recall_months: recall_months,
     own_school_first: own_school_first,
   )
-}
-
-pub fn add_to_east(
-  code: Str,
-  position: Str?,
-  since: Int = 2020,
-  lottery_number: Int? = none,
-  leaves_on: Str? = none,
-  layoffs: Str = "",  // The items of a JSON list.
-  holds: [Str] = ["math"],
-) {
-  body = json.object()
-    .put("name", "Teacher {code}")
-    .put("lottery_number", lottery_number)
-    .put("leaves_on", leaves_on)
-    .put("layoffs", json.decode<List<Layoff>>("[{layoffs}]"))
-    .put("appointments", [Since { first_day: "{since}-09-01" }])
-    .put("credentials", holds.map(held => Held { code: held }))
-  expect admin().put("/districts/east/teachers/{code}", body.finish()).status() == 204
-  if position is some(held) {
-    expect put_position("east", held, ["math"], code).status() == 204
-  }
 }
 
 pub const on_layoff: Str = `{"first_day":"2027-07-01"}`

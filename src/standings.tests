@@ -1,7 +1,7 @@
 import keys
 import server/scenarios
 import ./scene {
-  add_district, add_east, add_staffed_district, add_to_east, admin, put_position, sign_up,
+  add_district, add_east, add_staffed_district, add_teacher, admin, put_position, sign_up,
   with_server,
 }
 
@@ -74,11 +74,11 @@ test "a member may ask about today alone, and their representative about any dat
 test "a member can't find out that a colleague leaves tomorrow" {
   with_server(() => {
     add_east()
-    add_to_east("A", "P1")
-    add_to_east("B", "P2")
+    add_teacher("east", "A", position: "P1")
+    add_teacher("east", "B", position: "P2")
     (member, rae) = (sign_up("A", :member, "east"), sign_up("rae", :representative, "east"))
     before = member.get("/me/standing")
-    add_to_east("B", "P2", leaves_on: "2027-03-02")
+    add_teacher("east", "B", position: "P2", leaves_on: "2027-03-02")
 
     expect before.status() == 200 and member.get("/me/standing").body == before.body
     expect member.get("/me/standing?as_of=2027-03-01").body == before.body
@@ -98,14 +98,14 @@ test "a teacher with no position is shown vacancies, and nobody to displace" {
   with_server(() => {
     add_east()
     if has_retired {
-      add_to_east("A", "V1", since: 2000, leaves_on: "2027-03-01")
+      add_teacher("east", "A", since: "2000-09-01", position: "V1", leaves_on: "2027-03-01")
     } else {
-      add_to_east("A", none, since: 2000)
+      add_teacher("east", "A", since: "2000-09-01")
       expect put_position("east", "V1", ["math"], none).status() == 204
     }
 
-    add_to_east("B", "P2")
-    add_to_east("C", none)
+    add_teacher("east", "B", position: "P2")
+    add_teacher("east", "C")
     expect put_position("east", "P3", ["art"], "C").status() == 204
     expect put_position("east", "V2", ["art"], none).status() == 204
 
