@@ -3,8 +3,8 @@ import json
 import keys
 import server/scenarios { Reply }
 import ./scene {
-  add_east, add_teacher, add_vacancies_to_east, admin, grievances_in_east, grounds_in_east,
-  on_layoff, put_position, with_server,
+  add_east, add_teacher, add_vacancies_to_east, admin, by_contract, grievances_in_east,
+  grounds_in_east, on_layoff, put_position, saved_review, with_server,
 }
 
 with scenarios
@@ -68,8 +68,7 @@ test "a review keeps its hires as they were sent, and changes no record" {
     paths = ["/districts/east/teachers/A", "/districts/east/positions"]
     before = paths.map(path => admin().get(path).body)
     sent = proposal([(none, "V2"), (none, "V1"), ("A", "P1")], no_cuts)
-    id = admin().post(reviews, sent).int_at("id")
-    expect admin().get("{reviews}/{id}").json_at("proposal") == sent
+    expect saved_review("east", admin().post(reviews, sent)).json_at("proposal") == sent
     expect paths.map(path => admin().get(path).body) == before
   })
 }
@@ -166,9 +165,6 @@ test "a teacher in work comes before anyone on recall" {
     review = hire([("A", "V1")], `"cuts":["P1"],"layoffs":["C"],"reassignments":[]`)
     expect grounds_in_east(review)
       == ["C contract_keeps_teacher - V1", "C vacancy_not_offered - V1"]
-    saved = admin().get("{reviews}/{review.int_at("id")}")
-    expect saved.int_at("comparison.outcomes.size") == 1
-    expect saved.json_at("comparison.outcomes.0.by_contract")
-      == `{"action":"takes_vacancy","position":"V1"}`
+    expect by_contract("east", review) == ["C takes V1"]
   })
 }

@@ -1,7 +1,9 @@
 // What a teacher's leaving date does to the list, a review and a standing.
 import keys
-import server/scenarios { Reply }
-import ./scene { add_east, add_teacher, admin, grounds_in_east, propose_in_east, with_server }
+import server/scenarios
+import ./scene {
+  add_east, add_teacher, admin, by_contract, grounds_in_east, propose_in_east, with_server,
+}
 
 with scenarios
 with Keys, KeyChecks = scene.secrets()
@@ -13,14 +15,6 @@ fn with_retiree(steps: fn()) {
     add_teacher("east", "B", position: "P2")
     steps()
   })
-}
-
-// What the contract does with B, who has to be the only teacher affected.
-fn fate_of_b(review: Reply) -> Text {
-  saved = admin().get("/districts/east/reviews/{review.int_at("id")}")
-  expect saved.int_at("comparison.outcomes.size") == 1
-  expect saved.text_at("comparison.outcomes.0.teacher.code") == "B"
-  saved.json_at("comparison.outcomes.0.by_contract")
 }
 
 test "a retiree stays on the list, and gains no more service" {
@@ -36,7 +30,7 @@ test "a retiree stays on the list, and gains no more service" {
 test "a retiree whose position is cut displaces nobody, and can't be named in a proposal" {
   with_retiree(() => {
     review = propose_in_east(["P1"], ["B"])
-    expect fate_of_b(review) == `{"action":"stays"}`
+    expect by_contract("east", review) == ["B stays"]
     expect grounds_in_east(review) == ["B contract_keeps_teacher - P2"]
 
     moves_a = `{"effective_on":"2027-09-01","cuts":[],"layoffs":[],`
@@ -53,11 +47,11 @@ test "a retiree whose position is cut displaces nobody, and can't be named in a 
 test "a retiree's position is a vacancy from the day that they leave, but its record is kept" {
   with_retiree(() => {
     on_the_day = propose_in_east(["P2"], ["B"], effective_on: "2027-06-30")
-    expect fate_of_b(on_the_day) == `{"action":"takes_vacancy","position":"P1"}`
+    expect by_contract("east", on_the_day) == ["B takes P1"]
     expect grounds_in_east(on_the_day) == ["B contract_keeps_teacher - P1"]
 
     day_before = propose_in_east(["P2"], ["B"], effective_on: "2027-06-29")
-    expect fate_of_b(day_before) == `{"action":"laid_off"}`
+    expect by_contract("east", day_before) == ["B laid_off"]
     expect grounds_in_east(day_before).is_empty()
 
     standing = "/districts/east/teachers/B/standing"
@@ -72,6 +66,6 @@ test "the end of an appointment doesn't make a retiree of its teacher" {
     ended = `{"name":"A","credentials":[{"code":"math"}],`
       + `"appointments":[{"first_day":"2000-09-01","last_day":"2027-06-30"}]}`
     expect admin().put("/districts/east/teachers/A", ended).status() == 204
-    expect fate_of_b(propose_in_east(["P2"], ["B"])) == `{"action":"laid_off"}`
+    expect by_contract("east", propose_in_east(["P2"], ["B"])) == ["B laid_off"]
   })
 }

@@ -1,10 +1,9 @@
 // What a review does under a contract that keeps teachers at their own school.
-import json
 import keys
 import server/scenarios { Reply }
-import ./rules/comparison { Comparison, Outcome }
 import ./scene {
-  add_east, add_teacher, admin, grounds_in_east, propose_in_east, put_position, with_server,
+  add_east, add_teacher, admin, by_contract, grounds_in_east, outcomes, propose_in_east,
+  put_position, saved_review, with_server,
 }
 
 with scenarios
@@ -36,33 +35,18 @@ fn add_juniors_at_elm_and_oak() {
 
 fn cut_p1(layoffs: [Str] = []) -> Reply { propose_in_east(["P1"], layoffs) }
 
-fn saved(review: Reply) -> Reply { admin().get("/districts/east/reviews/{review.int_at("id")}") }
-
-fn outcomes(review: Reply) -> List<Outcome> {
-  json.decode<Comparison>(saved(review).json_at("comparison")).outcomes
-}
-
-// A teacher who stays isn't listed, unless the district disagrees.
-fn by_contract(review: Reply) -> List<Text> {
-  outcomes(review).map(one => match one.by_contract {
-    :takes_vacancy(vacancy) => "{one.teacher.code} takes {vacancy.position}"
-    :displaces(displaced) => "{one.teacher.code} displaces {displaced.colleague}"
-    else => "{one.teacher.code} {one.by_contract}"
-  })
-}
-
 test "a teacher takes the first vacancy at their own school, if the contract says so" {
   with_a_at_elm(() => {
     for (code, school) in [("V3", "Elm"), ("V2", "Elm"), ("V1", "Oak")] {
       add_position(code, school, none)
     }
 
-    expect by_contract(cut_p1()) == ["A takes V2"]
+    expect by_contract("east", cut_p1()) == ["A takes V2"]
     left_out = `{"name":"East","contract":{"allows_displacement":true,"tie_breakers":[]}}`
     expect admin().put("/districts/east", left_out).status() == 204
-    expect by_contract(cut_p1()) == ["A takes V1"]
+    expect by_contract("east", cut_p1()) == ["A takes V1"]
     add_east(own_school_first: false)
-    expect by_contract(cut_p1()) == ["A takes V1"]
+    expect by_contract("east", cut_p1()) == ["A takes V1"]
   })
 }
 
@@ -71,16 +55,17 @@ test "a school's name has to match exactly" {
     add_position("V1", "Oak", none)
     add_position("V2", "elm", none)
     add_position("V3", "Elm ", none)
-    expect by_contract(cut_p1()) == ["A takes V1"]
+    expect by_contract("east", cut_p1()) == ["A takes V1"]
   })
 }
 
 test "a teacher displaces the least senior junior at their own school, if the contract says so" {
   with_a_at_elm(() => {
     add_juniors_at_elm_and_oak()
-    expect by_contract(cut_p1()) == ["A displaces C", "C displaces D", "D laid_off"]
+    expect by_contract("east", cut_p1())
+      == ["A displaces C from P3", "C displaces D from P4", "D laid_off"]
     add_east(own_school_first: false)
-    expect by_contract(cut_p1()) == ["A displaces D", "D laid_off"]
+    expect by_contract("east", cut_p1()) == ["A displaces D from P4", "D laid_off"]
   })
 }
 
@@ -89,7 +74,8 @@ test "of tied juniors at a teacher's own school, the first by employee number st
     add_juniors_at_elm_and_oak()
     add_teacher("east", "E", since: "2020-09-01")
     add_position("P0", "Elm", "E")
-    expect by_contract(cut_p1()) == ["A displaces E", "E displaces D", "D laid_off"]
+    expect by_contract("east", cut_p1())
+      == ["A displaces E from P0", "E displaces D from P4", "D laid_off"]
   })
 }
 
@@ -101,7 +87,7 @@ test "sending a teacher to another school is a disagreement, and no grievance" {
       `{"effective_on":"2027-09-01","cuts":["P1"],"layoffs":["D"],`
         + `"reassignments":[{"teacher":"A","position":"P4"}]}`,
     )
-    expect outcomes(review).map(one => "{one.teacher.code} {one.agrees}")
+    expect outcomes("east", review).map(one => "{one.teacher.code} {one.agrees}")
       == ["A false", "C false", "D true"]
     expect grounds_in_east(review).is_empty()
   })
@@ -115,10 +101,11 @@ test "a displaced teacher looks first at their own school too" {
     add_position("P2", "Oak", "B")
     add_position("P3", "Oak", "C", requires: "art")
     add_position("P4", "Pine", "D", requires: "art")
-    expect by_contract(cut_p1())
-      == ["A displaces B", "B displaces C", "C displaces D", "D laid_off"]
+    expect by_contract("east", cut_p1())
+      == ["A displaces B from P2", "B displaces C from P3", "C displaces D from P4", "D laid_off"]
     add_east(own_school_first: false)
-    expect by_contract(cut_p1()) == ["A displaces B", "B displaces D", "D laid_off"]
+    expect by_contract("east", cut_p1())
+      == ["A displaces B from P2", "B displaces D from P4", "D laid_off"]
   })
 }
 
@@ -129,7 +116,7 @@ test "staying at a school can change whom the contract lays off, and so who has 
     add_teacher("east", "D", since: "2022-09-01", holds: ["art"])
     add_position("P3", "Elm", "C")
     add_position("P4", "Oak", "D", requires: "art")
-    expect by_contract(cut_p1()) == ["A displaces C", "C laid_off"]
+    expect by_contract("east", cut_p1()) == ["A displaces C from P3", "C laid_off"]
     expect grounds_in_east(cut_p1(layoffs: ["C"])).is_empty()
     expect grounds_in_east(cut_p1(layoffs: ["D"])) == ["D contract_keeps_teacher - P4"]
   })
@@ -142,9 +129,9 @@ test "a teacher leaves a vacancy to a junior of its school, if another serves th
     add_position("P2", "Elm", "B")
     add_position("V1", "Elm", none)
     add_position("V2", "Oak", none)
-    expect by_contract(propose_in_east(["P1", "P2"], [])) == ["A takes V2", "B takes V1"]
+    expect by_contract("east", propose_in_east(["P1", "P2"], [])) == ["A takes V2", "B takes V1"]
     add_east(own_school_first: false)
-    expect by_contract(propose_in_east(["P1", "P2"], [])) == ["A takes V1", "B takes V2"]
+    expect by_contract("east", propose_in_east(["P1", "P2"], [])) == ["A takes V1", "B takes V2"]
   })
 }
 
@@ -165,8 +152,8 @@ test "two teachers aren't sent to each other's schools" {
         + `{"teacher":"A","position":"V3"},{"teacher":"B","position":"V1"},`
         + `{"teacher":"C","position":"V2"}]}`,
     )
-    expect by_contract(review) == ["A takes V3", "B takes V1", "C takes V2"]
-    expect outcomes(review).all(one => one.agrees) and grounds_in_east(review).is_empty()
+    expect by_contract("east", review) == ["A takes V3", "B takes V1", "C takes V2"]
+    expect outcomes("east", review).all(one => one.agrees) and grounds_in_east(review).is_empty()
   })
 }
 
@@ -175,9 +162,9 @@ test "a saved review reads the same after own_school_first is turned on" {
     add_juniors_at_elm_and_oak()
     add_east(own_school_first: false)
     review = cut_p1()
-    before = saved(review).body
+    before = saved_review("east", review).body
     add_east(own_school_first: true)
-    expect saved(review).body == before
+    expect saved_review("east", review).body == before
   })
 }
 

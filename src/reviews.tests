@@ -2,7 +2,8 @@ import keys
 import tasks
 import server/scenarios { kill, start }
 import ./scene {
-  add_district, add_staffed_district, admin, put_position, with_server, wrongful_layoff,
+  add_district, add_staffed_district, admin, by_contract, put_position, saved_review, with_server,
+  wrongful_layoff,
 }
 
 with scenarios
@@ -10,33 +11,43 @@ with Keys, KeyChecks = scene.secrets()
 
 const path: Str = "/districts/north/reviews"
 
-fn contract_outcomes(id: Int) -> List<Text> {
-  review = admin().get("{path}/{id}")
-  List.filled_by(review.int_at("comparison.outcomes.size"), at => {
-    review.json_at("comparison.outcomes.{at}.by_contract")
-  })
-}
-
 const chain: List<Text> = [
-  `{"action":"displaces","position":"math-2","colleague":"bo"}`,
-  `{"action":"displaces","position":"art-1","colleague":"cy"}`,
-  `{"action":"laid_off"}`,
+  "ann displaces bo from math-2",
+  "bo displaces cy from art-1",
+  "cy laid_off",
 ]
 
-const no_chain: List<Text> = [`{"action":"takes_vacancy","position":"esl-1"}`]
+const no_chain: List<Text> = ["ann takes esl-1"]
 
 test "a review follows the displacements, and outlasts a restart and changes to the records" {
   with_server(() => {
     add_staffed_district("north")
-    id = admin().post(path, wrongful_layoff).int_at("id")
-    expect contract_outcomes(id) == chain
+    review = admin().post(path, wrongful_layoff)
+    expect by_contract("north", review) == chain
 
     expect put_position("north", "esl-1", ["math"], none).status() == 204
     kill()
     start([])
-    expect contract_outcomes(id) == chain
-    expect admin().get("{path}/{id}").json_at("proposal") == wrongful_layoff
-    expect contract_outcomes(admin().post(path, wrongful_layoff).int_at("id")) == no_chain
+    expect by_contract("north", review) == chain
+    expect saved_review("north", review).json_at("proposal") == wrongful_layoff
+    expect by_contract("north", admin().post(path, wrongful_layoff)) == no_chain
+  })
+}
+
+// The other tests decode these, and so wouldn't notice a change to their JSON.
+test "a review shows each fate as an action, with any position and colleague" {
+  with_server(() => {
+    add_staffed_district("north")
+    displaced = saved_review("north", admin().post(path, wrongful_layoff))
+    expect displaced.json_at("comparison.outcomes.0.by_contract")
+      == `{"action":"displaces","position":"math-2","colleague":"bo"}`
+    expect displaced.json_at("comparison.outcomes.2.by_contract") == `{"action":"laid_off"}`
+
+    expect put_position("north", "art-2", ["art"], none).status() == 204
+    moved = saved_review("north", admin().post(path, wrongful_layoff.replace("math-1", "art-1")))
+    expect moved.json_at("comparison.outcomes.0.by_contract") == `{"action":"stays"}`
+    expect moved.json_at("comparison.outcomes.1.by_contract")
+      == `{"action":"takes_vacancy","position":"art-2"}`
   })
 }
 
@@ -44,8 +55,7 @@ test "a review goes by the district's own contract" {
   with_server(() => {
     add_staffed_district("north")
     add_district("north", allows_displacement: false)
-    expect contract_outcomes(admin().post(path, wrongful_layoff).int_at("id"))
-      == [`{"action":"laid_off"}`]
+    expect by_contract("north", admin().post(path, wrongful_layoff)) == ["ann laid_off"]
   })
 }
 
@@ -70,7 +80,7 @@ test "a review that's made during an edit sees the records before it or after it
       }
     })
 
-    outcomes = contract_outcomes(replies[0].int_at("id"))
+    outcomes = by_contract("north", replies[0])
     expect replies[1].status() == 204 and (outcomes == chain or outcomes == no_chain)
   })
 }

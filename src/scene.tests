@@ -8,6 +8,7 @@ import server/test_db
 import ./access { Role }
 import ./database
 import ./main
+import ./rules/comparison { Comparison, Outcome }
 import ./rules/grievances { Grievance }
 import ./rules/layoff { Layoff }
 
@@ -130,6 +131,26 @@ pub fn add_staffed_district(district: Str) {
 
 // For that district, this lays off Ann when the contract would lay off Cy.
 pub const wrongful_layoff: Str = `{"effective_on":"2027-06-30","cuts":["math-1"],"layoffs":["ann"]}`
+
+// ## Reading back a review
+// In each, `review` is the reply to the proposal.
+
+pub fn saved_review(district: Str, review: Reply) -> Reply {
+  admin().get("/districts/{district}/reviews/{review.int_at("id")}")
+}
+
+pub fn outcomes(district: Str, review: Reply) -> List<Outcome> {
+  json.decode<Comparison>(saved_review(district, review).json_at("comparison")).outcomes
+}
+
+// What the contract does with each teacher. One who stays is listed only if the district disagrees.
+pub fn by_contract(district: Str, review: Reply) -> List<Text> {
+  outcomes(district, review).map(one => match one.by_contract {
+    :takes_vacancy(vacancy) => "{one.teacher.code} takes {vacancy.position}"
+    :displaces(taken) => "{one.teacher.code} displaces {taken.colleague} from {taken.position}"
+    else => "{one.teacher.code} {one.by_contract}"
+  })
+}
 
 // ## The district "east", where everyone teaches math
 
