@@ -1,5 +1,6 @@
 import random
-import ./sample { Drawn, Sample }
+import ./names { Code }
+import ./sample { Drawn, Sample, can_all_fit }
 
 // Where each teacher who doesn't stay in place ends up, most senior first.
 fn moves(lines: [Str], allows_displacement: Bool = true, own_school_first: Bool = false) -> Text {
@@ -86,13 +87,13 @@ test "nobody gives up their only vacancy for a junior" {
     == "ann p3, bo out"
 }
 
-// Tries every way of giving each of the teachers one of the free positions.
-fn can_all_fit(roster: Roster, teachers: [Size], free: [Size]) -> Bool {
-  first = teachers.first() else return true
-  free.any(position => {
-    roster.positions[position].requires.all(code => roster.teachers[first].credentials.has(code))
-      and can_all_fit(roster, teachers[1..], free.filter(other => other != position))
-  })
+fn vacancy_taken(given: Sample, after: Staffing, teacher: Size) -> Code? {
+  position = given.roster.positions[try after.position_of[teacher]]
+  if position.holder is none { position.code } else { none }
+}
+
+fn suitable_vacancies(given: Sample, teacher: Size) -> List<Code> {
+  given.vacancies_for(teacher).map(one => one.code)
 }
 
 // The seed draws a busy district, since shifts need several cuts and vacancies at once.
@@ -109,14 +110,13 @@ test "a teacher gets a vacancy whenever any sharing of them with their seniors w
 
   given = sample.generated(drawn, allows_displacement: true)
   (before, after) = (given.roster.staffing, follow_cuts(given.roster, given.is_cut))
-  free: List<Size> = [0, 3, 6, 9, 12]
-  var seated = List<Size>()
+  var seated = List<List<Code>>()
   for teacher, held in after.position_of {
     if held == before.position_of[teacher] { continue }
-    got_vacancy = held is some(position) and free.has(position)
-    seated.push(teacher)
-    expect got_vacancy == can_all_fit(given.roster, seated, free)
-    if not got_vacancy { _ = seated.pop() }
+    choices = suitable_vacancies(given, teacher)
+    got_vacancy = vacancy_taken(given, after, teacher) is not none
+    expect got_vacancy == can_all_fit(seated + [choices], [])
+    if got_vacancy { seated.push(choices) }
   }
 }
 
@@ -206,18 +206,25 @@ test "nobody leaves their own school to make room, if a colleague can move inste
 // Five vacancies, and then five positions that are cut, whose teachers are in order of seniority.
 fn crowded(edit rng: random.Rng) -> List<Text> {
   var lines = List<Text>()
-  for at in 0..10 {
-    school = ["Elm", "Oak", "Pine"][rng.below(3)]
-    lines.push(
-      if at < 5 {
-        "p{at} {sample.subject_names([1, 2, 4][rng.below(3)])} @{school}"
-      } else {
-        "cut p{at} @{school}: t{at} {20 - at} {sample.subject_names(1 + rng.below(7))}"
-      }
-    )
+  for at in 0..5 {
+    school = drawn_school(edit rng)
+    lines.push("v{at} {sample.subject_names([1, 2, 4][rng.below(3)])} @{school}")
+  }
+
+  for at in 0..5 {
+    school = drawn_school(edit rng)
+    lines.push("cut p{at} @{school}: t{at} {15 - at} {sample.subject_names(1 + rng.below(7))}")
   }
 
   lines
+}
+
+fn drawn_school(edit rng: random.Rng) -> Text { ["Elm", "Oak", "Pine"][rng.below(3)] }
+
+fn suitable_at_own_school(given: Sample, teacher: Size) -> List<Code> {
+  Roster { positions, staffing, .. } = given.roster
+  own = positions[staffing.position_of[teacher] else panic("they have a position")]
+  given.vacancies_for(teacher).filter(one => one.school == own.school).map(one => one.code)
 }
 
 // The last teacher's turn is seen by following the cuts with and without theirs.
@@ -227,46 +234,39 @@ test "a turn fits a teacher in if it can, and sends nobody from their school if 
   var rng = random.new(seed)
   for _ in 0..20 {
     lines = crowded(edit rng)
-    Sample { roster, is_cut } = sample.district(
+    given = sample.district(
       lines.map(line => line[..]),
       allows_displacement: false,
       own_school_first: true,
     )
-    (before, after) = (follow_cuts(roster, is_cut[..9] + [false]), follow_cuts(roster, is_cut))
-    var anywhere = List<List<Size>>(), staying = List<List<Size>>(), is_anyone_sent_away = false
-    for teacher in 0..5 {
+    Sample { roster, is_cut } = given
+    before = follow_cuts(roster, is_cut[..is_cut.size - 1] + [false])
+    after = follow_cuts(roster, is_cut)
+    everyone = List.filled_by(roster.teachers.size, teacher => Size(teacher))
+    taken = everyone.filter_map(teacher => vacancy_taken(given, after, teacher))
+
+    var anywhere = List<List<Code>>(), staying = List<List<Code>>(), is_anyone_sent_away = false
+    for teacher in everyone {
       if before.position_of[teacher] is none { continue }
-      free: List<Size> = [0, 1, 2, 3, 4]
-      suitable = free.filter(at => roster.missing_credentials(teacher, at).is_empty())
-      own = suitable.filter(
-        at => roster.positions[at].school == roster.positions[5 + teacher].school
-      )
-      was_at_own = own.any(at => before.holder_of[at] == teacher)
+      (suitable, own) = (suitable_vacancies(given, teacher), suitable_at_own_school(given, teacher))
+      was_at_own = vacancy_taken(given, before, teacher) is some(code) and own.has(code)
       anywhere.push(suitable)
       staying.push(if was_at_own { own } else { suitable })
-      if own.any(at => after.holder_of[at] == teacher) { continue }
-      expect own.all(at => after.holder_of[at] is not none)
+      if vacancy_taken(given, after, teacher) is some(code) and own.has(code) { continue }
+      expect own.all(code => taken.has(code))
       if was_at_own { is_anyone_sent_away = true }
     }
 
-    is_placed = after.position_of[4] is not none
-    expect is_placed == can_each_choose(anywhere, [])
-    expect is_anyone_sent_away == (is_placed and not can_each_choose(staying, []))
+    is_placed = after.position_of.last() is some(some(_))
+    expect is_placed == can_all_fit(anywhere, [])
+    expect is_anyone_sent_away == (is_placed and not can_all_fit(staying, []))
   }
-}
-
-// Tries every way of giving each teacher a position from their own list.
-fn can_each_choose(choices: [List<Size>], taken: [Size]) -> Bool {
-  first = choices.first() else return true
-  first.any(
-    position => not taken.has(position) and can_each_choose(choices[1..], taken + [position])
-  )
 }
 
 // What each teacher would have if they took the first free choice in turn, with their own school's
 // before the others, and nobody made way. It's none if that leaves someone out.
-fn first_come(own: [List<Size>], anywhere: [List<Size>]) -> List<Size>? {
-  var taken = List<Size>()
+fn first_come(own: [List<Code>], anywhere: [List<Code>]) -> List<Code>? {
+  var taken = List<Code>()
   for at, choices in anywhere {
     taken.push(try (own[at] + choices).first_where(position => not taken.has(position)))
   }
@@ -282,30 +282,25 @@ test "each in turn stays at their school, unless it costs anyone a vacancy or a 
     // The last three positions aren't cut, so that some who take vacancies have been displaced.
     lines =
       crowded(edit rng) + ["q0 art @Elm: u0 3 esl", "q1 esl @Oak: u1 2 math", "q2 @Pine: u2 1 art"]
-    Sample { roster, is_cut } =
-      sample.district(lines.map(line => line[..]), rng.below(2) == 0, own_school_first: true)
-    free: List<Size> = [0, 1, 2, 3, 4]
-    var given = List<Size>(), own = List<List<Size>>(), anywhere = List<List<Size>>()
-    for teacher, held in follow_cuts(roster, is_cut).position_of {
-      if not (held is some(position) and free.has(position)) { continue }
-      suitable = free.filter(at => roster.missing_credentials(teacher, at).is_empty())
-      given.push(held else panic("they have a vacancy"))
-      own.push(
-        suitable.filter(at => roster.positions[at].school == roster.positions[5 + teacher].school)
-      )
-      anywhere.push(suitable)
+    given = sample.district(lines.map(line => line[..]), rng.below(2) == 0, own_school_first: true)
+    after = follow_cuts(given.roster, given.is_cut)
+    var taken = List<Code>(), own = List<List<Code>>(), anywhere = List<List<Code>>()
+    for teacher in 0..given.roster.teachers.size {
+      taken.push(vacancy_taken(given, after, teacher) else continue)
+      own.push(suitable_at_own_school(given, teacher))
+      anywhere.push(suitable_vacancies(given, teacher))
     }
 
     var choices = copy anywhere
-    for at, position in given {
+    for at, vacancy in taken {
       choices[at] = own[at]
-      if not can_each_choose(choices, []) { choices[at] = anywhere[at] }
-      expect choices[at].has(position)
+      if not can_all_fit(choices, []) { choices[at] = anywhere[at] }
+      expect choices[at].has(vacancy)
     }
 
     if first_come(own, anywhere) is some(plain)
-        and every at, position in plain { choices[at].has(position) } {
-      expect given == plain
+        and every at, vacancy in plain { choices[at].has(vacancy) } {
+      expect taken == plain
     }
   }
 }

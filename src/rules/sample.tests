@@ -150,15 +150,17 @@ pub fn can_all_fit(choices: [List<Code>], taken: [Code]) -> Bool {
   first.any(code => not taken.has(code) and can_all_fit(choices[1..], taken + [code]))
 }
 
+// The positions that are vacant before any cuts, and that the teacher is qualified for.
+pub fn Sample.vacancies_for(self, teacher: Size) -> List<Position> {
+  held = Set.of(@roster.teachers[teacher].credentials)
+  @roster.positions.filter(one => one.holder is none and held.has_all(Set.of(one.requires)))
+}
+
 // The vacancies that a teacher can claim by their recall right, if they have one.
 pub fn Sample.recall_claims(self, teacher: Code) -> List<Code> {
   at = @roster.teachers.find_where(one => one.code == teacher) else panic("not a teacher")
   right = @roster.recall_rights[at] else return []
-  held = Set.of(@roster.teachers[at].credentials)
-  @roster.positions
-    .filter(one => one.holder is none and held.has_all(Set.of(one.requires)))
-    .map(one => one.code)
-    .filter(code => not right.declined.has(code))
+  @vacancies_for(at).map(one => one.code).filter(code => not right.declined.has(code))
 }
 
 pub fn subject_names(subjects: Subjects) -> Str {
