@@ -1,7 +1,8 @@
+import json
 import keys
 import tasks
 import server/scenarios { wait }
-import ./scene { add_district, admin, sign_up, with_server }
+import ./scene { add_district, add_east, add_teacher, admin, sign_up, with_server }
 
 with scenarios
 with Keys, KeyChecks = scene.secrets()
@@ -42,5 +43,17 @@ test "a representative needs a district that exists" {
     expect admin().post("/accounts", `{"name":"rae","role":"representative"}`).status() == 400
     nowhere = `{"name":"rae","role":"representative","district":"nowhere"}`
     expect admin().post("/accounts", nowhere).status() == 409
+  })
+}
+
+test "a member needs a teacher of their district, who has no other account" {
+  with_server(() => {
+    add_east()
+    add_teacher("east", "A", since: "2010-09-01")
+    for (teacher, status) in [(some("A"), 201), (some("A"), 409), (some("Z"), 409), (none, 400)] {
+      var body = json.object().put("name", "A member").put("role", "member").put("district", "east")
+      if teacher is some(code) { body = body.put("teacher", code) }
+      expect admin().post("/accounts", body.finish()).status() == status
+    }
   })
 }

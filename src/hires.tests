@@ -141,6 +141,38 @@ test "a teacher is passed over if several moves would end at a junior's vacancy,
   })
 }
 
+test "everyone for whom room could be made is passed over, though there's room for only one" {
+  with_vacancies(() => {
+    add_teacher("east", "A", since: "2010-09-01", holds: ["math", "art"], layoffs: on_layoff)
+    add_teacher("east", "B", since: "2015-09-01", layoffs: on_layoff)
+    add_teacher("east", "C", since: "2020-09-01", layoffs: on_layoff)
+    expect grounds_in_east(hire([("A", "V1"), (none, "V2")]))
+      == ["B recall_passed_over A V1", "C recall_passed_over A V1"]
+  })
+}
+
+test "a teacher who is tied with a hire has a tie to settle only if no room could be made" {
+  with_vacancies(() => {
+    add_teacher("east", "A", since: "2010-09-01", holds: ["math", "art"], layoffs: on_layoff)
+    add_teacher("east", "B", since: "2010-09-01", layoffs: on_layoff)
+    expect grounds_in_east(hire([("A", "V1"), (none, "V2")])) == ["B recall_passed_over A V1"]
+    expect grounds_in_east(hire([("A", "V1")])) == ["B tie_unresolved A V1"]
+  })
+}
+
+test "hiring a senior for a vacancy that they declined, or don't suit, passes no junior over" {
+  with_server(() => {
+    add_east(recall_months: 24)
+    expect put_position("east", "V1", ["math"], none).status() == 204
+    add_teacher("east", "A", since: "2010-09-01", layoffs: scene.declined_v1)
+    add_teacher("east", "B", since: "2015-09-01", layoffs: on_layoff)
+    expect grounds_in_east(hire([("A", "V1")])).is_empty()
+
+    add_teacher("east", "A", since: "2010-09-01", holds: ["art"], layoffs: on_layoff)
+    expect grounds_in_east(hire([("A", "V1")])) == ["A missing_credential - V1"]
+  })
+}
+
 test "a hire may leave a tie to settle, or lack a credential" {
   with_vacancies(() => {
     add_teacher("east", "C", layoffs: on_layoff)

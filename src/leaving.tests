@@ -2,7 +2,7 @@
 import keys
 import server/scenarios
 import ./scene {
-  add_east, add_teacher, admin, by_contract, grounds_in_east, propose_in_east, with_server,
+  add_east, add_teacher, admin, by_contract, grounds_in_east, propose_in_east, sign_up, with_server,
 }
 
 with scenarios
@@ -67,5 +67,20 @@ test "the end of an appointment doesn't make a retiree of its teacher" {
       + `"appointments":[{"first_day":"2000-09-01","last_day":"2027-06-30"}]}`
     expect admin().put("/districts/east/teachers/A", ended).status() == 204
     expect by_contract("east", propose_in_east(["P2"], ["B"])) == ["B laid_off"]
+  })
+}
+
+test "a teacher who has left keeps their account, and can't be removed while a position names them" {
+  with_server(() => {
+    add_east(recall_months: 24)
+    add_teacher("east", "A", since: "2010-09-01", position: "P1")
+    member = sign_up("A", :member, "east")
+    add_teacher("east", "A", since: "2010-09-01", leaves_on: "2020-06-30")
+
+    own = member.get("/me/standing")
+    expect own.int_at("teacher.service_days") == 3591 and not own.contains(`"position"`)
+    expect own.int_at("vacancies.size") == 1 and own.text_at("vacancies.0.code") == "P1"
+    refusal = admin().delete("/districts/east/teachers/A")
+    expect refusal.status() == 409 and refusal.text_at("code") == "holds_position"
   })
 }

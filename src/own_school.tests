@@ -157,6 +157,23 @@ test "two teachers aren't sent to each other's schools" {
   })
 }
 
+test "a senior stays at their school, even if that sends two juniors from theirs" {
+  with_a_at_elm(() => {
+    expect admin().put("/credentials/music", `{"name":"Music"}`).status() == 204
+    add_teacher("east", "A", since: "2010-09-01", holds: ["math", "art"])
+    add_teacher("east", "B", since: "2015-09-01", holds: ["math", "music"])
+    add_teacher("east", "C", since: "2020-09-01", holds: ["art", "music"])
+    add_position("P2", "Elm", "B")
+    add_position("P3", "Oak", "C", requires: "music")
+    add_position("V1", "Elm", none)
+    add_position("V2", "Oak", none, requires: "music")
+    add_position("V3", "Pine", none, requires: "art")
+    review = propose_in_east(["P1", "P2", "P3"], [])
+    expect by_contract("east", review) == ["A takes V1", "B takes V2", "C takes V3"]
+    expect grounds_in_east(review).is_empty()
+  })
+}
+
 test "a saved review reads the same after own_school_first is turned on" {
   with_a_at_elm(() => {
     add_juniors_at_elm_and_oak()

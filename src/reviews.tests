@@ -2,8 +2,8 @@ import keys
 import tasks
 import server/scenarios { kill, start }
 import ./scene {
-  add_district, add_staffed_district, admin, by_contract, put_position, saved_review, with_server,
-  wrongful_layoff,
+  add_district, add_east, add_staffed_district, add_teacher, admin, by_contract, grounds_in_east,
+  propose_in_east, put_position, saved_review, with_server, wrongful_layoff,
 }
 
 with scenarios
@@ -31,6 +31,22 @@ test "a review follows the displacements, and outlasts a restart and changes to 
     expect by_contract("north", review) == chain
     expect saved_review("north", review).json_at("proposal") == wrongful_layoff
     expect by_contract("north", admin().post(path, wrongful_layoff)) == no_chain
+  })
+}
+
+test "a review and its grievances outlast the teacher and the position that they're about" {
+  with_server(() => {
+    add_east(recall_months: 24)
+    add_teacher("east", "A", since: "2010-09-01", position: "P1")
+    add_teacher("east", "B", since: "2015-09-01", position: "P2")
+    review = propose_in_east(["P1"], ["A"])
+    expect grounds_in_east(review) == ["A contract_keeps_teacher - P2", "A junior_kept B P2"]
+
+    inbox = "/districts/east/grievances"
+    before = (saved_review("east", review).body, admin().get(inbox).body)
+    expect admin().delete("/districts/east/positions/P1").status() == 204
+    expect admin().delete("/districts/east/teachers/A").status() == 204
+    expect (saved_review("east", review).body, admin().get(inbox).body) == before
   })
 }
 

@@ -174,3 +174,18 @@ test "a return is refused while an old leaving date or an open layoff would hide
     expect admin().put(path, laid_off_that_day).status() == 204 and days_served() == 1764
   })
 }
+
+test "a refusal names the first hidden return that was sent, and keeps its dates out of the log" {
+  with_district(() => {
+    since = scenarios.checkpoint()
+    two_returns = `[{"first_day":"2015-09-01"},{"first_day":"2010-09-01"}]`
+    refusal = admin().put(path, record(two_returns, leaves_on: "2005-06-30"))
+    expect refusal.status() == 400
+    expect refusal.body
+      == `{"error":"An appointment begins on 2015-09-01, but leaves_on is 2005-06-30. `
+        + `If the teacher came back, remove leaves_on, and end their earlier appointment by that `
+        + `day. Otherwise correct the wrong date.","code":"conflicting_dates"}`
+    expect since.was_logged("/districts/:district/teachers/:teacher")
+    expect not since.was_logged("2015-09-01") and not since.was_logged("2005-06-30")
+  })
+}
