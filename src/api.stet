@@ -15,17 +15,22 @@ pub fn unprocessable(culprit: Str, reason: error.Sentence, code: error.Sentence)
   error.with_field(error.new(422, reason, code), culprit)
 }
 
-// Refuses a record. The message quotes a teacher's dates, so it goes to the caller and not the log.
-pub fn conflicting_dates(message: Str) -> error.Error {
-  refusal = error.bad_request(code: "conflicting_dates")
-  error.with_sentence(refusal, `{message}`, [("message", message)])
+const unlogged_message: Str = "unlogged_message"
+
+// Refuses a request with a message that goes to the caller, and not to the log. Use it for any
+// refusal that quotes someone's record. `errors` needs no change for a new code.
+pub fn unlogged_refusal(status: u16, code: error.Sentence, message: Str) -> error.Error {
+  refusal = error.new(status, code: code)
+  error.with_sentence(refusal, `{unlogged_message}`, [(unlogged_message, message)])
 }
 
-// The reply to any failure. The library's own would leave out that message.
+// The reply to any failure. The library's own would leave out an unlogged message.
 pub fn errors(request: http.Request, e: error.Error) -> http.Response {
-  if e.code == "conflicting_dates" and e.sentence() is some((_, [(_, message)])) {
-    return http.json(e.status, json.object().put("error", message).put("code", e.code).finish())
-  }
+  message = unlogged_message_of(e) else return http.json_errors(request, e)
+  http.json(e.status, json.object().put("error", message).put("code", e.code).finish())
+}
 
-  http.json_errors(request, e)
+fn unlogged_message_of(e: error.Error) -> Text? {
+  (_, values) = try e.sentence()
+  Map.of_pairs(values).get(unlogged_message)
 }

@@ -122,7 +122,7 @@ fn TeacherForm.refuse_hidden_return(self) {
   for appointment in @appointments {
     begins = appointment.first_day
     if @leaves_on is some(left) and begins > left {
-      fail api.conflicting_dates(
+      fail conflicting_dates(
         "An appointment begins on {begins}, but leaves_on is {left}. If the teacher came back, "
           + "remove leaves_on, and end their earlier appointment by that day. "
           + "Otherwise correct the wrong date."
@@ -131,7 +131,7 @@ fn TeacherForm.refuse_hidden_return(self) {
 
     for period in (@layoffs else []) {
       if period.last_day is none and begins > period.first_day {
-        fail api.conflicting_dates(
+        fail conflicting_dates(
           "An appointment begins on {begins}, but the layoff from {period.first_day} has no end. "
             + "If the teacher came back, give the layoff a last_day, the day before their return. "
             + "Otherwise correct the wrong date."
@@ -139,6 +139,10 @@ fn TeacherForm.refuse_hidden_return(self) {
       }
     }
   }
+}
+
+fn conflicting_dates(message: Str) -> error.Error {
+  api.unlogged_refusal(400, code: "conflicting_dates", message: message)
 }
 
 // Replaces the whole of the teacher's record.
