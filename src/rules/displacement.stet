@@ -5,10 +5,11 @@ import ./guarantees {
   no_junior_gets_their_vacancy, only_the_displaced_move, the_least_senior_is_displaced,
   own_school_comes_first,
 }
+import ./names { Name }
 import ./roster { Roster }
 import ./schools
 import ./staffing { Staffing }
-import ./vacancies { Shift }
+import ./vacancies
 
 // A teacher who had a position, and has none in the result, is laid off.
 pub fn follow_cuts(roster: Roster, is_cut: [Bool]) -> Staffing {
@@ -32,8 +33,6 @@ pub fn follow_cuts(roster: Roster, is_cut: [Bool]) -> Staffing {
   }
 
   var now = roster.staffing.without(is_cut)
-
-  // The vacancies that may still change hands, to make room for another teacher.
   var is_open = List.filled_by(is_cut.size, position => {
     not is_cut[position] and roster.staffing.holder_of[position] is none
   })
@@ -167,7 +166,7 @@ spec fn is_fair_so_far(roster: Roster, is_cut: [Bool], now: Staffing, count: Int
 }
 
 // Each open position was a vacancy, and suits none of the first `count` teachers who needed a
-// vacancy and got none. So giving it to someone else wrongs nobody.
+// vacancy and got none. So giving it to someone else wrongs nobody. Any other vacancy is filled.
 spec fn none_is_owed(
   roster: Roster,
   is_cut: [Bool],
@@ -186,6 +185,8 @@ spec fn none_is_owed(
             held is some(taken) and roster.staffing.holder_of[taken] is none
           }
         }
+    } else {
+      is_cut[position] or now.holder_of[position] is not none
     }
   }
 }
@@ -206,26 +207,7 @@ fn place(
   claim is_fair_so_far(roster, is_cut, now, teacher + 1)
   claim none_is_owed(roster, is_cut, is_open, now, teacher + 1)
 
-  // The search goes through every vacancy that's been taken, which is slow after large cuts.
-  var chosen = choose_vacancy(roster, is_cut, now, teacher)
-  if chosen is none {
-    for shift in vacancies.shifts_to_make_room(roster, is_open, now, teacher) {
-      invariant is_lawful_so_far(roster, is_cut, now, teacher)
-      invariant none_is_owed(roster, is_cut, is_open, now, teacher)
-      invariant is_fair_so_far(roster, is_cut, now, teacher)
-      invariant now.position_of[teacher] is none
-
-      // allow(slow-guard): the check only loops over one position's credentials.
-      make_shift(roster, is_open, edit now, shift)
-    }
-
-    chosen = choose_vacancy(roster, is_cut, now, teacher)
-  }
-
-  if chosen is some(vacancy) {
-    now.assign(teacher, vacancy)
-    return
-  }
+  if vacancies.give_one(roster, edit is_open, edit now, teacher) { return }
 
   // Everyone who has taken a vacancy is higher on the list.
   prove every vacancy in 0..is_cut.size {
@@ -234,76 +216,32 @@ fn place(
     }
   }
 
-  // None of these could be freed for this teacher, so none is ever freed for a junior.
-  for position in 0..is_open.size {
-    if is_open[position] and roster.is_qualified(teacher, position) { is_open[position] = false }
-  }
-
-  claimed = least_senior_claim(roster, now, teacher, :preferred)
-    else least_senior_claim(roster, now, teacher, :anywhere)
+  claimed =
+    roster.look_for_place(teacher, school => least_senior_claim(roster, now, teacher, school))
   if claimed is some(position) { now.assign(teacher, position) }
 }
 
-// The search for shifts isn't proved, so each one is checked here.
-fn make_shift(roster: Roster, is_open: [Bool], edit now: Staffing, shift: Shift) {
-  require now.position_of[shift.teacher] is some(from) and is_open[from]
-  require is_open[shift.to] and now.holder_of[shift.to] is none
-  require roster.is_qualified(shift.teacher, shift.to)
-
-  now.assign(shift.teacher, shift.to)
-}
-
-// The first suitable vacancy that the contract prefers, or else the first of all.
-fn choose_vacancy(roster: Roster, is_cut: [Bool], now: Staffing, teacher: Size) -> Size? {
-  proved require fits(roster, is_cut, now)
-  claim if result is some(chosen) { roster.is_suitable_vacancy(now, is_cut, teacher, chosen) }
-  claim every other in 0..is_cut.size {
-    if roster.is_suitable_vacancy(now, is_cut, teacher, other) {
-      result is some(chosen) and is_as_good(roster, teacher, chosen, other)
-    }
-  }
-
-  first = try roster.suitable_vacancy(now, is_cut, teacher)
-  if not roster.own_school_first { return first }
-  for position in first..is_cut.size {
-    if now.holder_of[position] is none
-        and not is_cut[position]
-        and roster.is_preferred(teacher, position)
-        and roster.is_qualified(teacher, position) {
-      return position
-    }
-  }
-
-  first
-}
-
-spec fn is_as_good(roster: Roster, teacher: Size, vacancy: Int, other: Int) -> Bool {
-  is_own = roster.is_at_own_school(teacher, vacancy)
-  if roster.own_school_first and is_own != roster.is_at_own_school(teacher, other) { return is_own }
-  vacancy <= other
-}
-
-type Scope = preferred | anywhere
-
-// The position of the least senior colleague in that scope whom the teacher may displace, and could
-// replace.
-fn least_senior_claim(roster: Roster, now: Staffing, teacher: Size, scope: Scope) -> Size? {
+// The position of the least senior colleague whom the teacher may displace, and could replace. A
+// school of none is the whole district.
+fn least_senior_claim(roster: Roster, now: Staffing, teacher: Size, school: Name?) -> Size? {
   proved require now.position_of.size == roster.teachers.size and teacher < roster.teachers.size
   claim if result is some(position) {
     now.holder_of.get(position) is some(some(junior))
-      and could_claim(roster, now, teacher, junior, scope)
+      and could_claim(roster, now, teacher, junior, school)
       and every lower in junior + 1..roster.teachers.size {
-        not could_claim(roster, now, teacher, lower, scope)
+        not could_claim(roster, now, teacher, lower, school)
       }
   } else {
-    every junior in 0..roster.teachers.size { not could_claim(roster, now, teacher, junior, scope) }
+    every junior in 0..roster.teachers.size {
+      not could_claim(roster, now, teacher, junior, school)
+    }
   }
 
-  if scope is :preferred and not roster.own_school_first { return none }
   for colleague in reverse teacher + 1..roster.teachers.size {
     position = now.position_of[colleague] else continue
-    if scope is :preferred and not roster.is_preferred(teacher, position) { continue }
-    if roster.may_displace(teacher, colleague) and roster.is_qualified(teacher, position) {
+    if roster.is_at(position, school)
+        and roster.may_displace(teacher, colleague)
+        and roster.is_qualified(teacher, position) {
       return position
     }
   }
@@ -316,13 +254,12 @@ spec fn could_claim(
   now: Staffing,
   teacher: Size,
   junior: Int,
-  scope: Scope,
+  school: Name?,
 ) -> Bool {
   roster.allows_displacement
     and teacher < junior < roster.teachers.size
     and roster.teachers[teacher].rank < roster.teachers[junior].rank
     and now.position_of.get(junior) is some(some(position))
     and roster.has_every_credential(teacher, position)
-    and (scope is :anywhere
-      or (roster.own_school_first and roster.is_at_own_school(teacher, position)))
+    and (school is none or school == some(roster.positions[position].school))
 }

@@ -7,7 +7,7 @@ import ./names { Code }
 import ./roster { Roster }
 import ./seniority { Ranked }
 import ./staffing { Staffing }
-import ./vacancies { Shift }
+import ./vacancies
 
 pub data Entry is Json { teacher: format.Flat<Ranked>, recall_until: Date, offer: Code? }
 
@@ -62,25 +62,33 @@ fn share_vacancies(roster: Roster) -> Staffing {
   }
 
   var offers = Staffing.empty(roster.teachers.size, roster.positions.size)
-
-  // The vacancies that may still change hands, to make room for another teacher.
   var is_open = roster.staffing.holder_of.map(holder => holder is none)
   for teacher, right in roster.recall_rights {
     // The guarantees hold after each teacher's turn, and so they hold at the end.
     invariant is_fair_so_far(roster, is_open, offers, teacher)
 
-    if right is not none { make_offer(roster, edit is_open, edit offers, teacher) }
+    if right is not none {
+      _ = vacancies.give_one(roster, edit is_open, edit offers, teacher)
+    }
   }
 
   offers
 }
 
 // The guarantees hold, and only the first `count` teachers have offers. Any of those who has none
-// can claim no open vacancy, so giving one to someone else wrongs nobody.
+// can claim no open vacancy, so giving one to someone else wrongs nobody. A vacancy that's closed
+// has been offered.
 spec fn is_fair_so_far(roster: Roster, is_open: [Bool], offers: Staffing, count: Int) -> Bool {
   only_claims_are_offered(roster, offers)
     and offers_go_in_list_order(roster, offers, count)
     and is_open.size == roster.positions.size
+    and (every position, holder in roster.staffing.holder_of {
+      if holder is none {
+        is_open[position] or offers.holder_of[position] is not none
+      } else {
+        not is_open[position]
+      }
+    })
     and every teacher, offer in offers.position_of {
       if teacher >= count {
         offer is none
@@ -90,56 +98,4 @@ spec fn is_fair_so_far(roster: Roster, is_open: [Bool], offers: Staffing, count:
         }
       }
     }
-}
-
-fn make_offer(roster: Roster, edit is_open: List<Bool>, edit offers: Staffing, teacher: Size) {
-  proved require teacher < roster.teachers.size and is_fair_so_far(roster, is_open, offers, teacher)
-  claim is_fair_so_far(roster, is_open, offers, teacher + 1)
-
-  // The search goes through every offer so far, which is slow after a large layoff.
-  if first_free_claim(roster, offers, teacher) is none {
-    for shift in vacancies.shifts_to_make_room(roster, is_open, offers, teacher) {
-      invariant is_fair_so_far(roster, is_open, offers, teacher)
-
-      // allow(slow-guard): the check only loops over one position's credentials.
-      make_shift(roster, is_open, edit offers, shift)
-    }
-  }
-
-  if first_free_claim(roster, offers, teacher) is some(vacancy) {
-    offers.assign(teacher, vacancy)
-    return
-  }
-
-  // None of these could be freed for this teacher, so none is ever freed for a junior.
-  for position in 0..is_open.size {
-    if is_open[position] and roster.can_claim_on_recall(teacher, position) {
-      is_open[position] = false
-    }
-  }
-}
-
-// The search for shifts isn't proved, so each one is checked here.
-fn make_shift(roster: Roster, is_open: [Bool], edit offers: Staffing, shift: Shift) {
-  require offers.position_of[shift.teacher] is some(from) and is_open[from]
-  require is_open[shift.to] and offers.holder_of[shift.to] is none
-  require roster.can_claim_on_recall(shift.teacher, shift.to)
-
-  offers.assign(shift.teacher, shift.to)
-}
-
-fn first_free_claim(roster: Roster, offers: Staffing, teacher: Size) -> Size? {
-  claim match result {
-    some(vacancy) =>
-      offers.holder_of.get(vacancy) is some(none) and roster.has_recall_claim(teacher, vacancy)
-    none => every vacancy, given in offers.holder_of {
-      given is not none or not roster.has_recall_claim(teacher, vacancy)
-    }
-  }
-
-  for position, given in offers.holder_of {
-    if given is none and roster.can_claim_on_recall(teacher, position) { return position }
-  }
-
-  none
 }

@@ -201,13 +201,21 @@ pub fn Roster.may_displace(self, teacher: Size, other: Size) -> Bool {
   @allows_displacement and @outranks(teacher, other)
 }
 
-// Whether a review looks here first, once the teacher has lost their position.
-pub fn Roster.is_preferred(self, teacher: Size, position: Size) -> Bool {
-  claim result == (@own_school_first and @is_at_own_school(teacher, position))
+// Looks at the school where the teacher held a position, if the contract says so, and failing that
+// in the whole district. `find` is given the school, or none for the whole district.
+pub fn Roster.look_for_place(self, teacher: Size, find: fn(Name?) -> Size?) -> Size? {
+  if @own_school_first
+      and @staffing.position_of[teacher] is some(own)
+      and find(@positions[own].school) is some(found) {
+    return found
+  }
 
-  @own_school_first
-    and @staffing.position_of[teacher] is some(own)
-    and @positions[own].school == @positions[position].school
+  find(none)
+}
+
+// A school of none is the whole district.
+pub fn Roster.is_at(self, position: Size, school: Name?) -> Bool {
+  not (school is some(name) and name != @positions[position].school)
 }
 
 pub spec fn Roster.is_at_own_school(self, teacher: Int, position: Int) -> Bool {
@@ -257,8 +265,24 @@ pub fn Roster.has_taken_vacancy(self, now: Staffing, teacher: Size) -> Bool {
   now.position_of[teacher] is some(position) and @staffing.holder_of[position] is none
 }
 
-pub fn Roster.has_declined(self, teacher: Size, position: Size) -> Bool {
-  @recall_rights[teacher] is some(right) and right.declined.has(@positions[position].code)
+// Only a teacher with a recall right can have declined a vacancy.
+pub fn Roster.has_declined_any(self, teacher: Size) -> Bool {
+  @recall_rights[teacher] is some(right) and not right.declined.is_empty()
+}
+
+// The teacher is qualified for the position, and hasn't declined it.
+pub fn Roster.can_fill(self, teacher: Size, position: Size) -> Bool {
+  claim result == @is_able_and_willing(teacher, position)
+
+  @is_qualified(teacher, position)
+    and not (@recall_rights[teacher] is some(right)
+      and right.declined.has(@positions[position].code))
+}
+
+pub spec fn Roster.is_able_and_willing(self, teacher: Int, position: Int) -> Bool {
+  @has_every_credential(teacher, position)
+    and not (@recall_rights[teacher] is some(right)
+      and right.declined.has(@positions[position].code))
 }
 
 pub fn Roster.can_claim_on_recall(self, teacher: Size, position: Size) -> Bool {
@@ -266,8 +290,7 @@ pub fn Roster.can_claim_on_recall(self, teacher: Size, position: Size) -> Bool {
 
   @recall_rights[teacher] is not none
     and @staffing.holder_of[position] is none
-    and @is_qualified(teacher, position)
-    and not @has_declined(teacher, position)
+    and @can_fill(teacher, position)
 }
 
 pub spec fn Roster.has_recall_claim(self, teacher: Int, position: Int) -> Bool {
