@@ -3,11 +3,11 @@ import ./guarantees {
   fits, layoffs_are_a_last_resort, newcomers_are_qualified, only_cuts_are_emptied,
   only_seniors_displace, vacancies_come_first, vacancies_go_in_list_order,
   no_junior_gets_their_vacancy, only_the_displaced_move, the_least_senior_is_displaced,
-  own_school_comes_first,
+  own_school_comes_first, is_lawful_so_far, is_fair_so_far,
 }
 import ./names { Name }
+import ./resharing
 import ./roster { Roster }
-import ./schools
 import ./staffing { Staffing }
 import ./vacancies
 
@@ -49,120 +49,7 @@ pub fn follow_cuts(roster: Roster, is_cut: [Bool]) -> Staffing {
     }
   }
 
-  if roster.own_school_first { share_by_school(roster, is_cut, now) } else { now }
-}
-
-// The search for a better sharing isn't proved, so its answer is checked here.
-fn share_by_school(roster: Roster, is_cut: [Bool], placed: Staffing) -> Staffing {
-  proved require is_lawful_so_far(roster, is_cut, placed, roster.teachers.size)
-  proved require is_fair_so_far(roster, is_cut, placed, roster.teachers.size)
-  claim is_lawful_so_far(roster, is_cut, result, roster.teachers.size)
-  claim is_fair_so_far(roster, is_cut, result, roster.teachers.size)
-
-  shared = schools.keep_teachers_at_own(roster, is_cut, placed)
-  if not only_trades_vacancies(roster, is_cut, placed, shared) {
-    panic("the same teachers have vacancies, and each is qualified for theirs")
-  }
-
-  // No sharing can fail this, or room could have been made for the teacher who went without.
-  if not passes_nobody_over(roster, placed, shared) {
-    panic("a vacancy that suits a teacher who got none is still held by someone above them")
-  }
-
-  prove every position, holder in shared.holder_of {
-    if is_cut[position] or roster.staffing.holder_of[position] is not none {
-      holder == placed.holder_of[position]
-    }
-  }
-
-  shared
-}
-
-fn only_trades_vacancies(
-  roster: Roster,
-  is_cut: [Bool],
-  placed: Staffing,
-  shared: Staffing,
-) -> Bool {
-  proved require fits(roster, is_cut, placed)
-  claim if result {
-    fits(roster, is_cut, shared) and every teacher, held in shared.position_of {
-      held == placed.position_of[teacher]
-        or (roster.has_taken_vacancy(placed, teacher)
-          and held is some(vacancy)
-          and roster.is_suitable_vacancy(roster.staffing, is_cut, teacher, vacancy))
-    }
-  }
-
-  for teacher, held in shared.position_of {
-    if held == placed.position_of[teacher] { continue }
-    vacancy = held else return false
-    is_vacancy = roster.staffing.holder_of[vacancy] is none and not is_cut[vacancy]
-    if not (is_vacancy
-        and roster.is_qualified(teacher, vacancy)
-        and roster.has_taken_vacancy(placed, teacher)) {
-      return false
-    }
-  }
-
-  shared.position_of.size == placed.position_of.size and shared.holder_of.size == is_cut.size
-}
-
-fn passes_nobody_over(roster: Roster, placed: Staffing, shared: Staffing) -> Bool {
-  proved require placed.position_of.size == roster.teachers.size
-  proved require placed.holder_of.size == roster.positions.size
-  claim if result {
-    every vacancy, holder in placed.holder_of {
-      every teacher in 0..roster.teachers.size {
-        if holder is some(senior)
-            and senior < teacher
-            and went_without(roster, placed, teacher)
-            and roster.has_every_credential(teacher, vacancy) {
-          shared.holder_of.get(vacancy) is some(some(given)) and given < teacher
-        }
-      }
-    }
-  }
-
-  for vacancy, holder in placed.holder_of {
-    senior = holder else continue
-    given = shared.holder_of[vacancy] else roster.teachers.size - 1
-    for teacher in senior + 1..given + 1 {
-      if went_without(roster, placed, teacher) and roster.is_qualified(teacher, vacancy) {
-        return false
-      }
-    }
-  }
-
-  true
-}
-
-// They lost their position, and got no vacancy.
-fn went_without(roster: Roster, now: Staffing, teacher: Size) -> Bool {
-  now.position_of[teacher] != roster.staffing.position_of[teacher]
-    and not roster.has_taken_vacancy(now, teacher)
-}
-
-// The guarantees hold, and only the first `count` teachers have moved.
-spec fn is_lawful_so_far(roster: Roster, is_cut: [Bool], now: Staffing, count: Int) -> Bool {
-  only_cuts_are_emptied(roster, is_cut, now)
-    and newcomers_are_qualified(roster, is_cut, now)
-    and only_seniors_displace(roster, is_cut, now)
-    and vacancies_come_first(roster, is_cut, now)
-    and layoffs_are_a_last_resort(roster, is_cut, now, count)
-    and every position, holder in now.holder_of {
-      if holder is some(teacher) and holder != roster.staffing.holder_of[position] {
-        teacher < count
-      }
-    }
-}
-
-// The right teachers have moved, in the right order.
-spec fn is_fair_so_far(roster: Roster, is_cut: [Bool], now: Staffing, count: Int) -> Bool {
-  vacancies_go_in_list_order(roster, is_cut, now, count)
-    and only_the_displaced_move(roster, is_cut, now)
-    and the_least_senior_is_displaced(roster, is_cut, now)
-    and own_school_comes_first(roster, is_cut, now)
+  if roster.own_school_first { resharing.by_school(roster, is_cut, now) } else { now }
 }
 
 // Each open position was a vacancy, and suits none of the first `count` teachers who needed a

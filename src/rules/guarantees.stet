@@ -177,6 +177,31 @@ pub spec fn layoffs_are_a_last_resort(
   }
 }
 
+// ## After each turn
+// Teachers take their turns in the order of the list, and these gather the guarantees above.
+
+// Nobody is wronged, and only the first `count` teachers have moved.
+pub spec fn is_lawful_so_far(roster: Roster, is_cut: [Bool], now: Staffing, count: Int) -> Bool {
+  only_cuts_are_emptied(roster, is_cut, now)
+    and newcomers_are_qualified(roster, is_cut, now)
+    and only_seniors_displace(roster, is_cut, now)
+    and vacancies_come_first(roster, is_cut, now)
+    and layoffs_are_a_last_resort(roster, is_cut, now, count)
+    and every position, holder in now.holder_of {
+      if holder is some(teacher) and holder != roster.staffing.holder_of[position] {
+        teacher < count
+      }
+    }
+}
+
+// The right teachers have moved, in the right order.
+pub spec fn is_fair_so_far(roster: Roster, is_cut: [Bool], now: Staffing, count: Int) -> Bool {
+  vacancies_go_in_list_order(roster, is_cut, now, count)
+    and only_the_displaced_move(roster, is_cut, now)
+    and the_least_senior_is_displaced(roster, is_cut, now)
+    and own_school_comes_first(roster, is_cut, now)
+}
+
 // ## The recall list
 // In each, `offers` is who is offered what.
 
