@@ -1,6 +1,7 @@
 // Shares vacancies again among those who have taken one, to keep teachers at their own schools. Say
 // Ann of Pine has the only vacancy at Elm, and Bo of Elm has one at Oak. If they swap, Bo stays at
 // his school and Ann is no worse off.
+import ./chains { Move, Search }
 import ./names { Code, Name }
 import ./roster { Roster }
 import ./staffing { Staffing }
@@ -39,8 +40,11 @@ type Sharing {
   kind_of: List<Size>,
   kinds: Map<(Name?, List<Code>), Size> = Map(),
 
-  // Each vacancy is in a pool. Those who hold a pool's vacancies can only trade with each other.
+  // Each vacancy is in a pool. Those who hold a pool's vacancies can only trade with each other, so
+  // a search stays in one. They all begin in pool 0, and each that's split off takes the next
+  // number.
   pool_of: List<Size>,
+  last_pool: Size = 0,
 }
 
 fn Sharing.new(roster: Roster, is_cut: [Bool], placed: Staffing) -> Sharing {
@@ -67,6 +71,7 @@ fn Sharing.new(roster: Roster, is_cut: [Bool], placed: Staffing) -> Sharing {
   sharing
 }
 
+// From now on the teacher may take a vacancy only at that school.
 fn Sharing.confine(edit self, roster: Roster, teacher: Size, school: Name?) {
   unused = @kinds.size
   @kind_of[teacher] = @kinds.get_or_insert((school, roster.teachers[teacher].credentials), unused)
@@ -74,8 +79,7 @@ fn Sharing.confine(edit self, roster: Roster, teacher: Size, school: Name?) {
 }
 
 fn Sharing.may_take(self, roster: Roster, teacher: Size, vacancy: Size) -> Bool {
-  not (@confined_to[teacher] is some(school) and school != roster.positions[vacancy].school)
-    and roster.is_qualified(teacher, vacancy)
+  roster.is_at(vacancy, @confined_to[teacher]) and roster.is_qualified(teacher, vacancy)
 }
 
 // The groups whose vacancies the teacher may take.
@@ -91,63 +95,63 @@ fn Sharing.groups_for(self, roster: Roster, teacher: Size) -> List<Size> {
   found
 }
 
-// A teacher who might move, to make way for the one at an earlier step.
-data Step { mover: Size, earlier: Size? }
-
-// Looks for moves that give the teacher a vacancy at their school, in place of the one that they
-// hold. They end at that one, or at another that's free. Returns false if there are none.
+// Gives the teacher a vacancy at their school, in place of the one that they hold. Returns false if
+// their colleagues can't make way.
 fn Sharing.bring_back(edit self, roster: Roster, teacher: Size, held: Size) -> Bool {
+  match @find_chain(roster, teacher, held) {
+    :found(chain) => {
+      for move in chain { @now.assign(move.teacher, move.to) }
+      true
+    }
+    :dead_end(searched) => {
+      @split_pool(@pool_of[held], searched)
+      false
+    }
+  }
+}
+
+type SearchResult = found(List<Move>) | dead_end(groups: List<Size>)
+
+// A chain's first move is to a free vacancy, or to the one that the teacher is giving up.
+fn Sharing.find_chain(self, roster: Roster, teacher: Size, held: Size) -> SearchResult {
   pool = @pool_of[held]
-  var steps: List<Step> = [Step { mover: teacher, earlier: none }], searched = List<Size>()
+  var search = Search(teacher), searched = List<Size>()
   var is_searched = List.filled(@groups.size, false), is_queued = List.filled(@kinds.size, false)
   var at: Size = 0
-  while steps.get(at) is some(Step { mover, .. }) {
-    first_new = steps.size
-    for group in @groups_for(roster, mover) {
+  while at < search.size() {
+    found_before = search.size()
+    for group in @groups_for(roster, search.mover(at)) {
       if is_searched[group] { continue }
       is_searched[group] = true
       searched.push(group)
       for vacancy in @groups[group] {
         if @pool_of[vacancy] != pool { continue }
-        holder = @now.holder_of[vacancy] else {
-          make_moves(edit @now, steps, at, vacancy)
-          return true
-        }
-
+        holder = @now.holder_of[vacancy] else return :found(search.chain_from(at, vacancy, @now))
         if is_queued[@kind_of[holder]] { continue }
         is_queued[@kind_of[holder]] = true
-        steps.push(Step { mover: holder, earlier: at })
+        search.add(holder, makes_way_for: at)
       }
     }
 
-    for last in first_new..steps.size {
-      if @may_take(roster, steps[last].mover, held) {
-        make_moves(edit @now, steps, last, held)
-        return true
+    for newest in found_before..search.size() {
+      if @may_take(roster, search.mover(newest), held) {
+        return :found(search.chain_from(newest, held, @now))
       }
     }
 
     at += 1
   }
 
-  // Those who hold these have nowhere else to go, and never will, so they're a pool of their own.
-  for group in searched {
-    for vacancy in @groups[group] {
-      if @pool_of[vacancy] == pool { @pool_of[vacancy] = teacher + 1 }
-    }
-  }
-
-  false
+  :dead_end(searched)
 }
 
-// The last step's mover takes the vacancy, and each earlier one takes the place just left.
-fn make_moves(edit now: Staffing, steps: [Step], last: Size, vacancy: Size) {
-  var step = steps[last], free = vacancy
-  while step.earlier is some(earlier) {
-    left = now.position_of[step.mover] else panic("whoever makes way holds a vacancy")
-    now.assign(step.mover, free)
-    (step, free) = (steps[earlier], left)
+// Those who hold the pool's vacancies in these groups have nowhere else to go, and never will. So
+// those vacancies become a pool of their own, which searches from outside it can skip.
+fn Sharing.split_pool(edit self, pool: Size, groups: [Size]) {
+  @last_pool += 1
+  for group in groups {
+    for vacancy in @groups[group] {
+      if @pool_of[vacancy] == pool { @pool_of[vacancy] = @last_pool }
+    }
   }
-
-  now.assign(step.mover, free)
 }
