@@ -3,7 +3,7 @@
 import ./grounds
 import ./hiring { PlannedHire }
 import ./proposal { Plan }
-import ./room { Way }
+import ./hire_moves { Way }
 import ./roster { Roster }
 import ./seniority
 import ./staffing { Staffing }
@@ -52,7 +52,7 @@ pub fn against(
 ) -> List<Breach> {
   proved require grounds.all_fit(roster, lawful, plan) and teacher < roster.teachers.size
   proved require are_first_kept(roster, plan, first_kept)
-  proved require room.are_ways(roster, plan.hires, ways)
+  proved require hire_moves.are_ways(roster, plan.hires, ways)
 
   // Each breach that's found is real, and one is found on each ground that has a real one.
   claim every one in result { grounds.is_real(one, roster, lawful, plan, teacher) }
@@ -127,7 +127,7 @@ fn in_tie(roster: Roster, first_kept: Map<Int, Size>, teacher: Size) -> Breach? 
 
 fn in_hiring(roster: Roster, hires: [PlannedHire], ways: [Way], teacher: Size) -> Breach? {
   proved require hiring.fit(roster, hires) and teacher < roster.teachers.size
-  proved require room.are_ways(roster, hires, ways)
+  proved require hire_moves.are_ways(roster, hires, ways)
   claim if result is some(found) { grounds.is_done_by_hires(found, roster, hires, teacher) }
   claim every breach: Breach {
     if grounds.is_done_by_hires(breach, roster, hires, teacher) {
@@ -145,11 +145,12 @@ fn in_hiring(roster: Roster, hires: [PlannedHire], ways: [Way], teacher: Size) -
   }
 
   passed_over = hires.first_where(hire => {
-    room.comes_before(roster, teacher, hire) and roster.can_claim_on_recall(teacher, hire.position)
+    hire_moves.comes_before(roster, teacher, hire)
+      and roster.can_claim_on_recall(teacher, hire.position)
   })
 
   if passed_over is some(hire) { return :recall_passed_over(hire) }
-  if room.find_for(roster, hires, ways, teacher) is some((first, end)) {
+  if hire_moves.find_for(roster, hires, ways, teacher) is some((first, end)) {
     return :room_not_made(first, end)
   }
 

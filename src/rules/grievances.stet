@@ -5,7 +5,7 @@ import ./breaches { Breach }
 import ./grounds
 import ./names { Code }
 import ./proposal { Plan }
-import ./room
+import ./hire_moves
 import ./roster { Roster }
 import ./staffing { Staffing }
 
@@ -40,7 +40,7 @@ pub fn find(roster: Roster, lawful: Staffing, plan: Plan) -> List<Grievance> {
   claim every one in result { is_well_founded(one, roster, lawful, plan) }
 
   first_kept = breaches.find_first_kept(roster, plan)
-  ways = room.find_ways(roster, plan.hires)
+  ways = hire_moves.find_ways(roster, plan.hires)
   var found = List<Grievance>()
   for teacher in 0..roster.teachers.size {
     invariant reports_wrongful_layoffs(roster, lawful, plan, found, teacher)
