@@ -2,8 +2,8 @@
 // or art, and Bo only math. If Ann is hired for math and an outsider for art, moving her to art
 // would recall Bo in place of the outsider.
 import ./grounds { Moves, could_end_at, could_move, is_behind, moves_end_at }
+import ./hire_index { HireIndex }
 import ./hiring { PlannedHire }
-import ./names { Code }
 import ./roster { Roster }
 
 // Starting with one hire, colleagues could each move to the vacancy of the `next`. `furthest` is
@@ -33,7 +33,8 @@ pub fn comes_before(roster: Roster, teacher: Size, hire: PlannedHire) -> Bool {
 }
 
 // Each hire's way. They're found once for a whole review, since thousands of teachers may be
-// waiting.
+// waiting. The search works backward: whoever could move to a hire's vacancy gets as far as that
+// hire does.
 pub fn find_ways(roster: Roster, hires: [PlannedHire]) -> List<Way> {
   proved require hiring.fit(roster, hires)
   claim are_ways(roster, hires, result)
@@ -43,132 +44,52 @@ pub fn find_ways(roster: Roster, hires: [PlannedHire]) -> List<Way> {
   })
 
   // The last in line is taken first, so that no way is changed twice.
-  everyone = List.filled_by(hires.size, at => Size(at))
-  var pending = everyone.sorted_by(at => ways[at].furthest)
-
-  // Many vacancies require the same credentials, and one look through the hires does for them all.
-  var offered = Map<List<Code>, Size>()
-  holders = by_credential(roster, hires)
+  var pending = List.filled_by(hires.size, at => Size(at)).sorted_by(at => ways[at].furthest)
+  var index = HireIndex(roster, hires)
   while pending.pop() is some(next) {
     invariant can_be_followed(roster, hires, ways) and miss_no_move(roster, hires, ways, pending)
     invariant every at in pending { at < hires.size }
-    invariant every vacancy, position in roster.positions {
-      if offered.get(position.requires) is some(place) {
-        all_reach(roster, hires, ways, vacancy, place)
-      }
-    }
+    invariant index.is_true_of(roster, hires, ways)
 
     way = Way { next, furthest: ways[next].furthest }
-    requires = roster.positions[hires[next].position].requires
-    if offered.get(requires) is some(place) and place >= way.furthest { continue }
-    candidates = match requires.min_by(code => holders.get(code)?.size else 0) {
-      some(rarest) => (holders.get(rarest) else continue)[..]
-      none => everyone[..]
-    }
-
-    if offer(roster, hires, candidates, way, edit ways, edit pending) {
-      offered[requires] = way.furthest
-    }
+    movers = index.find_movers(roster, hires, ways, way)
+    pass_on(roster, hires, way, movers, edit ways, edit pending)
   }
 
   ways
 }
 
-// The hires who hold each credential.
-fn by_credential(roster: Roster, hires: [PlannedHire]) -> Map<Code, List<Size>> {
-  proved require hiring.fit(roster, hires)
-  claim are_holders(roster, hires, result, hires.size)
-
-  var holders = Map<Code, List<Size>>()
-  for at, hire in hires {
-    invariant are_holders(roster, hires, holders, at)
-
-    colleague = hire.teacher else continue
-    credentials = roster.teachers[colleague].credentials
-    for done, code in credentials {
-      invariant are_holders(roster, hires, holders, at)
-      invariant every earlier in credentials[..done] {
-        holders.get(earlier) is some(listed) and listed.has(at)
-      }
-
-      holders.get_or_insert(code, []).push(at)
-    }
-  }
-
-  holders
-}
-
-// Each of the first `count` hires is listed under every credential that they hold.
-spec fn are_holders(
+// Gives the way to each of the movers, whose own vacancies then have to be looked at again.
+fn pass_on(
   roster: Roster,
   hires: [PlannedHire],
-  holders: Map<Code, List<Size>>,
-  count: Int,
-) -> Bool {
-  (every _, listed in holders {
-    every at in listed { at < hires.size }
-  })
-    and every at, hire in hires {
-      if at < count and hire.teacher is some(hired) and roster.teachers.get(hired) is some(one) {
-        every code in one.credentials { holders.get(code) is some(listed) and listed.has(at) }
-      }
-    }
-}
-
-// Gives the way to each candidate who could take it, and would get further by it. Returns false if
-// one of those who are qualified has declined its vacancy.
-fn offer(
-  roster: Roster,
-  hires: [PlannedHire],
-  candidates: [Size],
   way: Way,
+  movers: [Size],
   edit ways: List<Way>,
   edit pending: List<Size>,
-) -> Bool {
-  proved require hiring.fit(roster, hires) and can_be_followed(roster, hires, ways)
+) {
+  proved require can_be_followed(roster, hires, ways)
   proved require way.next < hires.size and ways[way.next].furthest == way.furthest
-  proved require every at in candidates { at < hires.size }
-  proved require every at, hire in hires {
-    if hire.teacher is some(colleague)
-        and roster.has_every_credential(colleague, hires[way.next].position) {
-      candidates.has(at)
-    }
+  proved require every at in movers {
+    at < hires.size
+      and could_move(roster, hires[at], hires[way.next])
+      and ways[at].furthest < way.furthest
   }
 
   claim can_be_followed(roster, hires, ways)
   claim only_get_further(old ways, old pending, ways, pending)
-  claim every at, hire in hires {
-    if could_move(roster, hire, hires[way.next]) { ways[at].furthest >= way.furthest }
-  }
+  claim every at in movers { ways[at] == way }
 
-  claim if result {
-    all_reach(roster, hires, ways, hires[way.next].position, way.furthest)
-  }
-
-  vacancy = hires[way.next].position
-  var is_declined = false
-  for count, at in candidates {
+  for count, at in movers {
     invariant can_be_followed(roster, hires, ways) and ways[way.next].furthest == way.furthest
-    invariant every done in candidates[..count] {
-      if hires[done].teacher is some(colleague)
-          and roster.has_every_credential(colleague, vacancy)
-          and (not is_declined or roster.has_recall_claim(colleague, vacancy)) {
-        ways[done].furthest >= way.furthest
-      }
+    invariant only_get_further(old ways, old pending, ways, pending)
+    invariant every other, one in ways {
+      one == if movers[..count].has(other) { way } else { (old ways)[other] }
     }
 
-    if ways[at].furthest >= way.furthest { continue }
-    colleague = hires[at].teacher else continue
-    if not roster.is_qualified(colleague, vacancy) { continue }
-    if roster.can_claim_on_recall(colleague, vacancy) {
-      ways[at] = way
-      pending.push(at)
-    } else {
-      is_declined = true
-    }
+    ways[at] = way
+    pending.push(at)
   }
-
-  not is_declined
 }
 
 pub spec fn are_ways(roster: Roster, hires: [PlannedHire], ways: [Way]) -> Bool {
@@ -206,21 +127,6 @@ spec fn only_get_further(was: [Way], was_pending: [Size], ways: [Way], pending: 
     and every at, way in ways {
       way == was[at] or (way.furthest > was[at].furthest and pending.has(at))
     }
-}
-
-// Each hire who is qualified for the vacancy gets at least as far as that place in line.
-spec fn all_reach(
-  roster: Roster,
-  hires: [PlannedHire],
-  ways: [Way],
-  vacancy: Int,
-  place: Int,
-) -> Bool {
-  ways.size == hires.size and every at, hire in hires {
-    if hire.teacher is some(colleague) and roster.has_every_credential(colleague, vacancy) {
-      ways[at].furthest >= place
-    }
-  }
 }
 
 // The first hire whose vacancy could be freed for the teacher, and one where the moves could end.
