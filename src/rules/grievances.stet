@@ -34,8 +34,6 @@ pub data Grievance is Json, Row {
 // The most senior teacher's come first.
 pub fn find(roster: Roster, lawful: Staffing, plan: Plan) -> List<Grievance> {
   proved require grounds.all_fit(roster, lawful, plan)
-  claim reports_wrongful_layoffs(roster, lawful, plan, result, roster.teachers.size)
-  claim reports_tied_layoffs(roster, plan, result)
   claim reports_every_ground(roster, lawful, plan, result, roster.teachers.size)
   claim every one in result { is_well_founded(one, roster, lawful, plan) }
 
@@ -43,7 +41,6 @@ pub fn find(roster: Roster, lawful: Staffing, plan: Plan) -> List<Grievance> {
   ways = hire_moves.find_ways(roster, plan.hires)
   var found = List<Grievance>()
   for teacher in 0..roster.teachers.size {
-    invariant reports_wrongful_layoffs(roster, lawful, plan, found, teacher)
     invariant reports_every_ground(roster, lawful, plan, found, teacher)
     invariant every one in found { is_well_founded(one, roster, lawful, plan) }
 
@@ -51,50 +48,7 @@ pub fn find(roster: Roster, lawful: Staffing, plan: Plan) -> List<Grievance> {
     found.append(wrongs.map(breach => describe(roster, teacher, breach)))
   }
 
-  // If anyone of a teacher's rank is kept, one of them is the first.
-  prove every at, teacher in roster.teachers {
-    if plan.is_laid_off[at] and first_kept.get(teacher.rank) is some(colleague) {
-      roster.staffing.position_of[colleague] is some(held)
-        and grounds.is_real(:tie_unresolved(colleague, held), roster, lawful, plan, at)
-    }
-  }
-
   found
-}
-
-// Each of the first `count` teachers has a grievance, if the plan lays them off and the contract
-// doesn't.
-spec fn reports_wrongful_layoffs(
-  roster: Roster,
-  lawful: Staffing,
-  plan: Plan,
-  found: [Grievance],
-  count: Int,
-) -> Bool {
-  every at, teacher in roster.teachers {
-    if at < count
-        and plan.is_laid_off.get(at) is some(true)
-        and lawful.position_of.get(at) is some(some(_)) {
-      any one in found {
-        one.teacher == teacher.code and one.ground is :contract_keeps_teacher
-      }
-    }
-  }
-}
-
-// A teacher has a grievance if the plan lays them off, and keeps anyone of their rank.
-spec fn reports_tied_layoffs(roster: Roster, plan: Plan, found: [Grievance]) -> Bool {
-  every at, teacher in roster.teachers {
-    every other, colleague in roster.teachers {
-      if plan.is_laid_off.get(at) is some(true)
-          and colleague.rank == teacher.rank
-          and grounds.is_kept(roster, plan, other) {
-        any one in found {
-          one.teacher == teacher.code and one.ground is :tie_unresolved
-        }
-      }
-    }
-  }
 }
 
 // Each of the first `count` teachers has a grievance on each ground that applies to them.

@@ -75,6 +75,18 @@ pub spec fn of(breach: Breach) -> Ground {
   }
 }
 
+pub spec fn applies(
+  ground: Ground,
+  roster: Roster,
+  lawful: Staffing,
+  plan: Plan,
+  teacher: Int,
+) -> Bool {
+  any breach: Breach {
+    is_real(breach, roster, lawful, plan, teacher) and of(breach) == ground
+  }
+}
+
 spec fn is_senior(roster: Roster, teacher: Int, other: Int) -> Bool {
   roster.teachers.get(teacher) is some(a)
     and roster.teachers.get(other) is some(b)
@@ -93,6 +105,43 @@ pub spec fn is_first_kept(roster: Roster, plan: Plan, rank: Int, teacher: Int) -
   first.rank == rank and is_kept(roster, plan, teacher) and every at, other in roster.teachers {
     if other.rank == rank and is_kept(roster, plan, at) { first.code <= other.code }
   }
+}
+
+// If anyone of a laid-off teacher's rank is kept, one of them is the first.
+pub proof fn tie_is_a_breach(
+  roster: Roster,
+  lawful: Staffing,
+  plan: Plan,
+  teacher: Int,
+  equal: Size,
+) {
+  require all_fit(roster, lawful, plan) and plan.is_laid_off.get(teacher) is some(true)
+  require is_kept(roster, plan, equal)
+    and roster.teachers[equal].rank == roster.teachers[teacher].rank
+  claim applies(:tie_unresolved, roster, lawful, plan, teacher)
+
+  first = first_kept_among(roster, plan, equal, roster.teachers.size)
+  if roster.staffing.position_of[first] is some(held) {
+    prove is_real(:tie_unresolved(first, held), roster, lawful, plan, teacher)
+  }
+}
+
+// The first by employee number of one who is kept, and their kept equals among the first `count`.
+spec fn first_kept_among(roster: Roster, plan: Plan, kept: Size, count: Int) -> Size {
+  require is_kept(roster, plan, kept) and count <= roster.teachers.size
+  decreases count
+  claim is_kept(roster, plan, result) and roster.teachers[result].rank == roster.teachers[kept].rank
+  claim every at, other in roster.teachers {
+    if at < count and other.rank == roster.teachers[kept].rank and is_kept(roster, plan, at) {
+      roster.teachers[result].code <= other.code
+    }
+  }
+
+  if count <= 0 { return kept }
+  (first, last) = (first_kept_among(roster, plan, kept, count - 1), count - 1)
+  is_rival =
+    is_kept(roster, plan, last) and roster.teachers[last].rank == roster.teachers[kept].rank
+  if is_rival and roster.teachers[last].code < roster.teachers[first].code { last } else { first }
 }
 
 spec fn is_displaced_by(roster: Roster, plan: Plan, teacher: Int, newcomer: Int) -> Bool {
@@ -299,17 +348,15 @@ spec fn is_no_later(roster: Roster, hire: PlannedHire, other: PlannedHire) -> Bo
 }
 
 // The teacher isn't hired, though those who are could make room for them.
-pub spec fn is_left_out(roster: Roster, hires: [PlannedHire], teacher: Int) -> Bool {
+pub spec fn is_denied_room(roster: Roster, hires: [PlannedHire], teacher: Int) -> Bool {
   has_room(roster, hires, teacher)
     and every hire in hires { not (hire.teacher is some(hired) and hired == teacher) }
 }
 
-// Whoever is left out is passed over, in one way or the other.
+// Whoever is denied room is passed over, in one way or the other.
 pub proof fn room_is_a_breach(roster: Roster, lawful: Staffing, plan: Plan, teacher: Int) {
-  require all_fit(roster, lawful, plan) and is_left_out(roster, plan.hires, teacher)
-  claim any breach: Breach {
-    is_real(breach, roster, lawful, plan, teacher) and of(breach) is :recall_passed_over
-  }
+  require all_fit(roster, lawful, plan) and is_denied_room(roster, plan.hires, teacher)
+  claim applies(:recall_passed_over, roster, lawful, plan, teacher)
 
   hires = plan.hires
   if hires.find_where(hire => passes_over(roster, hire, teacher)) is some(at) {

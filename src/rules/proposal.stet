@@ -107,9 +107,22 @@ spec fn is_left_by(
     }
 }
 
+// Whoever has a position under the plan had one before, and isn't laid off.
+pub spec fn Plan.places_only_the_kept(self, roster: Roster) -> Bool {
+  after = @staffing else return true
+  every teacher, held in after.position_of {
+    if held is not none {
+      @is_laid_off.get(teacher) is some(false)
+        and roster.staffing.position_of.get(teacher) is some(some(_))
+    }
+  }
+}
+
 pub fn Proposal.plan(self, roster: Roster) -> Plan {
   claim succeeds == @is_workable(roster)
-  claim if succeeds { @is_planned_as(roster, result) }
+  claim if succeeds {
+    @is_planned_as(roster, result) and result.places_only_the_kept(roster)
+  }
 
   moves = @reassignments else []
   position_codes = @cuts + moves.map(move => move.position)
