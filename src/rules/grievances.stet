@@ -3,6 +3,7 @@ import json { Json }
 import sql { Row }
 import ./breaches { Breach }
 import ./grounds
+import ./hiring { PlannedHire }
 import ./names { Code }
 import ./proposal { Plan }
 import ./hire_moves
@@ -102,96 +103,58 @@ spec fn states(one: Grievance, roster: Roster, at: Int, breach: Breach) -> Bool 
 fn describe(roster: Roster, at: Size, breach: Breach) -> Grievance {
   claim states(result, roster, at, breach)
 
-  (teacher, who) = (roster.teachers[at].code, person(roster, at))
+  (ground, colleague, position) = particulars(breach)
+  Grievance {
+    ground,
+    teacher: roster.teachers[at].code,
+    position: position.map(named => roster.positions[named].code),
+    colleague: colleague.map(named => roster.teachers[named].code),
+    explanation: "{person(roster, at)} {complaint(roster, at, breach)}",
+  }
+}
+
+// A grievance's ground, and the colleague and the position that it names.
+fn particulars(breach: Breach) -> (Ground, Size?, Size?) {
   match breach {
-    :contract_keeps_teacher(position) => Grievance {
-      ground: :contract_keeps_teacher,
-      teacher,
-      position: roster.positions[position].code,
-      explanation: "{who} is laid off, but under the contract would hold {post(roster, position)}.",
-    }
-    :vacancy_not_offered(position) => Grievance {
-      ground: :vacancy_not_offered,
-      teacher,
-      position: roster.positions[position].code,
-      explanation: "{who} is laid off, but could fill {post(roster, position)}, which is left vacant.",
-    }
-    :junior_kept(junior, position) => Grievance {
-      ground: :junior_kept,
-      teacher,
-      position: position.map(known => roster.positions[known].code),
-      colleague: roster.teachers[junior].code,
-      explanation: "{who} is laid off, but could take the place of {person(roster, junior)}.",
-    }
-    :displaced_without_right(newcomer, position) => Grievance {
-      ground: :displaced_without_right,
-      teacher,
-      position: roster.positions[position].code,
-      colleague: roster.teachers[newcomer].code,
-      explanation: "{who} is displaced by {person(roster, newcomer)}, "
-        + "{why_not_allowed(roster, newcomer, at)}.",
-    }
-    :displaced_despite_vacancy(newcomer, vacancy) => Grievance {
-      ground: :displaced_despite_vacancy,
-      teacher,
-      position: roster.positions[vacancy].code,
-      colleague: roster.teachers[newcomer].code,
-      explanation: "{who} is displaced by {person(roster, newcomer)}, "
-        + "who could fill the vacancy in {post(roster, vacancy)}.",
-    }
-    :missing_credential(position) => Grievance {
-      ground: :missing_credential,
-      teacher,
-      position: roster.positions[position].code,
-      explanation: "{who} is moved to {post(roster, position)}, "
-        + "but lacks {roster.missing_credentials(at, position).join(" and ")}.",
-    }
-    :left_without_position => Grievance {
-      ground: :left_without_position,
-      teacher,
-      explanation: "{who} loses their position, but is neither reassigned nor on the layoff list.",
-    }
-    :tie_unresolved(colleague, position) => Grievance {
-      ground: :tie_unresolved,
-      teacher,
-      position: roster.positions[position].code,
-      colleague: roster.teachers[colleague].code,
-      explanation: "{who} is laid off, while {person(roster, colleague)} is kept. "
-        + "The tie has to be settled.{what_is_missing(roster, at)}",
-    }
-    :recall_passed_over(hire) => Grievance {
-      ground: :recall_passed_over,
-      teacher,
-      position: roster.positions[hire.position].code,
-      colleague: hire.teacher.map(hired => roster.teachers[hired].code),
-      explanation: "{who} has a recall right, but {post(roster, hire.position)} "
-        + "goes to {recruit(roster, hire.teacher)}.",
-    }
-    :room_not_made(hire, end) => Grievance {
-      ground: :recall_passed_over,
-      teacher,
-      position: roster.positions[hire.position].code,
-      colleague: hire.teacher.map(hired => roster.teachers[hired].code),
-      explanation: "{who} has a recall right, but {post(roster, hire.position)} "
-        + "goes to {recruit(roster, hire.teacher)}. Hired colleagues could free it by changing "
-        + "vacancies, until one takes {post(roster, end.position)}, "
-        + "which goes to {recruit(roster, end.teacher)}.",
-    }
-    :tied_on_recall(colleague, position) => Grievance {
-      ground: :tie_unresolved,
-      teacher,
-      position: roster.positions[position].code,
-      colleague: roster.teachers[colleague].code,
-      explanation: "{who} is laid off, while {person(roster, colleague)} is recalled. "
-        + "The tie has to be settled.{what_is_missing(roster, at)}",
-    }
-    :hired_without_credential(position) => Grievance {
-      ground: :missing_credential,
-      teacher,
-      position: roster.positions[position].code,
-      explanation: "{who} is hired for {post(roster, position)}, "
-        + "but lacks {roster.missing_credentials(at, position).join(" and ")}.",
-    }
+    :contract_keeps_teacher(position) => (:contract_keeps_teacher, none, position)
+    :vacancy_not_offered(position) => (:vacancy_not_offered, none, position)
+    :junior_kept(junior, position) => (:junior_kept, junior, position)
+    :displaced_without_right(newcomer, position) => (:displaced_without_right, newcomer, position)
+    :displaced_despite_vacancy(newcomer, vacancy) => (:displaced_despite_vacancy, newcomer, vacancy)
+    :missing_credential(position) | :hired_without_credential(position) =>
+      (:missing_credential, none, position)
+    :left_without_position => (:left_without_position, none, none)
+    :tie_unresolved(equal, position) | :tied_on_recall(equal, position) =>
+      (:tie_unresolved, equal, position)
+    :recall_passed_over(hire) | :room_not_made(hire, _) =>
+      (:recall_passed_over, hire.teacher, hire.position)
+  }
+}
+
+// The rest of an explanation, which begins with the teacher.
+fn complaint(roster: Roster, at: Size, breach: Breach) -> Text {
+  match breach {
+    :contract_keeps_teacher(position) =>
+      "is laid off, but under the contract would hold {post(roster, position)}."
+    :vacancy_not_offered(position) =>
+      "is laid off, but could fill {post(roster, position)}, which is left vacant."
+    :junior_kept(junior, _) => "is laid off, but could take the place of {person(roster, junior)}."
+    :displaced_without_right(newcomer, _) =>
+      "is displaced by {person(roster, newcomer)}, {why_not_allowed(roster, newcomer, at)}."
+    :displaced_despite_vacancy(newcomer, vacancy) => "is displaced by {person(roster, newcomer)}, "
+      + "who could fill the vacancy in {post(roster, vacancy)}."
+    :missing_credential(position) => "is moved to {unsuitable_post(roster, at, position)}."
+    :hired_without_credential(position) => "is hired for {unsuitable_post(roster, at, position)}."
+    :left_without_position =>
+      "loses their position, but is neither reassigned nor on the layoff list."
+    :tie_unresolved(equal, _) =>
+      "is laid off, while {person(roster, equal)} is kept. {about_tie(roster, at)}"
+    :tied_on_recall(equal, _) =>
+      "is laid off, while {person(roster, equal)} is recalled. {about_tie(roster, at)}"
+    :recall_passed_over(hire) => passed_over_for(roster, hire)
+    :room_not_made(hire, end) => passed_over_for(roster, hire)
+      + " Hired colleagues could free it by changing vacancies, until one takes "
+      + "{post(roster, end.position)}, which goes to {recruit(roster, end.teacher)}."
   }
 }
 
@@ -211,10 +174,22 @@ fn post(roster: Roster, at: Size) -> Text {
   "position {position.code} ({position.title} at {position.school})"
 }
 
+fn unsuitable_post(roster: Roster, teacher: Size, at: Size) -> Text {
+  "{post(roster, at)}, but lacks {roster.missing_credentials(teacher, at).join(" and ")}"
+}
+
+fn passed_over_for(roster: Roster, hire: PlannedHire) -> Text {
+  "has a recall right, but {post(roster, hire.position)} goes to {recruit(roster, hire.teacher)}."
+}
+
 fn why_not_allowed(roster: Roster, newcomer: Size, displaced: Size) -> Str {
   if not roster.allows_displacement { return "but the contract allows no displacement" }
   if not roster.outranks(newcomer, displaced) { return "who isn't more senior" }
   "whose own position is neither cut nor given to anyone else"
+}
+
+fn about_tie(roster: Roster, tied: Size) -> Text {
+  "The tie has to be settled.{what_is_missing(roster, tied)}"
 }
 
 // A further sentence, if a missing record left the teacher's tie standing.
