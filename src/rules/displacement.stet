@@ -5,7 +5,6 @@ import ./guarantees {
   no_junior_gets_their_vacancy, only_the_displaced_move, the_least_senior_is_displaced,
   own_school_comes_first, is_lawful_so_far, is_fair_so_far,
 }
-import ./names { Name }
 import ./resharing
 import ./roster { Roster }
 import ./staffing { Staffing }
@@ -103,50 +102,37 @@ fn place(
     }
   }
 
-  claimed =
-    roster.look_for_place(teacher, school => least_senior_claim(roster, now, teacher, school))
-  if claimed is some(position) { now.assign(teacher, position) }
+  if choose_junior(roster, now, teacher) is some(position) { now.assign(teacher, position) }
 }
 
-// The position of the least senior colleague whom the teacher may displace, and could replace. A
-// school of none is the whole district.
-fn least_senior_claim(roster: Roster, now: Staffing, teacher: Size, school: Name?) -> Size? {
+// The position of the least senior colleague whom the teacher may displace and could replace, at
+// their own school if the contract prefers one there.
+fn choose_junior(roster: Roster, now: Staffing, teacher: Size) -> Size? {
   proved require now.position_of.size == roster.teachers.size and teacher < roster.teachers.size
-  claim if result is some(position) {
-    now.holder_of.get(position) is some(some(junior))
-      and could_claim(roster, now, teacher, junior, school)
-      and every lower in junior + 1..roster.teachers.size {
-        not could_claim(roster, now, teacher, lower, school)
-      }
-  } else {
-    every junior in 0..roster.teachers.size {
-      not could_claim(roster, now, teacher, junior, school)
+  proved require now.holder_of.size == roster.positions.size
+  proved require roster.staffing.position_of[teacher] is not none
+  claim if result is some(chosen) { could_claim(roster, now, teacher, chosen) }
+  claim every other in 0..roster.positions.size {
+    if could_claim(roster, now, teacher, other) {
+      result is some(chosen)
+        and now.holder_of[chosen] is some(displaced)
+        and now.holder_of[other] is some(spared)
+        and roster.is_as_good(teacher, chosen, other, by_default: displaced >= spared)
     }
   }
 
-  for colleague in reverse teacher + 1..roster.teachers.size {
-    position = now.position_of[colleague] else continue
-    if roster.is_at(position, school)
-        and roster.may_displace(teacher, colleague)
-        and roster.is_qualified(teacher, position) {
-      return position
-    }
-  }
-
-  none
+  last = roster.teachers.size - 1
+  roster.choose_position(teacher, last - teacher, from_end => {
+    colleague = last - from_end
+    position = try now.position_of[colleague]
+    if roster.may_displace(teacher, colleague) { position } else { none }
+  })
 }
 
-spec fn could_claim(
-  roster: Roster,
-  now: Staffing,
-  teacher: Size,
-  junior: Int,
-  school: Name?,
-) -> Bool {
+spec fn could_claim(roster: Roster, now: Staffing, teacher: Size, position: Int) -> Bool {
   roster.allows_displacement
+    and now.holder_of.get(position) is some(some(junior))
     and teacher < junior < roster.teachers.size
     and roster.teachers[teacher].rank < roster.teachers[junior].rank
-    and now.position_of.get(junior) is some(some(position))
     and roster.has_every_credential(teacher, position)
-    and (school is none or school == some(roster.positions[position].school))
 }

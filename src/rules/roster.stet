@@ -201,21 +201,46 @@ pub fn Roster.may_displace(self, teacher: Size, other: Size) -> Bool {
   @allows_displacement and @outranks(teacher, other)
 }
 
-// Looks at the school where the teacher held a position, if the contract says so, and failing that
-// in the whole district. `find` is given the school, or none for the whole district.
-pub fn Roster.look_for_place(self, teacher: Size, find: fn(Name?) -> Size?) -> Size? {
-  if @own_school_first
-      and @staffing.position_of[teacher] is some(own)
-      and find(@positions[own].school) is some(found) {
-    return found
+// Goes through `count` options, best first, each of which may give a position. It picks the first
+// that the teacher can fill at their own school, if the contract says so, or else the first that
+// they can fill anywhere.
+pub fn Roster.choose_position(
+  self,
+  teacher: Size,
+  count: Size,
+  option: fn(Size) -> Size?,
+) -> Size? {
+  own = if @own_school_first { @staffing.position_of[teacher] } else { none }
+  for first in 0..count {
+    fallback = option(first) else continue
+    if not @can_fill(teacher, fallback) { continue }
+    school = @positions[own else return fallback].school
+    for later in first..count {
+      position = option(later) else continue
+      if @positions[position].school == school and @can_fill(teacher, position) { return position }
+    }
+
+    return fallback
   }
 
-  find(none)
+  none
 }
 
-// A school of none is the whole district.
-pub fn Roster.is_at(self, position: Size, school: Name?) -> Bool {
-  not (school is some(name) and name != @positions[position].school)
+// The teacher's own school decides between two positions, if the contract says so and just one is
+// there.
+pub spec fn Roster.is_as_good(
+  self,
+  teacher: Int,
+  position: Int,
+  other: Int,
+  by_default: Bool,
+) -> Bool {
+  is_own = @is_at_own_school(teacher, position)
+  if @own_school_first and is_own != @is_at_own_school(teacher, other) {
+    is_own
+  } else {
+    by_default
+  }
 }
 
 pub spec fn Roster.is_at_own_school(self, teacher: Int, position: Int) -> Bool {

@@ -79,7 +79,8 @@ fn Sharing.confine(edit self, roster: Roster, teacher: Size, school: Name?) {
 }
 
 fn Sharing.may_take(self, roster: Roster, teacher: Size, vacancy: Size) -> Bool {
-  roster.is_at(vacancy, @confined_to[teacher]) and roster.is_qualified(teacher, vacancy)
+  not (@confined_to[teacher] is some(school) and school != roster.positions[vacancy].school)
+    and roster.is_qualified(teacher, vacancy)
 }
 
 // The groups whose vacancies the teacher may take.

@@ -86,21 +86,13 @@ fn choose_free(roster: Roster, is_open: [Bool], now: Staffing, teacher: Size) ->
   claim if result is some(chosen) { is_free_for(roster, is_open, now, teacher, chosen) }
   claim every other in 0..is_open.size {
     if is_free_for(roster, is_open, now, teacher, other) {
-      result is some(chosen) and is_as_good(roster, teacher, chosen, other)
+      result is some(chosen)
+        and roster.is_as_good(teacher, chosen, other, by_default: chosen <= other)
     }
   }
 
-  roster.look_for_place(teacher, school => {
-    for vacancy, holder in now.holder_of {
-      if is_open[vacancy]
-          and holder is none
-          and roster.is_at(vacancy, school)
-          and roster.can_fill(teacher, vacancy) {
-        return vacancy
-      }
-    }
-
-    none
+  roster.choose_position(teacher, is_open.size, vacancy => {
+    if now.holder_of[vacancy] is none and is_open[vacancy] { vacancy } else { none }
   })
 }
 
@@ -114,12 +106,6 @@ spec fn is_free_for(
   is_open.get(vacancy) is some(true)
     and now.holder_of.get(vacancy) is some(none)
     and roster.is_able_and_willing(teacher, vacancy)
-}
-
-spec fn is_as_good(roster: Roster, teacher: Size, vacancy: Int, other: Int) -> Bool {
-  is_own = roster.is_at_own_school(teacher, vacancy)
-  if roster.own_school_first and is_own != roster.is_at_own_school(teacher, other) { return is_own }
-  vacancy <= other
 }
 
 // The shortest chain of moves among the open vacancies that ends with the teacher taking one.
