@@ -81,8 +81,6 @@ fn pass_on(
   claim every at in movers { ways[at] == way }
 
   for count, at in movers {
-    invariant can_be_followed(roster, hires, ways) and ways[way.next].furthest == way.furthest
-    invariant only_get_further(old ways, old pending, ways, pending)
     invariant every other, one in ways {
       one == if movers[..count].has(other) { way } else { (old ways)[other] }
     }

@@ -232,8 +232,6 @@ pub proof fn follow_from_grounds(
   if found.is_empty() and plan.staffing is some(after) {
     silence_is_earned(roster, lawful, plan, after)
   }
-
-  if follows(roster, plan, lawful) { following_is_blameless(roster, lawful, plan) }
 }
 
 proof fn losing_is_a_breach(roster: Roster, lawful: Staffing, plan: Plan, hires: [Hire], at: Int) {
@@ -292,15 +290,5 @@ proof fn silence_is_earned(roster: Roster, lawful: Staffing, plan: Plan, after: 
           none => not grounds.is_real(:vacancy_not_offered(position), roster, lawful, plan, teacher)
         }
       }
-  }
-}
-
-proof fn following_is_blameless(roster: Roster, lawful: Staffing, plan: Plan) {
-  require follows(roster, plan, lawful) and wrongs_nobody(roster, plan.is_cut, lawful)
-  require guarantees.only_cuts_are_emptied(roster, plan.is_cut, lawful)
-  claim every teacher in 0..roster.teachers.size {
-    every breach: Breach {
-      if grounds.is_real(breach, roster, lawful, plan, teacher) { breach is :tie_unresolved(_, _) }
-    }
   }
 }

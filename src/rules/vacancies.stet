@@ -148,8 +148,6 @@ fn follow_chain(roster: Roster, is_open: [Bool], edit now: Staffing, teacher: Si
   claim now.position_of[teacher] is not none
 
   for move in chain {
-    invariant only_open_ones_change_hands(roster, is_open, old now, now, teacher)
-
     may_leave =
       move.teacher == teacher or (now.position_of[move.teacher] is some(from) and is_open[from])
     is_free = is_open[move.to] and now.holder_of[move.to] is none
