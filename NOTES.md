@@ -25,68 +25,61 @@ None.
     change the records.
 
 ## Other rules
-- A teacher displaces the least senior colleague whose position they're qualified for, looking first at
-  their own school under `own_school_first`. That's so even if displacing someone else would end the
-  chain at a vacancy and save a job, or would keep a senior in work in place of a junior. Teachers' own
-  preferences aren't recorded.
-- A vacancy is suitable if the teacher holds every credential that it requires. Distance, hours and
-  pay aren't considered.
-- A teacher gets the first suitable vacancy by its code, looking first at their own school under
-  `own_school_first`. They're moved to another if that makes room for a colleague who would have none,
-  or under `own_school_first`, lets one stay at their school. So seniority gives a right to a vacancy,
-  and not to a particular one.
-- Under `own_school_first`, a vacancy at another school still comes before a junior at a teacher's own.
-- Under `own_school_first`, one senior stays at their school even if that sends several juniors from
-  theirs. Once anyone has to make way, a teacher's vacancy needn't be the first by code, but the same
-  records always give the same answer.
-- Teachers whom the tie breakers leave tied share a rank, and neither can displace the other. Where
-  one has to go first, the employee number that sorts first as text is favored.
+
+### Seniority
+- Every calendar day of an appointment counts in full, including part-time work, summers and leave. To
+  leave out unpaid leave, enter the appointments on either side of it.
+- Teachers whom the tie breakers leave tied share a rank, and neither can displace the other. Where one
+  has to go first, the first by employee number is favored.
 - A tie stands, whatever tie breakers follow, if one of the teachers lacks the lottery number or hire
-  date that would decide it. So one missing number ties everyone who was level with that teacher,
-  even those who have numbers, and even if that teacher has no position.
-- Every calendar day of an appointment counts in full, including part-time work, summers and leave,
-  unless it's a day of a layoff. To leave out unpaid leave, enter the appointments on either side of it.
-- Reviews and grievances are numbered across all districts, so a gap shows how many were made
-  elsewhere, though not where or about whom.
-- Representatives receive grievances by reading their district's list. No mail is sent.
-- "Today" is the date in UTC.
-- Of their colleagues, a member learns only how many there are, how many rank above or with them, and
-  whether a position is vacant or held by someone they could displace. So they see a colleague's
-  position become a vacancy on the leaving date or a layoff's first day, and not before.
-- A teacher holds at most one position, and a position has at most one teacher.
+  date that would decide it. So one missing number ties everyone who was level with that teacher, even
+  those who have numbers, and even if that teacher has no position.
+
+### Placing teachers
+- Distance, hours, pay and teachers' own preferences aren't considered.
+- Seniority gives a right to a vacancy, and not to a particular one. Once anyone has to make way, a
+  teacher's needn't be the first by code, but the same records always give the same answer.
+- The least senior junior is displaced even if displacing someone else would end the chain at a vacancy
+  and save a job, or would keep a senior in work in place of a junior.
+- Under `own_school_first`, one senior stays at their school even if that sends several juniors from
+  theirs.
 - A teacher who lacks a credential for their own position keeps it. Only a move needs credentials.
-- A teacher can't be removed while a position names them as its holder, even if they've left or are
-  laid off. Removing them removes their account, and leaves earlier reviews and grievances as they were.
-- A teacher who has left keeps their account.
-- If a record has several appointments that begin after `leaves_on` or during an open layoff, the refusal
-  names the first that was sent. An appointment during a layoff that has a `last_day` is accepted.
-- A teacher has at most one account. An account for a district or a teacher that doesn't exist is
-  refused with 409.
-- Once a token is replaced or its account removed, it's refused even for a request that's still
-  arriving, or a review that's still being worked out.
-- A credential can be renamed in the catalog, but not removed.
-- When two staff save the same record, the later one replaces the earlier one whole.
-- A district's placement that differs from the service's, but breaks no rule, is shown as a
-  disagreement. It raises a grievance only if it lays off someone whom the service's outcome keeps, or
-  has someone displace a colleague when that outcome gives them a vacancy.
-- With a bare layoff list, a teacher who is kept is presumed to stay in their position, unless it's
-  cut or the contract moves them to make way for someone who is also kept.
-- A teacher who displaces someone "could have had a vacancy" if one that suits them is left unused, is
-  given to their junior, or would be theirs under the contract.
+
+### Reviews
+- A placement that differs from the service's, but breaks no rule, raises a grievance only if it lays
+  off someone whom the service's outcome keeps, or has someone displace a colleague when that outcome
+  gives them a vacancy.
+- With a bare layoff list, a teacher who is kept is presumed to stay in their position, unless it's cut
+  or the contract moves them to make way for someone who is also kept.
 - If it isn't known where a kept junior will work, a senior who is laid off gets `junior_kept` only if
   the contract would lay that junior off. The senior has to be qualified for the position that the
   junior held, or have every credential that the junior has.
-- Layoffs may be entered in any order, and are shown earliest first. One may begin the day after
-  another ends, and then has its own `recall_until` and its own `declined`.
-- `recall_until` goes by the layoff's first day and the contract as it is now, even if a `last_day` or
-  `leaves_on` will end the right sooner. One that would fall after 9999-12-31 is shown as that day.
+- A teacher who displaces someone "could have had a vacancy" if one that suits them is left unused, is
+  given to their junior, or would be theirs under the contract.
+- Reviews and grievances are numbered across all districts, so a gap shows how many were made elsewhere,
+  though not where or about whom.
+- Representatives receive grievances by reading their district's list. No mail is sent.
+
+### Layoffs and hires
+- Layoffs may be entered in any order, and are shown earliest first. One may begin the day after another
+  ends, and then has its own `recall_until` and its own `declined`.
+- `recall_until` goes by the contract as it is now, and is shown even if a `last_day` or `leaves_on` will
+  end the right sooner. One that would fall after 9999-12-31 is shown as that day.
 - A declined vacancy stays in the teacher's standing, and they can still be hired for it.
 - If a senior with a recall right is hired for a vacancy that they declined, or lack a credential for,
-  that alone gives a junior who can claim it no grievance. The senior gets `missing_credential` if they
-  lack one.
-- Each teacher for whom room could be made gets `recall_passed_over`, even if there's room for only one
-  of them.
-- A hire needs an explicit `"teacher": null` for an outsider. Without `teacher` it gets 400.
+  that alone gives a junior who can claim it no grievance.
+- A hire without `teacher` gets 400.
 - A position that only the proposal itself would empty isn't a vacancy for its hires.
-- A hire's position that's also cut or reassigned to is `position_listed_twice`, and its teacher who
-  is also laid off or reassigned is `teacher_listed_twice`.
+- A hire's position that's also cut or reassigned to is `position_listed_twice`, and its teacher who is
+  also laid off or reassigned is `teacher_listed_twice`.
+
+### Records and accounts
+- If several appointments conflict with `leaves_on` or an open layoff, the refusal names the first that
+  was sent.
+- A teacher can't be removed while a position names them as its holder, even if they've left or are laid
+  off. They keep their account after leaving, and it's removed with their record.
+- A teacher has at most one account. A second is refused with 409, as is one for a district or a teacher
+  that doesn't exist.
+- Once a token is replaced or its account removed, it's refused even for a request that's still arriving,
+  or a review that's still being worked out.
+- A credential can be renamed in the catalog, but not removed.
